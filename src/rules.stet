@@ -1,0 +1,27 @@
+// What a rule is shown, and what it can answer.
+import ./events { Step }
+
+// A node as it is in the input, whatever was done to its ancestors and its siblings.
+pub data Node<Name: Owned, Value: Owned> {
+  name: read Name,
+  value: read Value?,       // This is none for a container.
+  position: Size,           // The number of siblings before it.
+  ancestors: [Step<Name>],  // The outermost comes first.
+}
+
+// Returns the container that the node is directly inside, or none at the top level.
+pub fn Node.parent(self) -> read Step<Name>? { @ancestors.last() }
+
+// What happens to a node. Unless it's dropped, the rule is then asked about each of its children.
+pub type Action<Name: Owned> =
+  | keep
+  | rename(Name)
+  | drop        // Leaves out the node and everything in it.
+  | unwrap      // Puts a container's children in its place. A leaf is kept.
+  | wrap(Name)  // Puts the node inside a new container.
+
+// A rule's answer for a node.
+pub type Decision<Name: Owned, Value: Owned> = now(Action<Name>)
+
+// A rule uses no ports and keeps no state, so its answer depends on the node alone.
+pub type Rule<Name: Owned, Value: Owned> = fn(Node<Name, Value>) -> Decision<Name, Value>

@@ -1,0 +1,113 @@
+// Keeps track of where the input has got to, asks the rule about each node, and does what it says.
+import ./events { Event, Step }
+import ./rules { Action, Node, Rule }
+
+pub type Walker<Name: Owned + Copy, Value: Owned> {
+  rule: Rule<Name, Value>,
+  path: List<Step<Name>> = [],  // The open containers, apart from those inside a dropped one.
+  closes_owed: List<u8> = [],   // For each of those, how many containers it opened in the output.
+  next_position: Size = 0,
+  state: State = :ready,
+}
+
+type State =
+  | ready
+  | dropping(Size)  // The innermost container is dropped, and this many are open inside it.
+
+pub fn Walker.new(take rule: Rule<Name, Value>) -> Walker<Name, Value> { Walker { rule } }
+
+// Returns the number of containers that are open in the input.
+pub fn Walker.depth(self) -> Int {
+  @path.size + if @state is :dropping(inner) { inner } else { 0 }
+}
+
+// Handles the input's next event. A close needs an open container.
+pub fn Walker.consume(
+  edit self,
+  take event: Event<Name, Value>,
+  edit out: List<Event<Name, Value>>,
+) {
+  if @state is :dropping(inner) {
+    match event {
+      :open(_) => @state = :dropping(inner + 1)
+      :leaf(_, _) => {}
+      :close if inner > 0 => @state = :dropping(inner - 1)
+      :close => @leave(edit out)
+    }
+
+    return
+  }
+
+  match take event {
+    :open(name) => @enter(name, edit out)
+    :leaf(name, value) => @pass_leaf(name, value, edit out)
+    :close => @leave(edit out)
+  }
+}
+
+fn Walker.enter(edit self, take name: Name, edit out: List<Event<Name, Value>>) {
+  @path.push(Step { name, position: @next_position })
+  @next_position = 0
+  match take @rule(@innermost()) {
+    :now(action) => @apply(action, edit out)
+  }
+}
+
+// Returns the innermost open container.
+fn Walker.innermost(self) -> Node<Name, Value> {
+  step = @path.last() else panic("a container is open")
+  Node { name: step.name, value: none, position: step.position, ancestors: @path[..@path.size - 1] }
+}
+
+// Carries out the action for the innermost open container.
+fn Walker.apply(edit self, take action: Action<Name>, edit out: List<Event<Name, Value>>) {
+  step = @path.last() else panic("a container is open")
+  @state = if action is :drop { :dropping(0) } else { :ready }
+  opened: u8 = match take action {
+    :drop | :unwrap => 0
+    :keep => {
+      out.push(:open(step.name))
+      1
+    }
+    :rename(name) => {
+      out.push(:open(name))
+      1
+    }
+    :wrap(wrapper) => {
+      out.push(:open(wrapper))
+      out.push(:open(step.name))
+      2
+    }
+  }
+
+  @closes_owed.push(opened)
+}
+
+fn Walker.leave(edit self, edit out: List<Event<Name, Value>>) {
+  step = @path.pop() else panic("a container is open")
+  owed = @closes_owed.pop() else panic("a container is decided before it closes")
+  for _ in 0..owed { out.push(:close) }
+  @next_position = step.position + 1
+  @state = :ready
+}
+
+fn Walker.pass_leaf(
+  edit self,
+  take name: Name,
+  take value: Value,
+  edit out: List<Event<Name, Value>>,
+) {
+  node = Node<Name, Value> { name, value, position: @next_position, ancestors: @path }
+  :now(action) = @rule(node)
+  @next_position += 1
+  match take action {
+    :drop => {}
+    :keep | :unwrap => out.push(:leaf(name, value))
+    :rename(new_name) => out.push(:leaf(new_name, value))
+    :wrap(wrapper) => {
+      out.push(:open(wrapper))
+      out.push(:leaf(name, value))
+      out.push(:close)
+    }
+  }
+}
