@@ -1,0 +1,90 @@
+// Runs arbitrary rules on arbitrary documents.
+import random
+import treestream { Rewriter }
+import ./model { choose_action }
+import ./notation { TextDecision, TextEvent, TextNode }
+
+type Tag = a | b | c
+type Token = open(Tag) | leaf(Tag, u8) | close
+
+fn Token.event(self) -> TextEvent {
+  match self {
+    :open(tag) => :open(tag.name)
+    :leaf(tag, value) => :leaf(tag.name, "{value}")
+    :close => :close
+  }
+}
+
+// Leaves out stray closes, and adds the missing ones.
+fn balanced(tokens: [Token]) -> List<TextEvent> {
+  var events = List<TextEvent>(), depth = 0
+  for token in tokens {
+    if token is :close and depth == 0 { continue }
+    depth += Int(token is :open(_)) - Int(token is :close)
+    events.push(token.event())
+  }
+
+  events.grow_by(depth, :close)
+  events
+}
+
+fn facts_of(node: TextNode) -> Text {
+  steps = node.ancestors.map(step => "/{step.name}[{step.position}]")
+  "{steps.join("")}/{node.name}[{node.position}]={node.value else "none"}"
+}
+
+fn arbitrary_rule(node: TextNode, seed: Int) -> TextDecision {
+  :now(choose_action(seed, facts_of(node)))
+}
+
+// Checks what comes out, and also which push it comes out of.
+fn expect_as_modeled(input: [TextEvent], seed: Int) {
+  expected = model.expected(input, seed)
+  var rewriter = Rewriter<Text, Text>.new(arbitrary_rule(_, seed)), out = List<TextEvent>()
+  for time, event in input {
+    out.clear()
+    rewriter.push(event, edit out)
+    expect out == expected.filter(timed => timed.time == time).map(timed => timed.event)
+  }
+
+  expect rewriter.finish() succeeds
+}
+
+test "a document is rewritten as in the model" (tokens: List<Token>, seed: Int) {
+  expect_as_modeled(balanced(tokens), seed)
+}
+
+test "a long document is rewritten as in the model" (seed: u32) {
+  var rng = random.new(seed)
+  tokens = List.filled_by(150, at => match rng.below(3) {
+    0 => Token.open(Tag.all[rng.below(3)])
+    1 => Token.leaf(Tag.all[rng.below(3)], u8(at))
+    else => Token.close
+  })
+
+  expect_as_modeled(balanced(tokens), seed)
+}
+
+data Outcome { output: List<TextEvent>, error: treestream.Error? }
+
+// Goes on pushing after a failure, as a careless caller would.
+fn outcome_of(chunks: [List<TextEvent>], seed: Int) -> Outcome {
+  var rewriter = Rewriter<Text, Text>.new(arbitrary_rule(_, seed)), output = List<TextEvent>()
+  for chunk in chunks {
+    rewriter.push_all(chunk, edit output) catch _ {}
+  }
+
+  rewriter.finish() catch error { return Outcome { output, error } }
+  Outcome { output, error: none }
+}
+
+test "chunks don't change the output or the error" (pieces: List<List<Token>>, seed: Int) {
+  chunks = pieces.map(piece => piece.map(token => token.event()))
+  whole = chunks.flat_map(chunk => chunk)
+  expect outcome_of(chunks, seed) == outcome_of([whole], seed)
+}
+
+test "just the unbalanced documents are refused" (tokens: List<Token>, seed: Int) {
+  input = tokens.map(token => token.event())
+  expect (outcome_of([input], seed).error is none) == (input == balanced(tokens))
+}
