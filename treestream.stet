@@ -32,8 +32,12 @@ pub type Rewriter<Name: Owned + Copy, Value: Owned> {
   failure: Error? = none,
 }
 
-pub fn Rewriter.new(take rule: Rule<Name, Value>) -> Rewriter<Name, Value> {
-  Rewriter { walker: Walker.new(rule) }
+// With `omit_empty`, a container is written only once a leaf is written somewhere inside it.
+pub fn Rewriter.new(
+  take rule: Rule<Name, Value>,
+  omit_empty: Bool = false,
+) -> Rewriter<Name, Value> {
+  Rewriter { walker: Walker.new(rule, omit_empty) }
 }
 
 // Takes the input's next event, and adds to `out` all the output that's now certain. The caller

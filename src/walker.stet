@@ -1,9 +1,11 @@
 // Keeps track of where the input has got to, asks the rule about each node, and does what it says.
+import ./emitter { Emitter }
 import ./events { Event, Step }
 import ./rules { Action, Node, Rule }
 
 pub type Walker<Name: Owned + Copy, Value: Owned> {
   rule: Rule<Name, Value>,
+  emitter: Emitter<Name, Value>,
   path: List<Step<Name>> = [],  // The open containers, apart from those inside a dropped one.
   closes_owed: List<u8> = [],   // For each of those, how many containers it opened in the output.
   next_position: Size = 0,
@@ -14,7 +16,9 @@ type State =
   | ready
   | dropping(Size)  // The innermost container is dropped, and this many are open inside it.
 
-pub fn Walker.new(take rule: Rule<Name, Value>) -> Walker<Name, Value> { Walker { rule } }
+pub fn Walker.new(take rule: Rule<Name, Value>, omit_empty: Bool) -> Walker<Name, Value> {
+  Walker { rule, emitter: Emitter.new(omit_empty) }
+}
 
 // Returns the number of containers that are open in the input.
 pub fn Walker.depth(self) -> Int {
@@ -66,16 +70,16 @@ fn Walker.apply(edit self, take action: Action<Name>, edit out: List<Event<Name,
   opened: u8 = match take action {
     :drop | :unwrap => 0
     :keep => {
-      out.push(:open(step.name))
+      @emitter.open(step.name, edit out)
       1
     }
     :rename(name) => {
-      out.push(:open(name))
+      @emitter.open(name, edit out)
       1
     }
     :wrap(wrapper) => {
-      out.push(:open(wrapper))
-      out.push(:open(step.name))
+      @emitter.open(wrapper, edit out)
+      @emitter.open(step.name, edit out)
       2
     }
   }
@@ -86,7 +90,7 @@ fn Walker.apply(edit self, take action: Action<Name>, edit out: List<Event<Name,
 fn Walker.leave(edit self, edit out: List<Event<Name, Value>>) {
   step = @path.pop() else panic("a container is open")
   owed = @closes_owed.pop() else panic("a container is decided before it closes")
-  for _ in 0..owed { out.push(:close) }
+  for _ in 0..owed { @emitter.close(edit out) }
   @next_position = step.position + 1
   @state = :ready
 }
@@ -102,12 +106,12 @@ fn Walker.pass_leaf(
   @next_position += 1
   match take action {
     :drop => {}
-    :keep | :unwrap => out.push(:leaf(name, value))
-    :rename(new_name) => out.push(:leaf(new_name, value))
+    :keep | :unwrap => @emitter.leaf(name, value, edit out)
+    :rename(new_name) => @emitter.leaf(new_name, value, edit out)
     :wrap(wrapper) => {
-      out.push(:open(wrapper))
-      out.push(:leaf(name, value))
-      out.push(:close)
+      @emitter.open(wrapper, edit out)
+      @emitter.leaf(name, value, edit out)
+      @emitter.close(edit out)
     }
   }
 }

@@ -54,6 +54,25 @@ test "an event that needs no wait comes out of the push that took it" {
   expect feed(edit rewriter, ")") == ") )"
 }
 
+fn pruned(text: Str, action: Action<Text>) -> Text {
+  rewritten(text, on_x(_, action), omit_empty: true)
+}
+
+test pruned {
+  "a( b( x ) c( d ) )", :drop    => "a( c( d ) )"
+  "a( b( x( d ) ) )", :drop      => ""
+  "a( ) b( c( ) d e( ) )", :keep => "b( d )"
+  "a( x( ) ) b", :unwrap         => "b"
+  "x( ) x( a ) x", :wrap("w")    => "w( x( a ) ) w( x )"
+}
+
+test "a container that might end up empty comes out with its first leaf" {
+  var rewriter = Rewriter<Text, Text>.new(on_x(_, :drop), omit_empty: true)
+  expect feed(edit rewriter, "a( b( x ) c(") == ""
+  expect feed(edit rewriter, "d") == "a( c( d"
+  expect feed(edit rewriter, ")") == ")"
+}
+
 test "a stray close stops the stream, and the output before it is kept" {
   var rewriter = Rewriter<Text, Text>.new(on_x(_, :keep)), out = List<TextEvent>()
   expect rewriter.push_all(parse("a( ) ) b"), edit out) fails :stray_close

@@ -1,7 +1,7 @@
 // Runs arbitrary rules on arbitrary documents.
 import random
 import treestream { Rewriter }
-import ./model { choose_action }
+import ./model { Setup, choose_action }
 import ./notation { TextDecision, TextEvent, TextNode }
 
 type Tag = a | b | c
@@ -37,10 +37,14 @@ fn arbitrary_rule(node: TextNode, seed: Int) -> TextDecision {
   :now(choose_action(seed, facts_of(node)))
 }
 
+fn rewriter_for(setup: Setup) -> Rewriter<Text, Text> {
+  Rewriter.new(arbitrary_rule(_, setup.seed), setup.omit_empty)
+}
+
 // Checks what comes out, and also which push it comes out of.
-fn expect_as_modeled(input: [TextEvent], seed: Int) {
-  expected = model.expected(input, seed)
-  var rewriter = Rewriter<Text, Text>.new(arbitrary_rule(_, seed)), out = List<TextEvent>()
+fn expect_as_modeled(input: [TextEvent], setup: Setup) {
+  expected = model.expected(input, setup)
+  var rewriter = rewriter_for(setup), out = List<TextEvent>()
   for time, event in input {
     out.clear()
     rewriter.push(event, edit out)
@@ -50,11 +54,11 @@ fn expect_as_modeled(input: [TextEvent], seed: Int) {
   expect rewriter.finish() succeeds
 }
 
-test "a document is rewritten as in the model" (tokens: List<Token>, seed: Int) {
-  expect_as_modeled(balanced(tokens), seed)
+test "a document is rewritten as in the model" (tokens: List<Token>, setup: Setup) {
+  expect_as_modeled(balanced(tokens), setup)
 }
 
-test "a long document is rewritten as in the model" (seed: u32) {
+test "a long document is rewritten as in the model" (seed: u32, setup: Setup) {
   var rng = random.new(seed)
   tokens = List.filled_by(150, at => match rng.below(3) {
     0 => Token.open(Tag.all[rng.below(3)])
@@ -62,14 +66,14 @@ test "a long document is rewritten as in the model" (seed: u32) {
     else => Token.close
   })
 
-  expect_as_modeled(balanced(tokens), seed)
+  expect_as_modeled(balanced(tokens), setup)
 }
 
 data Outcome { output: List<TextEvent>, error: treestream.Error? }
 
 // Goes on pushing after a failure, as a careless caller would.
-fn outcome_of(chunks: [List<TextEvent>], seed: Int) -> Outcome {
-  var rewriter = Rewriter<Text, Text>.new(arbitrary_rule(_, seed)), output = List<TextEvent>()
+fn outcome_of(chunks: [List<TextEvent>], setup: Setup) -> Outcome {
+  var rewriter = rewriter_for(setup), output = List<TextEvent>()
   for chunk in chunks {
     rewriter.push_all(chunk, edit output) catch _ {}
   }
@@ -78,13 +82,13 @@ fn outcome_of(chunks: [List<TextEvent>], seed: Int) -> Outcome {
   Outcome { output, error: none }
 }
 
-test "chunks don't change the output or the error" (pieces: List<List<Token>>, seed: Int) {
+test "chunks don't change the output or the error" (pieces: List<List<Token>>, setup: Setup) {
   chunks = pieces.map(piece => piece.map(token => token.event()))
   whole = chunks.flat_map(chunk => chunk)
-  expect outcome_of(chunks, seed) == outcome_of([whole], seed)
+  expect outcome_of(chunks, setup) == outcome_of([whole], setup)
 }
 
-test "just the unbalanced documents are refused" (tokens: List<Token>, seed: Int) {
+test "just the unbalanced documents are refused" (tokens: List<Token>, setup: Setup) {
   input = tokens.map(token => token.event())
-  expect (outcome_of([input], seed).error is none) == (input == balanced(tokens))
+  expect (outcome_of([input], setup).error is none) == (input == balanced(tokens))
 }

@@ -8,6 +8,9 @@ data Tree { name: Text, value: Text?, children: List<Tree>, start: Int, end: Int
 // An output event, and the index of the input event that makes it certain.
 pub data Timed { event: TextEvent, time: Int }
 
+// The seed picks a rule.
+pub data Setup { seed: Int, omit_empty: Bool }
+
 // Stands for an arbitrary rule. The choice depends on all of `facts`, so a rewriter that shows a
 // rule anything wrong soon gets a different answer from the model.
 pub fn choose(seed: Int, facts: Str, choices: Int) -> Int {
@@ -27,8 +30,8 @@ pub fn choose_action(seed: Int, facts: Str) -> Action<Text> {
 }
 
 // Returns the output for a balanced input.
-pub fn expected(input: [TextEvent], seed: Int) -> List<Timed> {
-  rewrite_all(trees_from(input, 0), "", seed)
+pub fn expected(input: [TextEvent], setup: Setup) -> List<Timed> {
+  rewrite_all(trees_from(input, 0), "", setup)
 }
 
 // Reads siblings from `start` up to their parent's close.
@@ -51,30 +54,32 @@ fn trees_from(input: [TextEvent], start: Int) -> List<Tree> {
   trees
 }
 
-fn rewrite_all(siblings: [Tree], parent_path: Str, seed: Int) -> List<Timed> {
+fn rewrite_all(siblings: [Tree], parent_path: Str, setup: Setup) -> List<Timed> {
   var output = List<Timed>()
   for position, tree in siblings {
-    output.append(rewrite(tree, "{parent_path}/{tree.name}[{position}]", seed))
+    output.append(rewrite(tree, "{parent_path}/{tree.name}[{position}]", setup))
   }
 
   output
 }
 
-fn rewrite(tree: Tree, path: Str, seed: Int) -> List<Timed> {
-  action = choose_action(seed, "{path}={tree.value else "none"}")
+fn rewrite(tree: Tree, path: Str, setup: Setup) -> List<Timed> {
+  action = choose_action(setup.seed, "{path}={tree.value else "none"}")
   if action is :drop { return [] }
   name = if action is :rename(new_name) { new_name } else { tree.name }
-  children = rewrite_all(tree.children, path, seed)
+  children = rewrite_all(tree.children, path, setup)
   output: List<Timed> = match tree.value {
     some(value) => [Timed { event: :leaf(name, value), time: tree.start }]
-    none => if action is :unwrap { children } else { container(name, children, tree) }
+    none => if action is :unwrap { children } else { container(name, children, tree, setup) }
   }
 
-  if action is :wrap(wrapper) { container(wrapper, output, tree) } else { output }
+  if action is :wrap(wrapper) { container(wrapper, output, tree, setup) } else { output }
 }
 
-fn container(name: Str, inside: [Timed], source: Tree) -> List<Timed> {
-  var output: List<Timed> = [Timed { event: :open(name), time: source.start }]
+fn container(name: Str, inside: [Timed], source: Tree, setup: Setup) -> List<Timed> {
+  if setup.omit_empty and inside.is_empty() { return [] }
+  opened = if setup.omit_empty { inside[0].time } else { source.start }
+  var output: List<Timed> = [Timed { event: :open(name), time: opened }]
   output.extend(inside)
   output.push(Timed { event: :close, time: source.end })
   output

@@ -34,8 +34,8 @@ pub fn feed(edit rewriter: Rewriter<Text, Text>, text: Str) -> Text {
 }
 
 // Rewrites a whole document.
-pub fn rewritten(text: Str, take rule: Rule<Text, Text>) -> Text {
-  var rewriter = Rewriter.new(rule)
+pub fn rewritten(text: Str, take rule: Rule<Text, Text>, omit_empty: Bool = false) -> Text {
+  var rewriter = Rewriter.new(rule, omit_empty)
   output = feed(edit rewriter, text)
   rewriter.finish()
   output
