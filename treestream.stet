@@ -12,6 +12,7 @@ pub type Node<Name: Owned, Value: Owned> = rules.Node<Name, Value>
 pub type Action<Name: Owned> = rules.Action<Name>
 pub type Decision<Name: Owned, Value: Owned> = rules.Decision<Name, Value>
 pub type Rule<Name: Owned, Value: Owned> = rules.Rule<Name, Value>
+pub type FirstChildRule<Name: Owned, Value: Owned> = rules.FirstChildRule<Name, Value>
 
 pub type Error =
   | stray_close    // A close came when no container was open.
@@ -50,6 +51,7 @@ pub fn Rewriter.push(edit self, take event: Event<Name, Value>, edit out: List<E
     fail :stray_close
   }
 
+  @walker.preview(event, edit out)
   @walker.consume(event, edit out)
 }
 

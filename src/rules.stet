@@ -20,8 +20,15 @@ pub type Action<Name: Owned> =
   | unwrap      // Puts a container's children in its place. A leaf is kept.
   | wrap(Name)  // Puts the node inside a new container.
 
-// A rule's answer for a node.
-pub type Decision<Name: Owned, Value: Owned> = now(Action<Name>)
+// A rule's answer for a node: an action, or a function that will decide once more has arrived.
+pub type Decision<Name: Owned, Value: Owned> =
+  | now(Action<Name>)
+  | after_first_child(FirstChildRule<Name, Value>)
 
 // A rule uses no ports and keeps no state, so its answer depends on the node alone.
 pub type Rule<Name: Owned, Value: Owned> = fn(Node<Name, Value>) -> Decision<Name, Value>
+
+// Is given a node and its first child, as soon as that child begins. The child is none if the node
+// is a leaf or is empty.
+pub type FirstChildRule<Name: Owned, Value: Owned> =
+  fn(Node<Name, Value>, Node<Name, Value>?) -> Action<Name>

@@ -1,7 +1,7 @@
 // Keeps track of where the input has got to, asks the rule about each node, and does what it says.
 import ./emitter { Emitter }
 import ./events { Event, Step }
-import ./rules { Action, Node, Rule }
+import ./rules { Action, FirstChildRule, Node, Rule }
 
 pub type Walker<Name: Owned + Copy, Value: Owned> {
   rule: Rule<Name, Value>,
@@ -9,11 +9,13 @@ pub type Walker<Name: Owned + Copy, Value: Owned> {
   path: List<Step<Name>> = [],  // The open containers, apart from those inside a dropped one.
   closes_owed: List<u8> = [],   // For each of those, how many containers it opened in the output.
   next_position: Size = 0,
-  state: State = :ready,
+  state: State<Name, Value> = :ready,
 }
 
-type State =
+// What the innermost open container needs.
+type State<Name: Owned, Value: Owned> =
   | ready
+  | awaiting_first_child(FirstChildRule<Name, Value>)
   | dropping(Size)  // The innermost container is dropped, and this many are open inside it.
 
 pub fn Walker.new(take rule: Rule<Name, Value>, omit_empty: Bool) -> Walker<Name, Value> {
@@ -25,7 +27,19 @@ pub fn Walker.depth(self) -> Int {
   @path.size + if @state is :dropping(inner) { inner } else { 0 }
 }
 
-// Handles the input's next event. A close needs an open container.
+// Shows the input's next event to a rule that's waiting for a first child.
+pub fn Walker.preview(edit self, event: Event<Name, Value>, edit out: List<Event<Name, Value>>) {
+  :awaiting_first_child(decide) = @state else return
+  child: Node<Name, Value>? = match event {
+    :open(name) => Node { name, value: none, position: 0, ancestors: @path }
+    :leaf(name, value) => Node { name, value, position: 0, ancestors: @path }
+    :close => none
+  }
+
+  @apply(decide(@innermost(), child), edit out)
+}
+
+// Handles the event that was just previewed. A close needs an open container.
 pub fn Walker.consume(
   edit self,
   take event: Event<Name, Value>,
@@ -54,6 +68,7 @@ fn Walker.enter(edit self, take name: Name, edit out: List<Event<Name, Value>>) 
   @next_position = 0
   match take @rule(@innermost()) {
     :now(action) => @apply(action, edit out)
+    :after_first_child(decide) => @state = :awaiting_first_child(decide)
   }
 }
 
@@ -102,7 +117,11 @@ fn Walker.pass_leaf(
   edit out: List<Event<Name, Value>>,
 ) {
   node = Node<Name, Value> { name, value, position: @next_position, ancestors: @path }
-  :now(action) = @rule(node)
+  action = match take @rule(node) {
+    :now(action) => action
+    :after_first_child(decide) => decide(node, none)
+  }
+
   @next_position += 1
   match take action {
     :drop => {}

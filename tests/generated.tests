@@ -1,7 +1,7 @@
 // Runs arbitrary rules on arbitrary documents.
 import random
-import treestream { Rewriter }
-import ./model { Setup, choose_action }
+import treestream { Action, Rewriter }
+import ./model { Setup, choose, choose_action }
 import ./notation { TextDecision, TextEvent, TextNode }
 
 type Tag = a | b | c
@@ -34,7 +34,16 @@ fn facts_of(node: TextNode) -> Text {
 }
 
 fn arbitrary_rule(node: TextNode, seed: Int) -> TextDecision {
-  :now(choose_action(seed, facts_of(node)))
+  facts = facts_of(node)
+  match choose(seed, facts, 4) {
+    0 => :after_first_child(arbitrary_first_child_rule(_, _, seed))
+    else => :now(choose_action(seed, facts))
+  }
+}
+
+fn arbitrary_first_child_rule(node: TextNode, child: TextNode?, seed: Int) -> Action<Text> {
+  seen = if child is some(first) { "first {facts_of(first)}" } else { "childless" }
+  choose_action(seed, "{facts_of(node)} {seen}")
 }
 
 fn rewriter_for(setup: Setup) -> Rewriter<Text, Text> {

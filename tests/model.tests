@@ -64,7 +64,7 @@ fn rewrite_all(siblings: [Tree], parent_path: Str, setup: Setup) -> List<Timed> 
 }
 
 fn rewrite(tree: Tree, path: Str, setup: Setup) -> List<Timed> {
-  action = choose_action(setup.seed, "{path}={tree.value else "none"}")
+  (action, decided) = decide(tree, path, setup)
   if action is :drop { return [] }
   name = if action is :rename(new_name) { new_name } else { tree.name }
   children = rewrite_all(tree.children, path, setup)
@@ -73,7 +73,24 @@ fn rewrite(tree: Tree, path: Str, setup: Setup) -> List<Timed> {
     none => if action is :unwrap { children } else { container(name, children, tree, setup) }
   }
 
-  if action is :wrap(wrapper) { container(wrapper, output, tree, setup) } else { output }
+  wrapped = if action is :wrap(wrapper) { container(wrapper, output, tree, setup) } else { output }
+  wrapped.map(timed => Timed { ..timed, time: max(timed.time, decided) })
+}
+
+// Returns a node's action, and the index of the last event that its rule waits for.
+fn decide(tree: Tree, path: Str, setup: Setup) -> (Action<Text>, Int) {
+  var facts = "{path}={tree.value else "none"}", time = tree.start
+  if choose(setup.seed, facts, 4) == 0 {
+    if tree.children.first() is some(child) {
+      facts.add(" first {path}/{child.name}[0]={child.value else "none"}")
+      time = child.start
+    } else {
+      facts.add(" childless")
+      time = tree.end
+    }
+  }
+
+  (choose_action(setup.seed, facts), time)
 }
 
 fn container(name: Str, inside: [Timed], source: Tree, setup: Setup) -> List<Timed> {
