@@ -1,0 +1,89 @@
+// Buffers the events of a branch, and lets a rule read them as a tree.
+//
+// The events stay in one flat list, with the size of each container beside them. So a container at
+// any depth can be viewed or skipped in constant time, and nothing here is recursive.
+import ./events { Event }
+
+// A complete node, as it is in the input.
+pub type Branch<Name: Owned, Value: Owned> {
+  pub readonly name: read Name,
+  pub readonly value: read Value?,  // This is none for a container.
+  contents: Children<Name, Value>,
+}
+
+// A run of siblings, which can be looped over.
+pub type Children<Name: Owned, Value: Owned> { events: [Event<Name, Value>], inner_sizes: [Size] }
+
+// The contents of a container, as far as they've arrived.
+pub type Buffer<Name: Owned, Value: Owned> {
+  pub readonly events: List<Event<Name, Value>> = [],
+  inner_sizes: List<Size> = [],  // For an open that has closed, the number of events in between.
+  unclosed: List<Size> = [],     // The indexes of the other opens.
+}
+
+pub fn leaf<Name: Owned, Value: Owned>(name: Name, value: Value) -> Branch<Name, Value> {
+  Branch { name, value, contents: Children { events: [], inner_sizes: [] } }
+}
+
+pub fn container<Name: Owned, Value: Owned>(
+  name: Name,
+  take contents: Children<Name, Value>,
+) -> Branch<Name, Value> {
+  Branch { name, value: none, contents }
+}
+
+// Returns the direct children, in order.
+pub fn Branch.children(self) -> Children<Name, Value> { @contents }
+
+// Returns the first direct child that has this name.
+pub fn Branch.child<Name: Owned + Equal, Value: Owned>(self, name: Name) -> Branch<Name, Value>? {
+  from self
+
+  @children().first_where(child => child.name == name)
+}
+
+// Returns the events between a container's open and its close, for a search at any depth.
+pub fn Branch.inner_events(self) -> [Event<Name, Value>] { @contents.events }
+
+pub Children<Name: Owned, Value: Owned> is Iterator {
+  fn next(edit self) -> Branch<Name, Value>? {
+    (child, span) = match try @events.first() {
+      :leaf(name, value) => (leaf(name, value), 1)
+      :open(name) => (container(name, @inside(0)), @inner_sizes[0] + 2)
+      :close => panic("a run of siblings is balanced")
+    }
+
+    self = Children { events: @events[span..], inner_sizes: @inner_sizes[span..] }
+    child
+  }
+}
+
+// Returns the children of the container that opens at this index.
+pub fn Children.inside(self, open: Size) -> Children<Name, Value> {
+  end = open + 1 + @inner_sizes[open]
+  Children { events: @events[open + 1..end], inner_sizes: @inner_sizes[open + 1..end] }
+}
+
+pub fn Buffer.new() -> Buffer<Name, Value> { Buffer {} }
+
+// Returns the number of containers that are open inside the buffered one.
+pub fn Buffer.depth(self) -> Size { @unclosed.size }
+
+pub fn Buffer.push(edit self, take event: Event<Name, Value>) {
+  match event {
+    :open(_) => @unclosed.push(@events.size)
+    :leaf(_, _) => {}
+    :close => {
+      open = @unclosed.pop() else panic("the buffered container's own close isn't buffered")
+      @inner_sizes[open] = @events.size - open - 1
+    }
+  }
+
+  @events.push(event)
+  @inner_sizes.push(0)
+}
+
+// Returns the buffered container's children, once they've all closed.
+pub fn Buffer.contents(self) -> Children<Name, Value> {
+  Children { events: @events, inner_sizes: @inner_sizes }
+}
