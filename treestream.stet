@@ -2,6 +2,7 @@
 
 pub module
 
+import ./src/branch { Buffer }
 import ./src/events
 import ./src/rules
 import ./src/walker { Walker }
@@ -9,20 +10,32 @@ import ./src/walker { Walker }
 pub type Event<Name: Owned, Value: Owned> = events.Event<Name, Value>
 pub type Step<Name: Owned> = events.Step<Name>
 pub type Node<Name: Owned, Value: Owned> = rules.Node<Name, Value>
+pub type Branch<Name: Owned, Value: Owned> = branch.Branch<Name, Value>
+pub type Children<Name: Owned, Value: Owned> = branch.Children<Name, Value>
 pub type Action<Name: Owned> = rules.Action<Name>
 pub type Decision<Name: Owned, Value: Owned> = rules.Decision<Name, Value>
+pub type FirstChildDecision<Name: Owned, Value: Owned> = rules.FirstChildDecision<Name, Value>
 pub type Rule<Name: Owned, Value: Owned> = rules.Rule<Name, Value>
 pub type FirstChildRule<Name: Owned, Value: Owned> = rules.FirstChildRule<Name, Value>
+pub type BranchRule<Name: Owned, Value: Owned> = rules.BranchRule<Name, Value>
 
-pub type Error =
+pub type Error<Name: Owned> =
   | stray_close    // A close came when no container was open.
   | unclosed(Int)  // The input ended with this many containers open.
+  | too_large(TooLarge<Name>)
 
-Error is Shown {
+// A branch outgrew the buffer. The path's last step is the container whose rule was waiting.
+pub data TooLarge<Name: Owned> { path: List<Step<Name>>, limit: Size }
+
+Error<Name: Owned + Shown> is Shown {
   fn text(self) -> Text {
     match self {
       :stray_close => "a close came when no container was open"
       :unclosed(count) => "the input ended with {count.with_noun("container", "containers")} open"
+      :too_large(TooLarge { path, limit }) => {
+        steps = path.map(step => "/{step.name}[{step.position}]")
+        "the branch at {steps.join("")} outgrew the buffer_limit of {limit}"
+      }
     }
   }
 }
@@ -30,28 +43,36 @@ Error is Shown {
 // Rewrites one stream. Once a push has failed, every later call fails in the same way.
 pub type Rewriter<Name: Owned + Copy, Value: Owned> {
   walker: Walker<Name, Value>,
-  failure: Error? = none,
+  buffer_limit: Size,
+  buffer: Buffer<Name, Value>,
+  failure: Error<Name>? = none,
 }
 
+// `buffer_limit` is the most events that a container may have inside it if a rule waits for all of
+// it.
+//
 // With `omit_empty`, a container is written only once a leaf is written somewhere inside it.
 pub fn Rewriter.new(
   take rule: Rule<Name, Value>,
+  buffer_limit: Size,
   omit_empty: Bool = false,
 ) -> Rewriter<Name, Value> {
-  Rewriter { walker: Walker.new(rule, omit_empty) }
+  Rewriter { walker: Walker.new(rule, omit_empty), buffer_limit, buffer: Buffer.new() }
 }
 
 // Takes the input's next event, and adds to `out` all the output that's now certain. The caller
 // may empty `out` between calls.
 pub fn Rewriter.push(edit self, take event: Event<Name, Value>, edit out: List<Event<Name, Value>>)
-    fails Error {
+    fails Error<Name> {
   if @failure is some(failure) { fail failure }
-  if event is :close and @walker.depth() == 0 {
-    @failure = :stray_close
-    fail :stray_close
+  if event is :close and @depth() == 0 { fail @stop(:stray_close) }
+  @walker.preview(event, edit out)
+  if @walker.needs_branch() {
+    completes_branch = event is :close and @buffer.depth() == 0
+    if not completes_branch { return @hold(event) }
+    @walker.replay(replace(edit @buffer, Buffer.new()), edit out)
   }
 
-  @walker.preview(event, edit out)
   @walker.consume(event, edit out)
 }
 
@@ -60,14 +81,32 @@ pub fn Rewriter.push_all(
   edit self,
   take chunk: List<Event<Name, Value>>,
   edit out: List<Event<Name, Value>>,
-) fails Error {
+) fails Error<Name> {
   if @failure is some(failure) { fail failure }
   for event in take chunk { @push(event, edit out) }
 }
 
 // Call this at the end of the input, to find out whether it was cut short. There's nothing left
 // to flush, since the last close released everything.
-pub fn Rewriter.finish(self) fails Error {
+pub fn Rewriter.finish(self) fails Error<Name> {
   if @failure is some(failure) { fail failure }
-  if @walker.depth() > 0 { fail :unclosed(@walker.depth()) }
+  if @depth() > 0 { fail :unclosed(@depth()) }
+}
+
+// Returns the number of containers that are open in the input.
+fn Rewriter.depth(self) -> Int { @walker.depth() + @buffer.depth() }
+
+fn Rewriter.hold(edit self, take event: Event<Name, Value>) fails Error<Name> {
+  if @buffer.events.size >= @buffer_limit {
+    fail @stop(:too_large(TooLarge { path: @walker.path, limit: @buffer_limit }))
+  }
+
+  @buffer.push(event)
+}
+
+// Going on after a failure would leave a hole in the output, so it's remembered.
+fn Rewriter.stop(edit self, take failure: Error<Name>) -> Error<Name> {
+  @buffer = Buffer.new()
+  @failure = failure
+  failure
 }

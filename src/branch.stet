@@ -87,3 +87,8 @@ pub fn Buffer.push(edit self, take event: Event<Name, Value>) {
 pub fn Buffer.contents(self) -> Children<Name, Value> {
   Children { events: @events, inner_sizes: @inner_sizes }
 }
+
+// Moves an event out. The later ones, and the sizes of all containers, can still be read.
+pub fn Buffer.take_event(edit self, at: Size) -> Event<Name, Value> {
+  replace(edit @events[at], :close)
+}

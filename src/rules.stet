@@ -1,4 +1,5 @@
 // What a rule is shown, and what it can answer.
+import ./branch { Branch }
 import ./events { Step }
 
 // A node as it is in the input, whatever was done to its ancestors and its siblings.
@@ -24,6 +25,12 @@ pub type Action<Name: Owned> =
 pub type Decision<Name: Owned, Value: Owned> =
   | now(Action<Name>)
   | after_first_child(FirstChildRule<Name, Value>)
+  | after_branch(BranchRule<Name, Value>)
+
+// The answer once the first child is known. It may turn out that the whole branch is needed.
+pub type FirstChildDecision<Name: Owned, Value: Owned> =
+  | now(Action<Name>)
+  | after_branch(BranchRule<Name, Value>)
 
 // A rule uses no ports and keeps no state, so its answer depends on the node alone.
 pub type Rule<Name: Owned, Value: Owned> = fn(Node<Name, Value>) -> Decision<Name, Value>
@@ -31,4 +38,8 @@ pub type Rule<Name: Owned, Value: Owned> = fn(Node<Name, Value>) -> Decision<Nam
 // Is given a node and its first child, as soon as that child begins. The child is none if the node
 // is a leaf or is empty.
 pub type FirstChildRule<Name: Owned, Value: Owned> =
-  fn(Node<Name, Value>, Node<Name, Value>?) -> Action<Name>
+  fn(Node<Name, Value>, Node<Name, Value>?) -> FirstChildDecision<Name, Value>
+
+// Is given a node and all that's in it, once it has closed.
+pub type BranchRule<Name: Owned, Value: Owned> =
+  fn(Node<Name, Value>, Branch<Name, Value>) -> Action<Name>

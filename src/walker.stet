@@ -1,13 +1,15 @@
 // Keeps track of where the input has got to, asks the rule about each node, and does what it says.
+import ./branch { Buffer, Children }
 import ./emitter { Emitter }
 import ./events { Event, Step }
-import ./rules { Action, FirstChildRule, Node, Rule }
+import ./rules { Action, BranchRule, FirstChildRule, Node, Rule }
 
 pub type Walker<Name: Owned + Copy, Value: Owned> {
   rule: Rule<Name, Value>,
   emitter: Emitter<Name, Value>,
-  path: List<Step<Name>> = [],  // The open containers, apart from those inside a dropped one.
-  closes_owed: List<u8> = [],   // For each of those, how many containers it opened in the output.
+  // The open containers, apart from those inside a dropped one.
+  pub readonly path: List<Step<Name>> = [],
+  closes_owed: List<u8> = [],  // For each of those, how many containers it opened in the output.
   next_position: Size = 0,
   state: State<Name, Value> = :ready,
 }
@@ -16,6 +18,7 @@ pub type Walker<Name: Owned + Copy, Value: Owned> {
 type State<Name: Owned, Value: Owned> =
   | ready
   | awaiting_first_child(FirstChildRule<Name, Value>)
+  | awaiting_branch(BranchRule<Name, Value>)
   | dropping(Size)  // The innermost container is dropped, and this many are open inside it.
 
 pub fn Walker.new(take rule: Rule<Name, Value>, omit_empty: Bool) -> Walker<Name, Value> {
@@ -36,10 +39,44 @@ pub fn Walker.preview(edit self, event: Event<Name, Value>, edit out: List<Event
     :close => none
   }
 
-  @apply(decide(@innermost(), child), edit out)
+  match take decide(@innermost(), child) {
+    :now(action) => @apply(action, edit out)
+    :after_branch(decide_later) => @state = :awaiting_branch(decide_later)
+  }
 }
 
-// Handles the event that was just previewed. A close needs an open container.
+// Whether the next events have to be buffered, and given to `replay` when their container closes.
+pub fn Walker.needs_branch(self) -> Bool { @state is :awaiting_branch(_) }
+
+// Decides the innermost container, and then handles its contents. A branch among them that has to
+// be seen whole is read where it lies, so no event is buffered twice.
+pub fn Walker.replay(
+  edit self,
+  take buffer: Buffer<Name, Value>,
+  edit out: List<Event<Name, Value>>,
+) {
+  @decide_branch(buffer.contents(), edit out)
+  for at in 0..buffer.events.size {
+    @preview(buffer.events[at], edit out)
+
+    // The event before this one opened the container that's waiting.
+    if @needs_branch() { @decide_branch(buffer.contents().inside(at - 1), edit out) }
+    @consume(buffer.take_event(at), edit out)
+  }
+}
+
+fn Walker.decide_branch(
+  edit self,
+  contents: Children<Name, Value>,
+  edit out: List<Event<Name, Value>>,
+) {
+  :awaiting_branch(decide) = @state else panic("a rule is waiting for this branch")
+  node = @innermost()
+  @apply(decide(node, branch.container(node.name, contents)), edit out)
+}
+
+// Handles the event that was just previewed, unless it has to be buffered. A close needs an open
+// container.
 pub fn Walker.consume(
   edit self,
   take event: Event<Name, Value>,
@@ -69,6 +106,7 @@ fn Walker.enter(edit self, take name: Name, edit out: List<Event<Name, Value>>) 
   match take @rule(@innermost()) {
     :now(action) => @apply(action, edit out)
     :after_first_child(decide) => @state = :awaiting_first_child(decide)
+    :after_branch(decide) => @state = :awaiting_branch(decide)
   }
 }
 
@@ -116,12 +154,7 @@ fn Walker.pass_leaf(
   take value: Value,
   edit out: List<Event<Name, Value>>,
 ) {
-  node = Node<Name, Value> { name, value, position: @next_position, ancestors: @path }
-  action = match take @rule(node) {
-    :now(action) => action
-    :after_first_child(decide) => decide(node, none)
-  }
-
+  action = @decide_leaf(name, value)
   @next_position += 1
   match take action {
     :drop => {}
@@ -131,6 +164,19 @@ fn Walker.pass_leaf(
       @emitter.open(wrapper, edit out)
       @emitter.leaf(name, value, edit out)
       @emitter.close(edit out)
+    }
+  }
+}
+
+// A leaf is complete as it arrives, so its rule never has to wait.
+fn Walker.decide_leaf(self, name: Name, value: Value) -> Action<Name> {
+  node = Node<Name, Value> { name, value, position: @next_position, ancestors: @path }
+  match take @rule(node) {
+    :now(action) => action
+    :after_branch(decide) => decide(node, branch.leaf(name, value))
+    :after_first_child(decide) => match take decide(node, none) {
+      :now(action) => action
+      :after_branch(decide_later) => decide_later(node, branch.leaf(name, value))
     }
   }
 }

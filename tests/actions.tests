@@ -1,5 +1,5 @@
 import treestream { Action, Rewriter }
-import ./notation { TextDecision, TextEvent, TextNode, feed, parse, rewritten, show }
+import ./notation { TextDecision, TextError, TextEvent, TextNode, feed, parse, rewritten, show }
 
 fn on_x(node: TextNode, action: Action<Text>) -> TextDecision {
   :now(if node.name == "x" { action } else { :keep })
@@ -48,7 +48,7 @@ fn drop_in_b(node: TextNode) -> TextDecision {
 expect rewritten("v a( v b( v ) ) b( a( v ) )", drop_in_b) == "v a( v b( ) ) b( )"
 
 test "an event that needs no wait comes out of the push that took it" {
-  var rewriter = Rewriter<Text, Text>.new(on_x(_, :wrap("w")))
+  var rewriter = Rewriter<Text, Text>.new(on_x(_, :wrap("w")), buffer_limit: 0)
   expect feed(edit rewriter, "x(") == "w( x("
   expect feed(edit rewriter, "a=1") == "a=1"
   expect feed(edit rewriter, ")") == ") )"
@@ -67,14 +67,14 @@ test pruned {
 }
 
 test "a container that might end up empty comes out with its first leaf" {
-  var rewriter = Rewriter<Text, Text>.new(on_x(_, :drop), omit_empty: true)
+  var rewriter = Rewriter<Text, Text>.new(on_x(_, :drop), buffer_limit: 0, omit_empty: true)
   expect feed(edit rewriter, "a( b( x ) c(") == ""
   expect feed(edit rewriter, "d") == "a( c( d"
   expect feed(edit rewriter, ")") == ")"
 }
 
 test "a stray close stops the stream, and the output before it is kept" {
-  var rewriter = Rewriter<Text, Text>.new(on_x(_, :keep)), out = List<TextEvent>()
+  var rewriter = Rewriter<Text, Text>.new(on_x(_, :keep), buffer_limit: 0), out = List<TextEvent>()
   expect rewriter.push_all(parse("a( ) ) b"), edit out) fails :stray_close
   expect rewriter.push(:leaf("c", ""), edit out) fails :stray_close
   expect rewriter.push_all([], edit out) fails :stray_close
@@ -86,5 +86,5 @@ test "input that's cut short is reported, even inside a dropped branch" {
   expect with_x("a( x( b( c", each(Action<Text>.keep, :drop, :unwrap)) fails :unclosed(3)
 }
 
-expect "{treestream.Error.stray_close}" == "a close came when no container was open"
-expect "{treestream.Error.unclosed(1)}" == "the input ended with 1 container open"
+expect "{TextError.stray_close}" == "a close came when no container was open"
+expect "{TextError.unclosed(1)}" == "the input ended with 1 container open"

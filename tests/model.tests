@@ -8,8 +8,13 @@ data Tree { name: Text, value: Text?, children: List<Tree>, start: Int, end: Int
 // An output event, and the index of the input event that makes it certain.
 pub data Timed { event: TextEvent, time: Int }
 
+// A branch that's too large, and the index of its first event that doesn't fit.
+pub data Overflow { path: Text, time: Int }
+
 // The seed picks a rule.
-pub data Setup { seed: Int, omit_empty: Bool }
+pub data Setup { seed: Int, buffer_limit: Limit, omit_empty: Bool }
+
+pub type Limit = Int where 0 <= it <= 200
 
 // Stands for an arbitrary rule. The choice depends on all of `facts`, so a rewriter that shows a
 // rule anything wrong soon gets a different answer from the model.
@@ -29,9 +34,29 @@ pub fn choose_action(seed: Int, facts: Str) -> Action<Text> {
   }
 }
 
-// Returns the output for a balanced input.
+// Returns the output for a balanced input, as if the buffer had no limit.
 pub fn expected(input: [TextEvent], setup: Setup) -> List<Timed> {
   rewrite_all(trees_from(input, 0), "", setup)
+}
+
+// Returns the first branch that a rule has to see whole, and that doesn't fit.
+pub fn overflow(input: [TextEvent], setup: Setup) -> Overflow? {
+  overflow_among(trees_from(input, 0), "", setup)
+}
+
+fn overflow_among(siblings: [Tree], parent_path: Str, setup: Setup) -> Overflow? {
+  for position, tree in siblings {
+    path = "{parent_path}/{tree.name}[{position}]"
+    verdict = decide(tree, path, setup)
+    if verdict.saw_branch and tree.end - tree.start - 1 > setup.buffer_limit {
+      return Overflow { path, time: tree.start + 1 + setup.buffer_limit }
+    }
+
+    if verdict.action is :drop { continue }
+    if overflow_among(tree.children, path, setup) is some(found) { return found }
+  }
+
+  none
 }
 
 // Reads siblings from `start` up to their parent's close.
@@ -64,7 +89,7 @@ fn rewrite_all(siblings: [Tree], parent_path: Str, setup: Setup) -> List<Timed> 
 }
 
 fn rewrite(tree: Tree, path: Str, setup: Setup) -> List<Timed> {
-  (action, decided) = decide(tree, path, setup)
+  Verdict { action, time: decided, .. } = decide(tree, path, setup)
   if action is :drop { return [] }
   name = if action is :rename(new_name) { new_name } else { tree.name }
   children = rewrite_all(tree.children, path, setup)
@@ -77,8 +102,10 @@ fn rewrite(tree: Tree, path: Str, setup: Setup) -> List<Timed> {
   wrapped.map(timed => Timed { ..timed, time: max(timed.time, decided) })
 }
 
-// Returns a node's action, and the index of the last event that its rule waits for.
-fn decide(tree: Tree, path: Str, setup: Setup) -> (Action<Text>, Int) {
+// `time` is the index of the last event that the rule waited for.
+data Verdict { action: Action<Text>, time: Int, saw_branch: Bool }
+
+fn decide(tree: Tree, path: Str, setup: Setup) -> Verdict {
   var facts = "{path}={tree.value else "none"}", time = tree.start
   if choose(setup.seed, facts, 4) == 0 {
     if tree.children.first() is some(child) {
@@ -90,7 +117,17 @@ fn decide(tree: Tree, path: Str, setup: Setup) -> (Action<Text>, Int) {
     }
   }
 
-  (choose_action(setup.seed, facts), time)
+  saw_branch = choose(setup.seed, facts, 4) == 1
+  if saw_branch {
+    facts = "{path}={tree.value else "none"} whole {describe(tree)}"
+    time = tree.end
+  }
+
+  Verdict { action: choose_action(setup.seed, facts), time, saw_branch }
+}
+
+fn describe(tree: Tree) -> Text {
+  "{tree.name}={tree.value else "none"}({tree.children.map(describe).join(" ")})"
 }
 
 fn container(name: Str, inside: [Timed], source: Tree, setup: Setup) -> List<Timed> {

@@ -4,6 +4,8 @@ import treestream { Event, Rewriter, Rule }
 
 pub type TextEvent = Event<Text, Text>
 pub type TextNode = treestream.Node<Text, Text>
+pub type TextBranch = treestream.Branch<Text, Text>
+pub type TextError = treestream.Error<Text>
 pub type TextDecision = treestream.Decision<Text, Text>
 
 pub fn parse(text: Str) -> List<TextEvent> { text.words().map(parse_word) }
@@ -35,7 +37,7 @@ pub fn feed(edit rewriter: Rewriter<Text, Text>, text: Str) -> Text {
 
 // Rewrites a whole document.
 pub fn rewritten(text: Str, take rule: Rule<Text, Text>, omit_empty: Bool = false) -> Text {
-  var rewriter = Rewriter.new(rule, omit_empty)
+  var rewriter = Rewriter.new(rule, buffer_limit: 100, omit_empty)
   output = feed(edit rewriter, text)
   rewriter.finish()
   output

@@ -1,13 +1,17 @@
-import treestream { Action, Rewriter }
-import ./notation { TextDecision, TextNode, feed, rewritten }
+import treestream { Action, FirstChildDecision, Rewriter, Step, TooLarge }
+import ./notation { TextBranch, TextDecision, TextEvent, TextNode, feed, parse, rewritten, show }
 
 fn x_by_first_child(node: TextNode) -> TextDecision {
   if node.name == "x" { :after_first_child(name_after_child) } else { :now(:keep) }
 }
 
-fn name_after_child(_node: TextNode, child: TextNode?) -> Action<Text> {
-  first = child else return :rename("childless")
-  if first.name == "hidden" { :drop } else { :rename(first.value else "has_{first.name}") }
+fn name_after_child(_node: TextNode, child: TextNode?) -> FirstChildDecision<Text, Text> {
+  first = child else return :now(:rename("childless"))
+  match first.name {
+    "hidden" => :now(:drop)
+    "unsure" => :after_branch(name_after_contents)
+    else => :now(:rename(first.value else "has_{first.name}"))
+  }
 }
 
 fn by_first_child(text: Str) -> Text { rewritten(text, x_by_first_child) }
@@ -18,11 +22,66 @@ test by_first_child {
   "x( x( x( ) ) )"       => "has_x( has_x( childless( ) ) )"
   "x=1"                  => "childless=1"
   "x( hidden( a ) b ) c" => "c"
+  "x( unsure a( b ) )"   => "x2( unsure a( b ) )"
 }
 
 test "a wait for the first child ends as soon as that child begins" {
-  var rewriter = Rewriter<Text, Text>.new(x_by_first_child)
+  var rewriter = Rewriter<Text, Text>.new(x_by_first_child, buffer_limit: 0)
   expect feed(edit rewriter, "x(") == ""
   expect rewriter.finish() fails :unclosed(1)
   expect feed(edit rewriter, "a(") == "has_a( a("
+}
+
+fn x_by_branch(node: TextNode) -> TextDecision {
+  match node.name {
+    "x" => :after_branch(name_after_contents)
+    "gone" => :now(:drop)
+    else => :now(:keep)
+  }
+}
+
+fn name_after_contents(_node: TextNode, branch: TextBranch) -> Action<Text> {
+  if branch.child("hidden") is not none { :drop } else { :rename("x{branch.children().count()}") }
+}
+
+fn by_branch(text: Str) -> Text { rewritten(text, x_by_branch) }
+
+test by_branch {
+  "x( a b( c ) d=1 )"              => "x3( a b( c ) d=1 )"
+  "x( ) x=1"                       => "x0( ) x0=1"
+  "x( a hidden ) b"                => "b"
+  "x( gone a )"                    => "x2( a )"
+  "x( x( a hidden ) x( x( ) ) b )" => "x3( x1( x0( ) ) b )"
+}
+
+test "a branch comes out when it closes, and its ancestors don't wait for it" {
+  var rewriter = Rewriter<Text, Text>.new(x_by_branch, buffer_limit: 3)
+  expect feed(edit rewriter, "a( x( b( c") == "a("
+  expect rewriter.finish() fails :unclosed(3)
+  expect feed(edit rewriter, ")") == ""
+  expect feed(edit rewriter, ")") == "x1( b( c ) )"
+}
+
+test "a branch that outgrows the limit stops the stream, and is named by its path" {
+  var rewriter = Rewriter<Text, Text>.new(x_by_branch, buffer_limit: 2), out = List<TextEvent>()
+  path: List<Step<Text>> = [Step { name: "a", position: 0 }, Step { name: "x", position: 1 }]
+  expect rewriter.push_all(parse("a( x( b c ) x( x( d e"), edit out) fails :too_large(TooLarge {
+    path,
+    limit: 2,
+  })
+
+  expect rewriter.push_all(parse(") ) )"), edit out) fails :too_large(_)
+  expect show(out) == "a( x2( b c )"
+
+  rewriter.finish() catch error {
+    expect "{error}" == "the branch at /a[0]/x[1] outgrew the buffer_limit of 2"
+    return
+  }
+
+  expect false
+}
+
+test "nothing in a dropped branch is buffered" {
+  var rewriter = Rewriter<Text, Text>.new(x_by_branch, buffer_limit: 0)
+  expect feed(edit rewriter, "gone( x( a b c ) ) x( ) x=1") == "x0( ) x0=1"
 }
