@@ -44,21 +44,25 @@ Error<Name: Owned + Shown> is Shown {
 pub type Rewriter<Name: Owned + Copy, Value: Owned> {
   walker: Walker<Name, Value>,
   buffer_limit: Size,
+  weigh: fn(Event<Name, Value>) -> Size,
   buffer: Buffer<Name, Value>,
   failure: Error<Name>? = none,
 }
 
-// `buffer_limit` is the most events that a container may have inside it if a rule waits for all of
-// it.
+// If a rule waits for a whole branch, the events between its open and its close may weigh up to
+// `buffer_limit`. Each weighs 1, unless `weigh` measures something else, such as its bytes.
 //
 // With `omit_empty`, a container is written only once a leaf is written somewhere inside it.
 pub fn Rewriter.new(
   take rule: Rule<Name, Value>,
   buffer_limit: Size,
   omit_empty: Bool = false,
+  take weigh: fn(Event<Name, Value>) -> Size = count_as_one,
 ) -> Rewriter<Name, Value> {
-  Rewriter { walker: Walker.new(rule, omit_empty), buffer_limit, buffer: Buffer.new() }
+  Rewriter { walker: Walker.new(rule, omit_empty), buffer_limit, weigh, buffer: Buffer.new() }
 }
+
+fn count_as_one<Name: Owned, Value: Owned>(_event: Event<Name, Value>) -> Size { 1 }
 
 // Takes the input's next event, and adds to `out` all the output that's now certain. The caller
 // may empty `out` between calls.
@@ -97,11 +101,12 @@ pub fn Rewriter.finish(self) fails Error<Name> {
 fn Rewriter.depth(self) -> Int { @walker.depth() + @buffer.depth() }
 
 fn Rewriter.hold(edit self, take event: Event<Name, Value>) fails Error<Name> {
-  if @buffer.events.size >= @buffer_limit {
+  weight = @weigh(event)
+  if @buffer.weight + weight > @buffer_limit {
     fail @stop(:too_large(TooLarge { path: @walker.path, limit: @buffer_limit }))
   }
 
-  @buffer.push(event)
+  @buffer.push(event, weight)
 }
 
 // Going on after a failure would leave a hole in the output, so it's remembered.

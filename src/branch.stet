@@ -17,6 +17,7 @@ pub type Children<Name: Owned, Value: Owned> { events: [Event<Name, Value>], inn
 // The contents of a container, as far as they've arrived.
 pub type Buffer<Name: Owned, Value: Owned> {
   pub readonly events: List<Event<Name, Value>> = [],
+  pub readonly weight: Size = 0,
   inner_sizes: List<Size> = [],  // For an open that has closed, the number of events in between.
   unclosed: List<Size> = [],     // The indexes of the other opens.
 }
@@ -69,7 +70,7 @@ pub fn Buffer.new() -> Buffer<Name, Value> { Buffer {} }
 // Returns the number of containers that are open inside the buffered one.
 pub fn Buffer.depth(self) -> Size { @unclosed.size }
 
-pub fn Buffer.push(edit self, take event: Event<Name, Value>) {
+pub fn Buffer.push(edit self, take event: Event<Name, Value>, weight: Size) {
   match event {
     :open(_) => @unclosed.push(@events.size)
     :leaf(_, _) => {}
@@ -81,6 +82,7 @@ pub fn Buffer.push(edit self, take event: Event<Name, Value>) {
 
   @events.push(event)
   @inner_sizes.push(0)
+  @weight += weight
 }
 
 // Returns the buffered container's children, once they've all closed.

@@ -1,6 +1,6 @@
 fn buffered(take events: List<Event<Text, Int>>) -> Buffer<Text, Int> {
   var buffer = Buffer<Text, Int>.new()
-  for event in take events { buffer.push(event) }
+  for event in take events { buffer.push(event, 1) }
   buffer
 }
 

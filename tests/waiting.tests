@@ -85,3 +85,23 @@ test "nothing in a dropped branch is buffered" {
   var rewriter = Rewriter<Text, Text>.new(x_by_branch, buffer_limit: 0)
   expect feed(edit rewriter, "gone( x( a b c ) ) x( ) x=1") == "x0( ) x0=1"
 }
+
+fn value_bytes(event: TextEvent) -> Size {
+  if event is :leaf(_, value) { value.size } else { 0 }
+}
+
+test "the limit can be on bytes, and starts again for each branch" {
+  var rewriter = Rewriter<Text, Text>.new(x_by_branch, buffer_limit: 4, weigh: value_bytes)
+  expect feed(edit rewriter, "x( a=12 b( c=34 ) d ) x( a=1234 )")
+    == "x3( a=12 b( c=34 ) d ) x1( a=1234 )"
+  expect feed(edit rewriter, "a=12345 x=12345") == "a=12345 x0=12345"
+  expect feed(edit rewriter, "x( a=12 b=345") fails :too_large(_)
+}
+
+fn heaviest(_event: TextEvent) -> Size { 1 << 56 }
+
+test "the largest weights don't overflow" {
+  var rewriter = Rewriter<Text, Text>.new(x_by_branch, buffer_limit: 1 << 56, weigh: heaviest)
+  expect feed(edit rewriter, "x( a )") == "x1( a )"
+  expect feed(edit rewriter, "x( a b )") fails :too_large(_)
+}
