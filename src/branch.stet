@@ -59,8 +59,7 @@ pub Children<Name: Owned, Value: Owned> is Iterator {
   }
 }
 
-// Returns the children of the container that opens at this index.
-pub fn Children.inside(self, open: Size) -> Children<Name, Value> {
+fn Children.inside(self, open: Size) -> Children<Name, Value> {
   end = open + 1 + @inner_sizes[open]
   Children { events: @events[open + 1..end], inner_sizes: @inner_sizes[open + 1..end] }
 }
@@ -89,6 +88,9 @@ pub fn Buffer.push(edit self, take event: Event<Name, Value>, weight: Size) {
 pub fn Buffer.contents(self) -> Children<Name, Value> {
   Children { events: @events, inner_sizes: @inner_sizes }
 }
+
+// Returns the children of the container that opens at this index.
+pub fn Buffer.contents_of(self, open: Size) -> Children<Name, Value> { @contents().inside(open) }
 
 // Moves an event out. The later ones, and the sizes of all containers, can still be read.
 pub fn Buffer.take_event(edit self, at: Size) -> Event<Name, Value> {

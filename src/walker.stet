@@ -60,7 +60,7 @@ pub fn Walker.replay(
     @preview(buffer.events[at], edit out)
 
     // The event before this one opened the container that's waiting.
-    if @needs_branch() { @decide_branch(buffer.contents().inside(at - 1), edit out) }
+    if @needs_branch() { @decide_branch(buffer.contents_of(at - 1), edit out) }
     @consume(buffer.take_event(at), edit out)
   }
 }
