@@ -1,0 +1,79 @@
+// Runs documents that are far longer, deeper or wider than the tests' through the built package.
+// It panics on a wrong count, and work that's quadratic in any of them would never finish.
+import treestream { Action, Branch, Decision, Event, Node, Rewriter }
+
+type Tag = feed | entry | id | junk | link | wrapper
+
+fn rule(node: Node<Tag, Int>) -> Decision<Tag, Int> {
+  match node.name {
+    :entry => :after_branch(wrap_unless_odd)
+    :junk => :now(:drop)
+    :feed | :id | :link | :wrapper => :now(:keep)
+  }
+}
+
+fn wrap_unless_odd(_node: Node<Tag, Int>, entry: Branch<Tag, Int>) -> Action<Tag> {
+  if entry.child(:id)?.value is some(id) and id % 2 == 1 { :drop } else { :wrap(:wrapper) }
+}
+
+// Counts the output, and doesn't keep it.
+type Run { rewriter: Rewriter<Tag, Int>, out: List<Event<Tag, Int>> = [], written: Int = 0 }
+
+fn Run.send(edit self, take event: Event<Tag, Int>, times: Size = 1) {
+  for _ in 0..times {
+    @rewriter.push(event, edit @out)
+    @written += @out.size
+    @out.clear()
+  }
+}
+
+fn measure(
+  title: Str,
+  buffer_limit: Size,
+  expected: Int,
+  send_all: fn(edit Run) fails treestream.Error<Tag>,
+) {
+  start = Clock.monotonic()
+  var run = Run { rewriter: Rewriter.new(rule, buffer_limit, omit_empty: true) }
+  send_all(edit run)
+  run.rewriter.finish()
+  if run.written != expected {
+    panic("{title}: wrote {run.written} events, and not {expected}")
+  }
+
+  Console.print("{title}: {Clock.monotonic() - start}")
+}
+
+fn main() {
+  n = 1_000_000
+  measure("ten million small branches", 2, 2 + 5 * n * 6, (edit run) => {
+    run.send(:open(:feed))
+    for id in 0..10 * n {
+      run.send(:open(:entry))
+      run.send(:leaf(:id, id))
+      run.send(:leaf(:link, 0))
+      run.send(:close)
+    }
+
+    run.send(:close)
+  })
+
+  measure("a million waits, one inside another", 2 * n - 1, 4 * n + 1, (edit run) => {
+    run.send(:open(:entry), n)
+    run.send(:leaf(:link, 0))
+    run.send(:close, n)
+  })
+
+  measure("a million leaves in one branch", n, n + 4, (edit run) => {
+    run.send(:open(:entry))
+    run.send(:leaf(:link, 0), n)
+    run.send(:close)
+  })
+
+  measure("a million levels that end up empty", 0, 0, (edit run) => {
+    run.send(:open(:feed), n)
+    run.send(:open(:junk), n)
+    run.send(:leaf(:link, 0))
+    run.send(:close, 2 * n)
+  })
+}
