@@ -2,6 +2,7 @@
 
 pub module
 
+import ./src/balance { depth_change, has_no_stray_close, net_opens }
 import ./src/branch { Buffer }
 import ./src/events
 import ./src/rules
@@ -46,8 +47,11 @@ pub type Rewriter<Name: Owned + Copy, Value: Owned> {
   buffer_limit: Size,
   weigh: fn(Event<Name, Value>) -> Size,
   buffer: Buffer<Name, Value>,
-  failure: Error<Name>? = none,
+  internal readonly failure: Error<Name>? = none,
 }
+  claim @walker.is_sound()
+  claim has_no_stray_close(@buffer.events, 0) and @buffer.depth() == net_opens(@buffer.events)
+  claim @walker.needs_branch() or @buffer.events.is_empty()
 
 // If a rule waits for a whole branch, the events between its open and its close may weigh up to
 // `buffer_limit`. Each weighs 1, unless `weigh` measures something else, such as its bytes.
@@ -59,6 +63,8 @@ pub fn Rewriter.new(
   omit_empty: Bool = false,
   take weigh: fn(Event<Name, Value>) -> Size = count_as_one,
 ) -> Rewriter<Name, Value> {
+  claim result.failure is none and result.depth() == 0 and result.is_in_step([], 0)
+
   Rewriter { walker: Walker.new(rule, omit_empty), buffer_limit, weigh, buffer: Buffer.new() }
 }
 
@@ -68,6 +74,20 @@ fn count_as_one<Name: Owned, Value: Owned>(_event: Event<Name, Value>) -> Size {
 // may empty `out` between calls.
 pub fn Rewriter.push(edit self, take event: Event<Name, Value>, edit out: List<Event<Name, Value>>)
     fails Error<Name> {
+  claim fails == (@failure is not none)
+  claim if old @failure is none {
+    if old event is :close and (old self).depth() == 0 {
+      fails :stray_close
+    } else {
+      succeeds or fails :too_large(_)
+    }
+  }
+
+  claim if succeeds { @depth() == (old self).depth() + depth_change(old event) }
+  claim every start: Int {
+    if (old self).is_in_step(old out, start) { @is_in_step(out, start) }
+  }
+
   if @failure is some(failure) { fail failure }
   if event is :close and @depth() == 0 { fail @stop(:stray_close) }
   @walker.preview(event, edit out)
@@ -86,8 +106,31 @@ pub fn Rewriter.push_all(
   take chunk: List<Event<Name, Value>>,
   edit out: List<Event<Name, Value>>,
 ) fails Error<Name> {
+  claim fails == (@failure is not none)
+  claim if old @failure is none and has_no_stray_close(old chunk, (old self).depth()) {
+    succeeds or fails :too_large(_)
+  }
+
+  claim if succeeds {
+    has_no_stray_close(old chunk, (old self).depth())
+      and @depth() == (old self).depth() + net_opens(old chunk)
+  }
+
+  claim every start: Int {
+    if (old self).is_in_step(old out, start) { @is_in_step(out, start) }
+  }
+
   if @failure is some(failure) { fail failure }
-  for event in take chunk { @push(event, edit out) }
+  for at, event in take chunk {
+    invariant @failure is none
+    invariant has_no_stray_close((old chunk)[..at], (old self).depth())
+    invariant @depth() == (old self).depth() + net_opens((old chunk)[..at])
+    invariant every start: Int {
+      if (old self).is_in_step(old out, start) { @is_in_step(out, start) }
+    }
+
+    @push(event, edit out)
+  }
 }
 
 // Call this at the end of the input, to find out whether it was cut short. There's nothing left
@@ -98,9 +141,11 @@ pub fn Rewriter.finish(self) fails Error<Name> {
 }
 
 // Returns the number of containers that are open in the input.
-fn Rewriter.depth(self) -> Int { @walker.depth() + @buffer.depth() }
+internal fn Rewriter.depth(self) -> Int { @walker.depth() + @buffer.depth() }
 
 fn Rewriter.hold(edit self, take event: Event<Name, Value>) fails Error<Name> {
+  proved require @walker.needs_branch() and (event is not :close or @buffer.depth() > 0)
+
   weight = @weigh(event)
   if @buffer.weight + weight > @buffer_limit {
     fail @stop(:too_large(TooLarge { path: @walker.path, limit: @buffer_limit }))
@@ -114,4 +159,10 @@ fn Rewriter.stop(edit self, take failure: Error<Name>) -> Error<Name> {
   @buffer = Buffer.new()
   @failure = failure
   failure
+}
+
+// The output so far has no stray close, and the containers that it leaves open will all be closed
+// along with the input's. `start` counts those opened by output that was taken out of `out`.
+internal spec fn Rewriter.is_in_step(self, out: [Event<Name, Value>], start: Int) -> Bool {
+  @walker.is_in_step(out, start)
 }

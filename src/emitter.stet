@@ -1,4 +1,5 @@
 // Writes the output, and can leave out the containers that end up empty.
+import ./balance { has_no_stray_close, net_opens }
 import ./events { Event }
 
 pub type Emitter<Name: Owned, Value: Owned> {
@@ -6,12 +7,17 @@ pub type Emitter<Name: Owned, Value: Owned> {
 
   // The innermost open containers, if no leaf has come inside them yet. The first leaf releases
   // them all, and one that closes before then is never written.
-  withheld: List<Name> = [],
+  pub readonly withheld: List<Name> = [],
 }
 
 pub fn Emitter.new(omit_empty: Bool) -> Emitter<Name, Value> { Emitter { omit_empty } }
 
 pub fn Emitter.open(edit self, take name: Name, edit out: List<Event<Name, Value>>) {
+  claim @net_opens(out) == (old self).net_opens(old out) + 1
+  claim every start: Int {
+    if has_no_stray_close(old out, start) { has_no_stray_close(out, start) }
+  }
+
   if @omit_empty { @withheld.push(name) } else { out.push(:open(name)) }
 }
 
@@ -21,10 +27,35 @@ pub fn Emitter.leaf(
   take value: Value,
   edit out: List<Event<Name, Value>>,
 ) {
-  for container in take @withheld.take() { out.push(:open(container)) }
+  claim @net_opens(out) == (old self).net_opens(old out)
+  claim every start: Int {
+    if has_no_stray_close(old out, start) { has_no_stray_close(out, start) }
+  }
+
+  for released, container in take @withheld.take() {
+    invariant net_opens(out) == net_opens(old out) + released
+    invariant every start: Int {
+      if has_no_stray_close(old out, start) { has_no_stray_close(out, start) }
+    }
+
+    out.push(:open(container))
+  }
+
   out.push(:leaf(name, value))
 }
 
 pub fn Emitter.close(edit self, edit out: List<Event<Name, Value>>) {
+  claim @net_opens(out) == (old self).net_opens(old out) - 1
+  claim every start: Int {
+    if has_no_stray_close(old out, start) and start + @net_opens(out) >= 0 {
+      has_no_stray_close(out, start)
+    }
+  }
+
   if @withheld.pop() is none { out.push(:close) }
+}
+
+// What `out` would leave open, if nothing were withheld.
+pub spec fn Emitter.net_opens(self, out: [Event<Name, Value>]) -> Int {
+  net_opens(out) + @withheld.size
 }

@@ -1,4 +1,5 @@
 // Keeps track of where the input has got to, asks the rule about each node, and does what it says.
+import ./balance { depth_change, has_no_stray_close, is_balanced, net_opens }
 import ./branch { Buffer, Children }
 import ./emitter { Emitter }
 import ./events { Event, Step }
@@ -32,6 +33,15 @@ pub fn Walker.depth(self) -> Int {
 
 // Shows the input's next event to a rule that's waiting for a first child.
 pub fn Walker.preview(edit self, event: Event<Name, Value>, edit out: List<Event<Name, Value>>) {
+  proved require @is_sound()
+
+  claim @is_sound() and @depth() == (old self).depth()
+  claim @is_decided() or @needs_branch()
+  claim if (old self).needs_branch() { @needs_branch() }
+  claim every start: Int {
+    if (old self).is_in_step(old out, start) { @is_in_step(out, start) }
+  }
+
   :awaiting_first_child(decide) = @state else return
   child: Node<Name, Value>? = match event {
     :open(name) => Node { name, value: none, position: 0, ancestors: @path }
@@ -55,8 +65,26 @@ pub fn Walker.replay(
   take buffer: Buffer<Name, Value>,
   edit out: List<Event<Name, Value>>,
 ) {
+  proved require @is_sound() and is_balanced(buffer.events)
+
+  claim @is_sound() and @is_decided() and @depth() == (old self).depth()
+  claim every start: Int {
+    if (old self).is_in_step(old out, start) { @is_in_step(out, start) }
+  }
+
   @decide_branch(buffer.contents(), edit out)
   for at in 0..buffer.events.size {
+    invariant buffer.events.size == (old buffer).events.size
+    invariant every later in at..buffer.events.size {
+      identical(buffer.events[later], (old buffer).events[later])
+    }
+
+    invariant @is_sound() and @depth() == (old self).depth() + net_opens((old buffer).events[..at])
+    invariant @is_decided() or (at > 0 and (old buffer).events[at - 1] is :open(_))
+    invariant every start: Int {
+      if (old self).is_in_step(old out, start) { @is_in_step(out, start) }
+    }
+
     @preview(buffer.events[at], edit out)
 
     // The event before this one opened the container that's waiting.
@@ -82,6 +110,14 @@ pub fn Walker.consume(
   take event: Event<Name, Value>,
   edit out: List<Event<Name, Value>>,
 ) {
+  proved require @is_sound() and @is_decided()
+
+  claim @is_sound() and @depth() == (old self).depth() + depth_change(old event)
+  claim @is_decided() or old event is :open(_)
+  claim every start: Int {
+    if (old self).is_in_step(old out, start) { @is_in_step(out, start) }
+  }
+
   if @state is :dropping(inner) {
     match event {
       :open(_) => @state = :dropping(inner + 1)
@@ -143,7 +179,15 @@ fn Walker.apply(edit self, take action: Action<Name>, edit out: List<Event<Name,
 fn Walker.leave(edit self, edit out: List<Event<Name, Value>>) {
   step = @path.pop() else panic("a container is open")
   owed = @closes_owed.pop() else panic("a container is decided before it closes")
-  for _ in 0..owed { @emitter.close(edit out) }
+  for closed in 0..owed {
+    invariant @emitter.net_opens(out) == (old @emitter).net_opens(old out) - closed
+    invariant every start: Int {
+      if (old self).is_in_step(old out, start) { has_no_stray_close(out, start) }
+    }
+
+    @emitter.close(edit out)
+  }
+
   @next_position = step.position + 1
   @state = :ready
 }
@@ -179,4 +223,23 @@ fn Walker.decide_leaf(self, name: Name, value: Value) -> Action<Name> {
       :after_branch(decide_later) => decide_later(node, branch.leaf(name, value))
     }
   }
+}
+
+// The claims above are written in terms of these definitions, which are never compiled.
+
+// Every open container is decided, except for the innermost while its rule waits.
+pub spec fn Walker.is_sound(self) -> Bool {
+  match @state {
+    :ready => @closes_owed.size == @path.size
+    :dropping(_) => @closes_owed.size == @path.size > 0
+    :awaiting_first_child(_) | :awaiting_branch(_) => @closes_owed.size == @path.size - 1
+  }
+}
+
+pub spec fn Walker.is_decided(self) -> Bool { @state is :ready | :dropping(_) }
+
+// The output has just as many containers open as are owed a close. `start` counts those that were
+// opened by output that the caller has since taken out of `out`.
+pub spec fn Walker.is_in_step(self, out: [Event<Name, Value>], start: Int) -> Bool {
+  has_no_stray_close(out, start) and start + @emitter.net_opens(out) == @closes_owed.sum()
 }
