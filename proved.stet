@@ -36,3 +36,11 @@ pub fn rewrite_chunks(
   rewriter.finish()
   output
 }
+
+// However long the stream has run, each open container costs at most its own name, its name in the
+// output and its wrapper's. Every push keeps a rewriter in step.
+pub proof fn only_ancestors_are_held(rewriter: Rewriter<Text, Text>, out: [TextEvent], start: Int) {
+  require rewriter.is_in_step(out, start)
+
+  claim rewriter.names_held() <= 3 * rewriter.depth()
+}

@@ -51,7 +51,10 @@ pub type Rewriter<Name: Owned + Copy, Value: Owned> {
 }
   claim @walker.is_sound()
   claim has_no_stray_close(@buffer.events, 0) and @buffer.depth() == net_opens(@buffer.events)
+
+  // Events are buffered only while a rule waits for their branch, and never past the limit.
   claim @walker.needs_branch() or @buffer.events.is_empty()
+  claim @buffer.weight <= @buffer_limit
 
 // If a rule waits for a whole branch, the events between its open and its close may weigh up to
 // `buffer_limit`. Each weighs 1, unless `weigh` measures something else, such as its bytes.
@@ -81,6 +84,13 @@ pub fn Rewriter.push(edit self, take event: Event<Name, Value>, edit out: List<E
     } else {
       succeeds or fails :too_large(_)
     }
+  }
+
+  // A branch is refused only if it really doesn't fit.
+  claim if old @failure is none and @failure is some(:too_large(refusal)) {
+    @walker.needs_branch()
+      and identical(refusal.path, @walker.path)
+      and old @buffer.weight + @weigh(old event) > @buffer_limit
   }
 
   claim if succeeds { @depth() == (old self).depth() + depth_change(old event) }
@@ -166,3 +176,6 @@ fn Rewriter.stop(edit self, take failure: Error<Name>) -> Error<Name> {
 internal spec fn Rewriter.is_in_step(self, out: [Event<Name, Value>], start: Int) -> Bool {
   @walker.is_in_step(out, start)
 }
+
+// The number of names that are held outside the buffer.
+internal spec fn Rewriter.names_held(self) -> Int { @walker.names_held() }

@@ -10,10 +10,13 @@ pub type Walker<Name: Owned + Copy, Value: Owned> {
   emitter: Emitter<Name, Value>,
   // The open containers, apart from those inside a dropped one.
   pub readonly path: List<Step<Name>> = [],
-  closes_owed: List<u8> = [],  // For each of those, how many containers it opened in the output.
+  closes_owed: List<CloseCount> = [],  // One for each of those that is decided.
   next_position: Size = 0,
   state: State<Name, Value> = :ready,
 }
+
+// An unwrapped or dropped container opens none in the output, and a wrapped one opens two.
+type CloseCount = u8 where it <= 2
 
 // What the innermost open container needs.
 type State<Name: Owned, Value: Owned> =
@@ -156,7 +159,7 @@ fn Walker.innermost(self) -> Node<Name, Value> {
 fn Walker.apply(edit self, take action: Action<Name>, edit out: List<Event<Name, Value>>) {
   step = @path.last() else panic("a container is open")
   @state = if action is :drop { :dropping(0) } else { :ready }
-  opened: u8 = match take action {
+  opened: CloseCount = match take action {
     :drop | :unwrap => 0
     :keep => {
       @emitter.open(step.name, edit out)
@@ -243,3 +246,5 @@ pub spec fn Walker.is_decided(self) -> Bool { @state is :ready | :dropping(_) }
 pub spec fn Walker.is_in_step(self, out: [Event<Name, Value>], start: Int) -> Bool {
   has_no_stray_close(out, start) and start + @emitter.net_opens(out) == @closes_owed.sum()
 }
+
+pub spec fn Walker.names_held(self) -> Int { @path.size + @emitter.withheld.size }
