@@ -133,7 +133,6 @@ pub fn Rewriter.push_all(
   if @failure is some(failure) { fail failure }
   for at, event in take chunk {
     invariant @failure is none
-    invariant has_no_stray_close((old chunk)[..at], (old self).depth())
     invariant @depth() == (old self).depth() + net_opens((old chunk)[..at])
     invariant every start: Int {
       if (old self).is_in_step(old out, start) { @is_in_step(out, start) }

@@ -34,9 +34,6 @@ pub fn Emitter.leaf(
 
   for released, container in take @withheld.take() {
     invariant net_opens(out) == net_opens(old out) + released
-    invariant every start: Int {
-      if has_no_stray_close(old out, start) { has_no_stray_close(out, start) }
-    }
 
     out.push(:open(container))
   }

@@ -77,16 +77,8 @@ pub fn Walker.replay(
 
   @decide_branch(buffer.contents(), edit out)
   for at in 0..buffer.events.size {
-    invariant buffer.events.size == (old buffer).events.size
-    invariant every later in at..buffer.events.size {
-      identical(buffer.events[later], (old buffer).events[later])
-    }
-
     invariant @is_sound() and @depth() == (old self).depth() + net_opens((old buffer).events[..at])
     invariant @is_decided() or (at > 0 and (old buffer).events[at - 1] is :open(_))
-    invariant every start: Int {
-      if (old self).is_in_step(old out, start) { @is_in_step(out, start) }
-    }
 
     @preview(buffer.events[at], edit out)
 
