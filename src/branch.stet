@@ -48,6 +48,8 @@ pub fn Branch.inner_events(self) -> [Event<Name, Value>] { @contents.events }
 
 pub Children<Name: Owned, Value: Owned> is Iterator {
   fn next(edit self) -> Branch<Name, Value>? {
+    claim if result is not none { @events.size < old @events.size }
+
     (child, span) = match try @events.first() {
       :leaf(name, value) => (leaf(name, value), 1)
       :open(name) => (container(name, @inside(0)), @inner_sizes[0] + 2)
