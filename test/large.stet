@@ -2,6 +2,8 @@
 // It panics on a wrong count, and work that's quadratic in any of them would never finish.
 import treestream { Action, Branch, Decision, Event, Node, Rewriter }
 
+const n = 1_000_000
+
 type Tag = feed | entry | id | junk | link | wrapper
 
 fn rule(node: Node<Tag, Int>) -> Decision<Tag, Int> {
@@ -45,7 +47,6 @@ fn measure(
 }
 
 fn main() {
-  n = 1_000_000
   measure("ten million small branches", 2, 2 + 5 * n * 6, (edit run) => {
     run.send(:open(:feed))
     for id in 0..10 * n {
