@@ -16,3 +16,6 @@
 ## Other rules
 - A stream may have any number of nodes at its top level, including none.
 - A drop or an unwrap at the top level is allowed, so the output may have no root, or several.
+- Nothing inside a dropped container is shown to the rule or buffered, unless an enclosing branch is being buffered. There it counts toward the limit like any other input.
+- A leaf never waits, so it's never too large, whatever it weighs.
+- `finish` changes nothing, so a stream that it found unclosed can still be continued.
