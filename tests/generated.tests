@@ -1,7 +1,8 @@
 // Runs arbitrary rules on arbitrary documents.
 import random
+import sim
 import treestream { Action, FirstChildDecision, Rewriter }
-import ./model { Setup, choose, choose_action }
+import ./model { Expected, Setup, choose, choose_action }
 import ./notation { TextBranch, TextDecision, TextError, TextEvent, TextNode }
 
 type Tag = a | b | c
@@ -65,33 +66,22 @@ fn rewriter_for(setup: Setup) -> Rewriter<Text, Text> {
   Rewriter.new(arbitrary_rule(_, setup.seed), setup.buffer_limit, setup.omit_empty)
 }
 
-// Checks what comes out, and also which push it comes out of.
+// Checks what comes out, and also which call it comes out of. It goes on pushing after a failure.
 fn expect_as_modeled(input: [TextEvent], setup: Setup) {
-  expected = model.expected(input, setup)
-  overflow = model.overflow(input, setup)
-  var rewriter = rewriter_for(setup), out = List<TextEvent>()
+  Expected { output, failure } = model.expected(input, setup)
+  var rewriter = rewriter_for(setup)
   for time, event in input {
-    out.clear()
-    if overflow is some(branch) and branch.time == time {
-      message = "the branch at {branch.path} outgrew the buffer_limit of {setup.buffer_limit}"
-      expect error_of_push(edit rewriter, event, edit out) == message
-      expect out.is_empty()
-      return
-    }
-
-    rewriter.push(event, edit out)
-    expect out == expected.filter(timed => timed.time == time).map(timed => timed.event)
+    var out = List<TextEvent>()
+    error = error_of(() => rewriter.push(event, edit out))
+    expect error == if failure is some(first) and first.time <= time { first.error } else { none }
+    expect out == output.filter(timed => timed.time == time).map(timed => timed.event)
   }
 
-  expect rewriter.finish() succeeds
+  expect error_of(() => rewriter.finish()) == failure?.error
 }
 
-fn error_of_push(
-  edit rewriter: Rewriter<Text, Text>,
-  take event: TextEvent,
-  edit out: List<TextEvent>,
-) -> Text? {
-  rewriter.push(event, edit out) catch error { return "{error}" }
+fn error_of(call: fn() fails TextError) -> TextError? {
+  call() catch error { return error }
   none
 }
 
@@ -99,15 +89,36 @@ test "a document is rewritten as in the model" (tokens: List<Token>, setup: Setu
   expect_as_modeled(balanced(tokens), setup)
 }
 
-test "a long document is rewritten as in the model" (seed: u32, setup: Setup) {
+test "any events are rewritten as in the model, up to the error" (
+  tokens: List<Token>,
+  setup: Setup,
+) {
+  expect_as_modeled(tokens.map(token => token.event()), setup)
+}
+
+fn long_document(seed: u32) -> List<TextEvent> {
   var rng = random.new(seed)
-  tokens = List.filled_by(150, at => match rng.below(3) {
+  balanced(List.filled_by(150, at => match rng.below(3) {
     0 => Token.open(Tag.all[rng.below(3)])
     1 => Token.leaf(Tag.all[rng.below(3)], u8(at))
     else => Token.close
-  })
+  }))
+}
 
-  expect_as_modeled(balanced(tokens), setup)
+test "a long document is rewritten as in the model" (seed: u32, setup: Setup) {
+  expect_as_modeled(long_document(seed), setup)
+}
+
+// Arbitrary events seldom get far before a stray close, so these two damage a long document.
+test "a long document that's cut short is rewritten as in the model" (seed: u32, setup: Setup) {
+  document = long_document(seed)
+  expect_as_modeled(document[..Sim.below(document.size)], setup)
+}
+
+test "a long document with an extra close is rewritten as in the model" (seed: u32, setup: Setup) {
+  var document = long_document(seed)
+  document.insert(Sim.below(document.size + 1), :close)
+  expect_as_modeled(document, setup)
 }
 
 data Outcome { output: List<TextEvent>, error: TextError? }
@@ -119,14 +130,17 @@ fn outcome_of(chunks: [List<TextEvent>], setup: Setup) -> Outcome {
     rewriter.push_all(chunk, edit output) catch _ {}
   }
 
-  rewriter.finish() catch error { return Outcome { output, error } }
-  Outcome { output, error: none }
+  Outcome { output, error: error_of(() => rewriter.finish()) }
 }
 
 test "chunks don't change the output or the error" (pieces: List<List<Token>>, setup: Setup) {
   chunks = pieces.map(piece => piece.map(token => token.event()))
   whole = chunks.flat_map(chunk => chunk)
   expect outcome_of(chunks, setup) == outcome_of([whole], setup)
+
+  Expected { output, failure } = model.expected(whole, setup)
+  expect outcome_of(chunks, setup)
+    == Outcome { output: output.map(timed => timed.event), error: failure?.error }
 }
 
 test "a document is refused just if it's unbalanced or a branch doesn't fit" (
@@ -134,6 +148,7 @@ test "a document is refused just if it's unbalanced or a branch doesn't fit" (
   setup: Setup,
 ) {
   input = tokens.map(token => token.event())
-  is_acceptable = input == balanced(tokens) and model.overflow(input, setup) is none
+  overflows = model.expected(input, setup).failure?.error is some(:too_large(_))
+  is_acceptable = input == balanced(tokens) and not overflows
   expect (outcome_of([input], setup).error is none) == is_acceptable
 }

@@ -1,15 +1,19 @@
 // A slow model, written from SPEC.md. It holds the whole tree, and uses none of the package's code.
-import treestream { Action }
-import ./notation { TextEvent }
+import treestream { Action, Step, TooLarge }
+import ./notation { TextError, TextEvent }
 
-// `start` and `end` are the indexes of the node's first and last events.
+// `start` and `end` are the indexes of the node's first and last events. A container that never
+// closes ends past the end of the input, so what has to wait for its close never comes out.
 data Tree { name: Text, value: Text?, children: List<Tree>, start: Int, end: Int }
 
 // An output event, and the index of the input event that makes it certain.
 pub data Timed { event: TextEvent, time: Int }
 
-// A branch that's too large, and the index of its first event that doesn't fit.
-pub data Overflow { path: Text, time: Int }
+// An error, and the index of the first event that's refused. If the input is cut short, that's its
+// size, which stands for the call of `finish`.
+pub data Failure { error: TextError, time: Int }
+
+pub data Expected { output: List<Timed>, failure: Failure? }
 
 // The seed picks a rule.
 pub data Setup { seed: Int, buffer_limit: Limit, omit_empty: Bool }
@@ -34,29 +38,50 @@ pub fn choose_action(seed: Int, facts: Str) -> Action<Text> {
   }
 }
 
-// Returns the output for a balanced input, as if the buffer had no limit.
-pub fn expected(input: [TextEvent], setup: Setup) -> List<Timed> {
-  rewrite_all(trees_from(input, 0), "", setup)
+// Returns what should come of any input, whether or not it's balanced.
+pub fn expected(input: [TextEvent], setup: Setup) -> Expected {
+  trees = trees_from(input, 0)
+  failure = overflow_among(trees, [], input, setup) else imbalance(trees, input)
+  end = failure?.time else input.size
+  Expected { output: rewrite_all(trees, "", setup).filter(timed => timed.time < end), failure }
 }
 
-// Returns the first branch that a rule has to see whole, and that doesn't fit.
-pub fn overflow(input: [TextEvent], setup: Setup) -> Overflow? {
-  overflow_among(trees_from(input, 0), "", setup)
-}
-
-fn overflow_among(siblings: [Tree], parent_path: Str, setup: Setup) -> Overflow? {
-  for position, tree in siblings {
-    path = "{parent_path}/{tree.name}[{position}]"
-    verdict = decide(tree, path, setup)
-    if verdict.saw_branch and tree.end - tree.start - 1 > setup.buffer_limit {
-      return Overflow { path, time: tree.start + 1 + setup.buffer_limit }
-    }
-
-    if verdict.action is :drop { continue }
-    if overflow_among(tree.children, path, setup) is some(found) { return found }
+// The trees stop short of a stray close, and run one event past the input for each missing close.
+fn imbalance(trees: [Tree], input: [TextEvent]) -> Failure? {
+  end = (trees.last()?.end else -1) + 1
+  if end < input.size { return Failure { error: :stray_close, time: end } }
+  if end > input.size {
+    return Failure { error: :unclosed(end - input.size), time: input.size }
   }
 
   none
+}
+
+// Finds the first branch that a rule has to see whole, and that doesn't fit.
+fn overflow_among(
+  siblings: [Tree],
+  ancestors: List<Step<Text>>,
+  input: [TextEvent],
+  setup: Setup,
+) -> Failure? {
+  for position, tree in siblings {
+    path = ancestors + [Step { name: tree.name, position }]
+    verdict = decide(tree, path.map(step => "/{step.name}[{step.position}]").join(""), setup)
+    if verdict.saw_branch and first_misfit(tree, input, setup) is some(time) {
+      return Failure { error: :too_large(TooLarge { path, limit: setup.buffer_limit }), time }
+    }
+
+    if verdict.action is :drop { continue }
+    if overflow_among(tree.children, path, input, setup) is some(found) { return found }
+  }
+
+  none
+}
+
+// Returns the index of the event that takes a tree's contents past the limit.
+fn first_misfit(tree: Tree, input: [TextEvent], setup: Setup) -> Int? {
+  time = tree.start + 1 + setup.buffer_limit
+  if time < min(tree.end, input.size) { time } else { none }
 }
 
 // Reads siblings from `start` up to their parent's close.
