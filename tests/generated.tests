@@ -2,7 +2,7 @@
 import random
 import sim
 import treestream { Action, FirstChildDecision, Rewriter }
-import ./model { Expected, Setup, choose, choose_action }
+import ./model { Expected, Setup, choose, choose_action, choose_weight }
 import ./notation { TextBranch, TextDecision, TextError, TextEvent, TextNode }
 
 type Tag = a | b | c
@@ -63,7 +63,12 @@ fn describe(branch: TextBranch) -> Text {
 }
 
 fn rewriter_for(setup: Setup) -> Rewriter<Text, Text> {
-  Rewriter.new(arbitrary_rule(_, setup.seed), setup.buffer_limit, setup.omit_empty)
+  Setup { seed, buffer_limit, omit_empty, is_weighed } = setup
+  if not is_weighed {
+    return Rewriter.new(arbitrary_rule(_, seed), buffer_limit, omit_empty)
+  }
+
+  Rewriter.new(arbitrary_rule(_, seed), buffer_limit, omit_empty, choose_weight(_, seed))
 }
 
 // Checks what comes out, and also which call it comes out of. It goes on pushing after a failure.

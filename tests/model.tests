@@ -15,8 +15,8 @@ pub data Failure { error: TextError, time: Int }
 
 pub data Expected { output: List<Timed>, failure: Failure? }
 
-// The seed picks a rule.
-pub data Setup { seed: Int, buffer_limit: Limit, omit_empty: Bool }
+// The seed picks a rule, and the weights if there are any.
+pub data Setup { seed: Int, buffer_limit: Limit, omit_empty: Bool, is_weighed: Bool }
 
 pub type Limit = Int where 0 <= it <= 200
 
@@ -37,6 +37,9 @@ pub fn choose_action(seed: Int, facts: Str) -> Action<Text> {
     else => :keep
   }
 }
+
+// Stands for an arbitrary `weigh`. An event of any kind may weigh nothing, or more than 1.
+pub fn choose_weight(event: TextEvent, seed: Int) -> Size { choose(seed, "{event} weight", 7) }
 
 // Returns what should come of any input, whether or not it's balanced.
 pub fn expected(input: [TextEvent], setup: Setup) -> Expected {
@@ -80,8 +83,13 @@ fn overflow_among(
 
 // Returns the index of the event that takes a tree's contents past the limit.
 fn first_misfit(tree: Tree, input: [TextEvent], setup: Setup) -> Int? {
-  time = tree.start + 1 + setup.buffer_limit
-  if time < min(tree.end, input.size) { time } else { none }
+  var total = 0
+  for time in tree.start + 1..min(tree.end, input.size) {
+    total += if setup.is_weighed { choose_weight(input[time], setup.seed) } else { 1 }
+    if total > setup.buffer_limit { return time }
+  }
+
+  none
 }
 
 // Reads siblings from `start` up to their parent's close.

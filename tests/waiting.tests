@@ -98,6 +98,23 @@ test "the limit can be on bytes, and starts again for each branch" {
   expect feed(edit rewriter, "x( a=12 b=345") fails :too_large(_)
 }
 
+fn markup_bytes(event: TextEvent) -> Size { show([event]).size + 1 }
+
+fn fits_in_bytes(text: Str, buffer_limit: Size) -> Bool {
+  var rewriter = Rewriter<Text, Text>.new(x_by_branch, buffer_limit, weigh: markup_bytes)
+  _ = feed(edit rewriter, text) catch :too_large(_) { return false }
+  true
+}
+
+// An open and a close count for all that they weigh, unless they're the branch's own.
+test fits_in_bytes {
+  "x( long_name( ) )", 13 => true
+  "x( long_name( ) )", 12 => false
+  "x( long_name(", 11     => true
+  "x( long_name(", 10     => false
+  "x( )", 0               => true
+}
+
 fn heaviest(_event: TextEvent) -> Size { 1 << 56 }
 
 test "the largest weights don't overflow" {
