@@ -1,0 +1,93 @@
+// Measures that memory doesn't grow with the length of a document, whatever happens to its nodes.
+// It's apart from large.stet, whose deep and wide branches would hide a leak under their peak.
+import treestream { Action, Branch, Decision, Event, FirstChildDecision, Node, Rewriter }
+import unix { Process }
+
+// Holding on to one number or name in each round would use several times the allowance.
+const rounds = 1_000_000
+const allowed_growth = 1 << 20
+
+type TextEvent = Event<Text, Text>
+
+// A node's name says what happens to it.
+fn rule(node: Node<Text, Text>) -> Decision<Text, Text> {
+  match node.name {
+    "peek" => :after_first_child(as_first_child)
+    "whole" => :after_branch(as_contents)
+    else => :now(action_named(node.name))
+  }
+}
+
+fn as_first_child(
+  _node: Node<Text, Text>,
+  child: Node<Text, Text>?,
+) -> FirstChildDecision<Text, Text> {
+  if child?.name == "whole" { :after_branch(as_contents) } else { :now(:keep) }
+}
+
+fn as_contents(_node: Node<Text, Text>, branch: Branch<Text, Text>) -> Action<Text> {
+  if branch.child("drop") is none { :wrap("wrapper") } else { :drop }
+}
+
+fn action_named(name: Str) -> Action<Text> {
+  match name {
+    "rename" => :rename("renamed")
+    "drop" => :drop
+    "unwrap" => :unwrap
+    "wrap" => :wrap("wrapper")
+    else => :keep
+  }
+}
+
+// Has each action and each wait, on a leaf, on an empty container and on a full one.
+fn one_round() -> List<TextEvent> {
+  var events = List<TextEvent>()
+  for name in ["keep", "rename", "drop", "unwrap", "wrap", "peek", "whole"] {
+    events.append([:open(name), :close, :open(name), :leaf(name, "value"), :close])
+  }
+
+  events + [:open("peek"), :open("whole"), :leaf("drop", "value"), :close, :close]
+}
+
+fn peak_memory() -> Int {
+  :ok(_, _, peak) = Process.resource_usage() else panic("the peak memory can't be read")
+  peak
+}
+
+// Repeats a round inside a container that stays open, and measures after the first thousand.
+fn measure(root: Str, omit_empty: Bool) {
+  var rewriter = Rewriter<Text, Text>.new(rule, buffer_limit: 3, omit_empty)
+  var out = List<TextEvent>(), warm_peak = 0
+  round = one_round()
+  rewriter.push(:open(root), edit out)
+  for done in 0..rounds {
+    if done == 1000 { warm_peak = peak_memory() }
+    rewriter.push_all(round, edit out)
+    out.clear()
+  }
+
+  growth = peak_memory() - warm_peak
+  rewriter.push(:close, edit out)
+  rewriter.finish()
+  if growth > allowed_growth {
+    panic("inside {root}, with omit_empty {omit_empty}, memory grew by {growth} bytes")
+  }
+}
+
+// A process can inherit a peak from the one that started it, and a leak could hide below that.
+fn check_that_growth_shows() {
+  before = peak_memory()
+  ballast = List.filled(8 * allowed_growth, u8(1))
+  growth = peak_memory() - before
+
+  // The ballast is read, so that the optimizer can't leave it out.
+  Console.print("{ballast.count(byte => byte == 1)} bytes of ballast raised the peak by {growth}")
+  if growth <= allowed_growth { panic("the peak memory doesn't show growth") }
+}
+
+fn main() {
+  measure("keep", omit_empty: false)
+  measure("keep", omit_empty: true)
+  measure("drop", omit_empty: false)
+  check_that_growth_shows()
+}
