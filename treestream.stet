@@ -5,6 +5,7 @@ pub module
 import ./src/balance { depth_change, has_no_stray_close, net_opens }
 import ./src/branch { Buffer }
 import ./src/events
+import ./src/limit { Limit }
 import ./src/rules
 import ./src/walker { Walker }
 
@@ -44,8 +45,7 @@ Error<Name: Owned + Shown> is Shown {
 // Rewrites one stream. Once a push has failed, every later call fails in the same way.
 pub type Rewriter<Name: Owned + Copy, Value: Owned> {
   walker: Walker<Name, Value>,
-  buffer_limit: Size,
-  weigh: fn(Event<Name, Value>) -> Size,
+  limit: Limit<Name, Value>,
   buffer: Buffer<Name, Value>,
   internal readonly failure: Error<Name>? = none,
 }
@@ -54,7 +54,7 @@ pub type Rewriter<Name: Owned + Copy, Value: Owned> {
 
   // Events are buffered only while a rule waits for their branch, and never past the limit.
   claim @walker.needs_branch() or @buffer.events.is_empty()
-  claim @buffer.weight <= @buffer_limit
+  claim @buffer.weight == @limit.weight_of(@buffer.events) <= @limit.most
 
 // If a rule waits for a whole branch, the events between its open and its close may weigh up to
 // `buffer_limit`. Each weighs 1, unless `weigh` measures something else, such as its bytes.
@@ -68,7 +68,8 @@ pub fn Rewriter.new(
 ) -> Rewriter<Name, Value> {
   claim result.failure is none and result.depth() == 0 and result.is_in_step([], 0)
 
-  Rewriter { walker: Walker.new(rule, omit_empty), buffer_limit, weigh, buffer: Buffer.new() }
+  limit = Limit { most: buffer_limit, weigh }
+  Rewriter { walker: Walker.new(rule, omit_empty), limit, buffer: Buffer.new() }
 }
 
 fn count_as_one<Name: Owned, Value: Owned>(_event: Event<Name, Value>) -> Size { 1 }
@@ -90,7 +91,7 @@ pub fn Rewriter.push(edit self, take event: Event<Name, Value>, edit out: List<E
   claim if old @failure is none and @failure is some(:too_large(refusal)) {
     @walker.needs_branch()
       and identical(refusal.path, @walker.path)
-      and old @buffer.weight + @weigh(old event) > @buffer_limit
+      and @limit.weight_of(old @buffer.events + [old event]) > @limit.most
   }
 
   claim if succeeds { @depth() == (old self).depth() + depth_change(old event) }
@@ -155,9 +156,9 @@ internal fn Rewriter.depth(self) -> Int { @walker.depth() + @buffer.depth() }
 fn Rewriter.hold(edit self, take event: Event<Name, Value>) fails Error<Name> {
   proved require @walker.needs_branch() and (event is not :close or @buffer.depth() > 0)
 
-  weight = @weigh(event)
-  if @buffer.weight + weight > @buffer_limit {
-    fail @stop(:too_large(TooLarge { path: @walker.path, limit: @buffer_limit }))
+  weight = @limit.weigh(event)
+  if @buffer.weight + weight > @limit.most {
+    fail @stop(:too_large(TooLarge { path: @walker.path, limit: @limit.most }))
   }
 
   @buffer.push(event, weight)
