@@ -51,6 +51,7 @@ pub type Rewriter<Name: Owned + Copy, Value: Owned> {
 }
   claim @walker.is_sound()
   claim has_no_stray_close(@buffer.events, 0) and @buffer.depth() == net_opens(@buffer.events)
+  claim @buffer.is_indexed()
 
   // Events are buffered only while a rule waits for their branch, and never past the limit.
   claim @walker.needs_branch() or @buffer.events.is_empty()

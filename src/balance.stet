@@ -40,3 +40,26 @@ pub proof fn joined<Name: Owned, Value: Owned>(
 
   if not second.is_empty() { joined(first, second[..second.size - 1]) }
 }
+
+// Given the events that follow an open, returns the index of its close, if that has come yet.
+pub spec fn matching_close<Name: Owned, Value: Owned>(following: [Event<Name, Value>]) -> Int? {
+  claim (result is none) == has_no_stray_close(following, 0)
+  claim if result is some(at) {
+    0 <= at < following.size and following[at] is :close and is_balanced(following[..at])
+  }
+
+  if following.is_empty() { return none }
+  last = following.size - 1
+  if matching_close(following[..last]) is some(at) { return at }
+  if net_opens(following) < 0 { last } else { none }
+}
+
+// A close that has come isn't changed by what comes after it.
+pub proof fn match_is_final<Name: Owned, Value: Owned>(
+  first: [Event<Name, Value>],
+  second: [Event<Name, Value>],
+) {
+  claim if matching_close(first) is some(at) { matching_close(first + second) == at }
+
+  if not second.is_empty() { match_is_final(first, second[..second.size - 1]) }
+}

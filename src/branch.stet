@@ -2,6 +2,9 @@
 //
 // The events stay in one flat list, with the size of each container beside them. So a container at
 // any depth can be viewed or skipped in constant time, and nothing here is recursive.
+part proofs/branch
+
+import ./balance { has_no_stray_close, is_balanced, matching_close, net_opens }
 import ./events { Event }
 
 // A complete node, as it is in the input.
@@ -18,8 +21,9 @@ pub type Children<Name: Owned, Value: Owned> { events: [Event<Name, Value>], inn
 pub type Buffer<Name: Owned, Value: Owned> {
   pub readonly events: List<Event<Name, Value>> = [],
   pub readonly weight: Size = 0,
-  inner_sizes: List<Size> = [],  // For an open that has closed, the number of events in between.
-  unclosed: List<Size> = [],     // The indexes of the other opens.
+  // For an open that has closed, the number of events in between.
+  pub readonly inner_sizes: List<Size> = [],
+  unclosed: List<Size> = [],  // The indexes of the other opens.
 }
 
 pub fn leaf<Name: Owned, Value: Owned>(name: Name, value: Value) -> Branch<Name, Value> {
@@ -49,7 +53,9 @@ pub fn Branch.inner_events(self) -> [Event<Name, Value>] { @contents.events }
 pub Children<Name: Owned, Value: Owned> is Iterator {
   fn next(edit self) -> Branch<Name, Value>? {
     claim if result is not none { @events.size < old @events.size }
+    claim if (old self).is_whole() { (old self).splits_into(result, self) }
 
+    proof if @is_whole() and not @events.is_empty() { after_first_child(@events, @inner_sizes) }
     (child, span) = match try @events.first() {
       :leaf(name, value) => (leaf(name, value), 1)
       :open(name) => (container(name, @inside(0)), @inner_sizes[0] + 2)
@@ -72,11 +78,14 @@ pub fn Buffer.new() -> Buffer<Name, Value> { Buffer {} }
 pub fn Buffer.depth(self) -> Size { @unclosed.size }
 
 pub fn Buffer.push(edit self, take event: Event<Name, Value>, weight: Size) {
+  claim if (old self).is_indexed() { @is_indexed() }
+
   match event {
     :open(_) => @unclosed.push(@events.size)
     :leaf(_, _) => {}
     :close => {
       open = @unclosed.pop() else panic("the buffered container's own close isn't buffered")
+      proof close_sizes_one_open(@events, open)
       @inner_sizes[open] = @events.size - open - 1
     }
   }
@@ -88,6 +97,8 @@ pub fn Buffer.push(edit self, take event: Event<Name, Value>, weight: Size) {
 
 // Returns the buffered container's children, once they've all closed.
 pub fn Buffer.contents(self) -> Children<Name, Value> {
+  claim if @is_indexed() { identical(result, children_of(@events)) }
+
   Children { events: @events, inner_sizes: @inner_sizes }
 }
 
@@ -97,4 +108,69 @@ pub fn Buffer.contents_of(self, open: Size) -> Children<Name, Value> { @contents
 // Moves an event out. The later ones, and the sizes of all containers, can still be read.
 pub fn Buffer.take_event(edit self, at: Size) -> Event<Name, Value> {
   replace(edit @events[at], :close)
+}
+
+// The claims are written in terms of these definitions, which are never compiled.
+
+// What `inner_sizes` should hold for the event at this index.
+spec fn inner_size<Name: Owned, Value: Owned>(events: [Event<Name, Value>], at: Int) -> Int {
+  require 0 <= at < events.size
+
+  if events[at] is :open(_) { matching_close(events[at + 1..]) else 0 } else { 0 }
+}
+
+// The children that these events make up.
+pub spec fn children_of<Name: Owned, Value: Owned>(
+  events: [Event<Name, Value>],
+) -> Children<Name, Value> {
+  Children {
+    events,
+    inner_sizes: range_list(0, events.size).map(at => Size(inner_size(events, at))),
+  }
+}
+
+// Whether these are complete nodes, with the right sizes.
+spec fn Children.is_whole(self) -> Bool {
+  is_balanced(@events) and has_right_sizes(@events, @inner_sizes)
+}
+
+// Whether `first` is the first of these nodes, and `rest` is all the others.
+spec fn Children.splits_into(
+  self,
+  first: Branch<Name, Value>?,
+  rest: Children<Name, Value>,
+) -> Bool {
+  child = first else return @events.is_empty()
+  child.contents.is_whole() and rest.is_whole() and identical(@events, child.events() + rest.events)
+}
+
+spec fn Branch.events(self) -> [Event<Name, Value>] {
+  if @value is some(value) { return [:leaf(@name, value)] + @contents.events }
+  [:open(@name)] + @contents.events + [:close]
+}
+
+pub spec fn has_right_sizes<Name: Owned, Value: Owned>(
+  events: [Event<Name, Value>],
+  inner_sizes: [Size],
+) -> Bool {
+  inner_sizes.size == events.size
+    and every at in 0..events.size { inner_sizes[at] == inner_size(events, at) }
+}
+
+// Whether the event at this index is an open that's still unclosed, with `inside` others after it.
+spec fn is_unclosed<Name: Owned, Value: Owned>(
+  events: [Event<Name, Value>],
+  at: Int,
+  inside: Int,
+) -> Bool {
+  0 <= at < events.size
+    and events[at] is :open(_)
+    and has_no_stray_close(events[at + 1..], 0)
+    and net_opens(events[at + 1..]) == inside
+}
+
+// The buffer's indexes agree with its events.
+pub spec fn Buffer.is_indexed(self) -> Bool {
+  has_right_sizes(@events, @inner_sizes)
+    and every level, at in @unclosed { is_unclosed(@events, at, @unclosed.size - 1 - level) }
 }

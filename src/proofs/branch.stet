@@ -1,0 +1,87 @@
+// Why the sizes beside a buffer's events are right.
+part of branch
+
+// A close settles the size of the innermost unclosed container, and of no other.
+proof fn close_sizes_one_open<Name: Owned, Value: Owned>(events: [Event<Name, Value>], open: Int) {
+  claim if is_unclosed(events, open, 0) {
+    every at in 0..events.size {
+      inner_size(events + [:close], at)
+        == if at == open { events.size - open - 1 } else { inner_size(events, at) }
+    }
+  }
+
+  if is_unclosed(events, open, 0) {
+    prove every at in 0..events.size {
+      inner_size(events + [:close], at)
+        == if at == open { events.size - open - 1 } else { inner_size(events, at) }
+    } by {
+      prove (events + [:close])[at + 1..] == events[at + 1..] + [:close]
+      if at < open { balance.joined(events[at + 1..open], events[open..]) }
+      if at > open { balance.joined(events[open + 1..at], events[at..]) }
+    }
+  }
+}
+
+// A container's sizes are the same whether it's buffered alone or inside another.
+pub proof fn inner_branch<Name: Owned, Value: Owned>(
+  events: [Event<Name, Value>],
+  inner_sizes: [Size],
+  open: Int,
+) {
+  require has_right_sizes(events, inner_sizes) and is_balanced(events)
+  require 0 <= open < events.size and events[open] is :open(_)
+
+  spec end = open + 1 + inner_sizes[open]
+
+  claim matching_close(events[open + 1..]) == inner_sizes[open]
+  claim has_right_sizes(events[open + 1..end], inner_sizes[open + 1..end])
+
+  every_open_closes(events, open)
+  inner = events[open + 1..end]
+  prove is_balanced(inner)
+  prove every at in 0..inner.size {
+    inner_size(inner, at) == inner_size(events, open + 1 + at)
+  } by {
+    if inner[at] is :open(_) {
+      every_open_closes(inner, at)
+      balance.match_is_final(inner[at + 1..], events[end..])
+      prove inner[at + 1..] + events[end..] == events[open + at + 2..]
+    }
+  }
+}
+
+proof fn every_open_closes<Name: Owned, Value: Owned>(events: [Event<Name, Value>], open: Int) {
+  require is_balanced(events) and 0 <= open < events.size and events[open] is :open(_)
+
+  claim matching_close(events[open + 1..]) is not none
+
+  balance.joined(events[..open + 1], events[open + 1..])
+}
+
+// The siblings that follow the first are whole too.
+proof fn after_first_child<Name: Owned, Value: Owned>(
+  events: [Event<Name, Value>],
+  inner_sizes: [Size],
+) {
+  require has_right_sizes(events, inner_sizes) and is_balanced(events) and not events.is_empty()
+
+  spec span = if events[0] is :open(_) { inner_sizes[0] + 2 } else { 1 }
+
+  claim events[0] is not :close and span <= events.size
+  claim is_balanced(events[span..]) and has_right_sizes(events[span..], inner_sizes[span..])
+  claim if events[0] is :open(_) {
+    events[span - 1] is :close
+      and is_balanced(events[1..span - 1])
+      and has_right_sizes(events[1..span - 1], inner_sizes[1..span - 1])
+  }
+
+  prove net_opens(events[..1]) >= 0
+  if events[0] is :open(_) { inner_branch(events, inner_sizes, 0) }
+  prove net_opens(events[..span]) == 0
+  balance.joined(events[..span], events[span..])
+  prove every at in 0..events.size - span {
+    inner_size(events[span..], at) == inner_size(events, span + at)
+  } by {
+    prove events[span..][at + 1..] == events[span + at + 1..]
+  }
+}
