@@ -6,6 +6,7 @@ import ./src/balance { depth_change, has_no_stray_close, net_opens }
 import ./src/branch { Buffer }
 import ./src/events
 import ./src/limit { Limit }
+import ./src/meaning { Progress, Refusal }
 import ./src/rules
 import ./src/walker { Walker }
 
@@ -79,6 +80,12 @@ fn count_as_one<Name: Owned, Value: Owned>(_event: Event<Name, Value>) -> Size {
 // may empty `out` between calls.
 pub fn Rewriter.push(edit self, take event: Event<Name, Value>, edit out: List<Event<Name, Value>>)
     fails Error<Name> {
+  claim if (old self).is_running() {
+    @has_reached((old self).progress(old out).given([event]), out)
+  }
+
+  claim if old @failure is not none { identical(self, old self) and identical(out, old out) }
+  claim identical(@limit, old @limit)
   claim fails == (@failure is not none)
   claim if old @failure is none {
     if old event is :close and (old self).depth() == 0 {
@@ -102,10 +109,27 @@ pub fn Rewriter.push(edit self, take event: Event<Name, Value>, edit out: List<E
 
   if @failure is some(failure) { fail failure }
   if event is :close and @depth() == 0 { fail @stop(:stray_close) }
+  spec arrived = @buffer.events + [event]
+  spec goal = @progress(out).given([event])
+  proof meaning.queued_first(@walker.progress(out), @buffer.events, [event])
   @walker.preview(event, edit out)
+  prove if (old self).is_running() {
+    @walker.waits_as_told(arrived[0]) and identical(@walker.progress(out).given(arrived), goal)
+  }
+
   if @walker.needs_branch() {
     completes_branch = event is :close and @buffer.depth() == 0
-    if not completes_branch { return @hold(event) }
+    if not completes_branch {
+      prove has_no_stray_close(arrived, 0)
+      proof @walker.still_waits(out, arrived)
+      prove if (old self).is_running() {
+        identical(goal, @walker.progress(out).queued(arrived))
+          and identical(goal.unread[1..], arrived)
+      }
+
+      return @hold(event)
+    }
+
     @walker.replay(replace(edit @buffer, Buffer.new()), edit out)
   }
 
@@ -180,3 +204,28 @@ internal spec fn Rewriter.is_in_step(self, out: [Event<Name, Value>], start: Int
 
 // The number of names that are held outside the buffer.
 internal spec fn Rewriter.names_held(self) -> Int { @walker.names_held() }
+
+// How far the stream has got, if the output so far is `out`.
+internal spec fn Rewriter.progress(self, out: [Event<Name, Value>]) -> Progress<Name, Value> {
+  @walker.progress(out).queued(@buffer.events)
+}
+
+// No push has failed, and any wait is the one that the rule asked for.
+internal spec fn Rewriter.is_running(self) -> Bool {
+  @failure is none and @walker.waits_as_told(@buffer.events.first())
+}
+
+// The rewriter has written just what it should have by this point, and failed just if it should.
+internal spec fn Rewriter.has_reached(
+  self,
+  progress: Progress<Name, Value>,
+  out: [Event<Name, Value>],
+) -> Bool {
+  identical(out, progress.output.written) and match progress.refusal(@limit) {
+    none => @is_running() and identical(@progress(out), progress)
+    some(:stray_close) => @failure is some(:stray_close)
+    some(:too_large(path)) => @failure is some(:too_large(error))
+      and identical(error.path, path)
+      and error.limit == @limit.most
+  }
+}

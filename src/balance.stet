@@ -63,3 +63,9 @@ pub proof fn match_is_final<Name: Owned, Value: Owned>(
 
   if not second.is_empty() { match_is_final(first, second[..second.size - 1]) }
 }
+
+pub proof fn closes_after<Name: Owned, Value: Owned>(inner: [Event<Name, Value>]) {
+  require is_balanced(inner)
+
+  claim matching_close(inner + [:close]) == inner.size
+}

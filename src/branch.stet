@@ -129,6 +129,13 @@ pub spec fn children_of<Name: Owned, Value: Owned>(
   }
 }
 
+// Whether these are the children of a container whose open is followed by these events.
+pub spec fn Children.is_start_of(self, following: [Event<Name, Value>]) -> Bool {
+  matching_close(following) == @events.size
+    and identical(@events, following[..@events.size])
+    and has_right_sizes(@events, @inner_sizes)
+}
+
 // Whether these are complete nodes, with the right sizes.
 spec fn Children.is_whole(self) -> Bool {
   is_balanced(@events) and has_right_sizes(@events, @inner_sizes)

@@ -1,8 +1,9 @@
 // Writes the output, and can leave out the containers that end up empty.
 import ./balance { has_no_stray_close, net_opens }
 import ./events { Event }
+import ./meaning { Output, opens }
 
-pub type Emitter<Name: Owned, Value: Owned> {
+pub type Emitter<Name: Owned + Copy, Value: Owned> {
   omit_empty: Bool,
 
   // The innermost open containers, if no leaf has come inside them yet. The first leaf releases
@@ -13,6 +14,7 @@ pub type Emitter<Name: Owned, Value: Owned> {
 pub fn Emitter.new(omit_empty: Bool) -> Emitter<Name, Value> { Emitter { omit_empty } }
 
 pub fn Emitter.open(edit self, take name: Name, edit out: List<Event<Name, Value>>) {
+  claim identical(@output(out), (old self).output(old out).open(name))
   claim @net_opens(out) == (old self).net_opens(old out) + 1
   claim every start: Int {
     if has_no_stray_close(old out, start) { has_no_stray_close(out, start) }
@@ -27,6 +29,7 @@ pub fn Emitter.leaf(
   take value: Value,
   edit out: List<Event<Name, Value>>,
 ) {
+  claim identical(@output(out), (old self).output(old out).leaf(name, value))
   claim @net_opens(out) == (old self).net_opens(old out)
   claim every start: Int {
     if has_no_stray_close(old out, start) { has_no_stray_close(out, start) }
@@ -34,6 +37,7 @@ pub fn Emitter.leaf(
 
   for released, container in take @withheld.take() {
     invariant net_opens(out) == net_opens(old out) + released
+    invariant identical(out, old out + opens<Name, Value>((old @withheld)[..released]))
 
     out.push(:open(container))
   }
@@ -42,6 +46,7 @@ pub fn Emitter.leaf(
 }
 
 pub fn Emitter.close(edit self, edit out: List<Event<Name, Value>>) {
+  claim identical(@output(out), (old self).output(old out).close())
   claim @net_opens(out) == (old self).net_opens(old out) - 1
   claim every start: Int {
     if has_no_stray_close(old out, start) and start + @net_opens(out) >= 0 {
@@ -55,4 +60,8 @@ pub fn Emitter.close(edit self, edit out: List<Event<Name, Value>>) {
 // What `out` would leave open, if nothing were withheld.
 pub spec fn Emitter.net_opens(self, out: [Event<Name, Value>]) -> Int {
   net_opens(out) + @withheld.size
+}
+
+pub spec fn Emitter.output(self, out: [Event<Name, Value>]) -> Output<Name, Value> {
+  Output { omit_empty: @omit_empty, written: out, withheld: @withheld }
 }

@@ -3,6 +3,7 @@ import ./balance { depth_change, has_no_stray_close, is_balanced, net_opens }
 import ./branch { Buffer, Children }
 import ./emitter { Emitter }
 import ./events { Event, Step }
+import ./meaning { Place, Progress }
 import ./rules { Action, BranchRule, FirstChildRule, Node, Rule }
 
 pub type Walker<Name: Owned + Copy, Value: Owned> {
@@ -40,7 +41,12 @@ pub fn Walker.preview(edit self, event: Event<Name, Value>, edit out: List<Event
 
   claim @is_sound() and @depth() == (old self).depth()
   claim @is_decided() or @needs_branch()
-  claim if (old self).needs_branch() { @needs_branch() }
+  claim if (old self).needs_branch() { identical(self, old self) and identical(out, old out) }
+  claim if (old self).waits_as_told(none) {
+    @waits_as_told(event)
+      and identical(@progress(out).given([event]), (old self).progress(old out).given([event]))
+  }
+
   claim every start: Int {
     if (old self).is_in_step(old out, start) { @is_in_step(out, start) }
   }
@@ -68,34 +74,78 @@ pub fn Walker.replay(
   take buffer: Buffer<Name, Value>,
   edit out: List<Event<Name, Value>>,
 ) {
-  proved require @is_sound() and is_balanced(buffer.events)
+  proved require @is_sound() and is_balanced(buffer.events) and buffer.is_indexed()
+
+  // The branch's own close has arrived, but isn't in the buffer.
+  spec buffered = (old buffer).events
+  spec arrived = buffered + [:close]
+  spec was_as_told = (old self).waits_as_told(arrived[0])
+  spec goal = (old self).progress(old out).given(arrived)
+
+  claim if was_as_told { identical(@progress(out).given([:close]), goal) }
+  claim @is_sound() and @is_decided() and @depth() == (old self).depth()
+  claim every start: Int {
+    if (old self).is_in_step(old out, start) { @is_in_step(out, start) }
+  }
+
+  proof balance.closes_after(buffered)
+  @decide_branch(buffer.contents(), proof_only(arrived), edit out)
+  for at in 0..buffer.events.size {
+    invariant @is_sound() and @depth() == (old self).depth() + net_opens(buffered[..at])
+    invariant @is_decided() or (at > 0 and buffered[at - 1] is :open(_))
+    invariant buffer.events.size == buffered.size and identical(buffer.events[at..], buffered[at..])
+    invariant buffer.inner_sizes == (old buffer).inner_sizes
+    invariant @waits_as_told(none)
+    invariant if was_as_told { identical(@progress(out).given(arrived[at..]), goal) }
+    invariant every start: Int {
+      if (old self).is_in_step(old out, start) { @is_in_step(out, start) }
+    }
+
+    proof meaning.one_at_a_time(@progress(out), arrived, at)
+    @preview(buffer.events[at], edit out)
+    proof meaning.one_at_a_time(@progress(out), arrived, at)
+
+    // The event before this one opened the container that's waiting.
+    if @needs_branch() {
+      proof branch.inner_branch(buffered, buffer.inner_sizes, at - 1)
+      proof balance.match_is_final(buffered[at..], [:close])
+      prove identical(arrived[at..], buffered[at..] + [:close])
+      @decide_branch(buffer.contents_of(at - 1), proof_only(arrived[at..]), edit out)
+      proof meaning.one_at_a_time(@progress(out), arrived, at)
+    }
+
+    @consume(buffer.take_event(at), edit out)
+  }
+}
+
+// `following` is all the input that has arrived since the innermost container opened.
+fn Walker.decide_branch(
+  edit self,
+  contents: Children<Name, Value>,
+  following: ProofOnly<List<Event<Name, Value>>>,
+  edit out: List<Event<Name, Value>>,
+) {
+  proved require @is_sound() and contents.is_start_of(following)
+
+  claim if (old self).waits_as_told(following.first()) {
+    identical(@progress(out).given(following), (old self).progress(old out).given(following))
+  }
 
   claim @is_sound() and @is_decided() and @depth() == (old self).depth()
   claim every start: Int {
     if (old self).is_in_step(old out, start) { @is_in_step(out, start) }
   }
 
-  @decide_branch(buffer.contents(), edit out)
-  for at in 0..buffer.events.size {
-    invariant @is_sound() and @depth() == (old self).depth() + net_opens((old buffer).events[..at])
-    invariant @is_decided() or (at > 0 and (old buffer).events[at - 1] is :open(_))
-
-    @preview(buffer.events[at], edit out)
-
-    // The event before this one opened the container that's waiting.
-    if @needs_branch() { @decide_branch(buffer.contents_of(at - 1), edit out) }
-    @consume(buffer.take_event(at), edit out)
-  }
-}
-
-fn Walker.decide_branch(
-  edit self,
-  contents: Children<Name, Value>,
-  edit out: List<Event<Name, Value>>,
-) {
   :awaiting_branch(decide) = @state else panic("a rule is waiting for this branch")
   node = @innermost()
-  @apply(decide(node, branch.container(node.name, contents)), edit out)
+  action = decide(node, branch.container(node.name, contents))
+  proof branch.sizes_are_unique(contents)
+  prove if @waits_as_told(following.first()) {
+    identical(@place().outside().container_action(node.name, following), action)
+  }
+
+  proof meaning.open_is_read(@progress(out), following)
+  @apply(action, edit out)
 }
 
 // Handles the event that was just previewed, unless it has to be buffered. A close needs an open
@@ -109,6 +159,8 @@ pub fn Walker.consume(
 
   claim @is_sound() and @depth() == (old self).depth() + depth_change(old event)
   claim @is_decided() or old event is :open(_)
+  claim identical(@progress(out), (old self).progress(old out).given([event]))
+  claim @waits_as_told(none)
   claim every start: Int {
     if (old self).is_in_step(old out, start) { @is_in_step(out, start) }
   }
@@ -176,6 +228,7 @@ fn Walker.leave(edit self, edit out: List<Event<Name, Value>>) {
   owed = @closes_owed.pop() else panic("a container is decided before it closes")
   for closed in 0..owed {
     invariant @emitter.net_opens(out) == (old @emitter).net_opens(old out) - closed
+    invariant identical(@emitter.output(out), (old @emitter).output(old out).closes(closed))
     invariant every start: Int {
       if (old self).is_in_step(old out, start) { has_no_stray_close(out, start) }
     }
@@ -209,6 +262,8 @@ fn Walker.pass_leaf(
 
 // A leaf is complete as it arrives, so its rule never has to wait.
 fn Walker.decide_leaf(self, name: Name, value: Value) -> Action<Name> {
+  claim identical(@place().leaf_action(name, value), result)
+
   node = Node<Name, Value> { name, value, position: @next_position, ancestors: @path }
   match take @rule(node) {
     :now(action) => action
@@ -240,3 +295,46 @@ pub spec fn Walker.is_in_step(self, out: [Event<Name, Value>], start: Int) -> Bo
 }
 
 pub spec fn Walker.names_held(self) -> Int { @path.size + @emitter.withheld.size }
+
+// How far the stream has got. The open of a container that's undecided counts as unread.
+pub spec fn Walker.progress(self, out: [Event<Name, Value>]) -> Progress<Name, Value> {
+  done = Progress {
+    place: @place(),
+    output: @emitter.output(out),
+    closes_owed: @closes_owed,
+    dropped: if @state is :dropping(inner) { inner + 1 } else { 0 },
+  }
+
+  if @is_decided() { return done }
+  step = @path.last() else return done
+  Progress { ..done, place: @place().outside(), unread: [:open(step.name)] }
+}
+
+// If the walker is waiting, it's for what the rule asked, given the event after the open, if any.
+pub spec fn Walker.waits_as_told(self, next: Event<Name, Value>?) -> Bool {
+  step = @path.last() else return true
+  decision = @place().outside().decision(step.name, next)
+  match @state {
+    :ready | :dropping(_) => true
+    :awaiting_first_child(decide) =>
+      @next_position == 0 and decision is some(:after_first_child(told)) and identical(told, decide)
+    :awaiting_branch(decide) =>
+      @next_position == 0 and decision is some(:after_branch(told)) and identical(told, decide)
+  }
+}
+
+// Where the input's next node will be.
+spec fn Walker.place(self) -> Place<Name, Value> {
+  Place { rule: @rule, ancestors: @path, position: @next_position }
+}
+
+// Nothing more can be read until the branch that a rule is waiting for has closed.
+pub proof fn Walker.still_waits(self, out: [Event<Name, Value>], following: [Event<Name, Value>]) {
+  require @is_sound() and @needs_branch() and has_no_stray_close(following, 0)
+
+  claim if @waits_as_told(following.first()) {
+    identical(@progress(out).given(following), @progress(out).queued(following))
+  }
+
+  prove identical(@progress(out).queued(following).unread[1..], following)
+}

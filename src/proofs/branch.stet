@@ -85,3 +85,9 @@ proof fn after_first_child<Name: Owned, Value: Owned>(
     prove events[span..][at + 1..] == events[span + at + 1..]
   }
 }
+
+pub proof fn sizes_are_unique<Name: Owned, Value: Owned>(children: Children<Name, Value>) {
+  require has_right_sizes(children.events, children.inner_sizes)
+
+  claim identical(children, children_of(children.events))
+}

@@ -1,0 +1,252 @@
+// What a stream of events means, as a definition for claims to use. None of this is compiled.
+//
+// It has no buffer and remembers no waits. It takes the events in order, and looks ahead whenever a
+// rule wants to see more. It stops at a container whose rule wants more than has arrived.
+part proofs/meaning
+
+import ./balance { depth_change, matching_close }
+import ./branch { Branch, children_of }
+import ./events { Event, Step }
+import ./limit { Limit }
+import ./rules { Action, BranchRule, Decision, FirstChildDecision, FirstChildRule, Node, Rule }
+
+// How far a stream has got.
+pub spec data Progress<Name: Owned + Copy, Value: Owned> {
+  place: Place<Name, Value>,
+  output: Output<Name, Value>,
+  closes_owed: List<u8> = [],  // How many containers each ancestor opened in the output.
+  dropped: Int = 0,  // How many open containers are dropped, or inside one that is.
+  unread: List<Event<Name, Value>> = [],  // The first of these is at `place`.
+}
+
+// Where the stream gets to once these events have arrived too.
+pub spec fn Progress.given(self, events: [Event<Name, Value>]) -> Progress<Name, Value> {
+  @queued(events).settled()
+}
+
+pub spec fn Progress.queued(self, events: [Event<Name, Value>]) -> Progress<Name, Value> {
+  Progress { ..self, unread: @unread + events }
+}
+
+pub spec type Refusal<Name: Owned> = stray_close | too_large(List<Step<Name>>)
+
+// Why the stream can't go on: it stopped at a close, or at an open with too much after it.
+pub spec fn Progress.refusal(self, limit: Limit<Name, Value>) -> Refusal<Name>? {
+  match try @unread.first() {
+    :close => :stray_close
+    :open(name) if limit.weight_of(@unread[1..]) > limit.most =>
+      :too_large(@place.inside(name).ancestors)
+    else => none
+  }
+}
+
+// Reads as far as it can.
+pub spec fn Progress.settled(self) -> Progress<Name, Value> {
+  decreases @unread.size
+
+  if @step() is some(next) { next.settled() } else { self }
+}
+
+// Reads one event. It's none if there isn't one, or it's a stray close or an undecided open.
+pub spec fn Progress.step(self) -> Progress<Name, Value>? {
+  claim if result is some(next) { next.unread.size < @unread.size }
+
+  event = try @unread.first()
+  rest = Progress { ..self, unread: @unread[1..] }
+  if @dropped > 0 and @dropped + depth_change(event) > 0 {
+    return Progress { ..rest, dropped: @dropped + depth_change(event) }
+  }
+
+  match event {
+    :open(name) => rest.after_open(name, try @place.container_action(name, rest.unread))
+    :leaf(name, value) => rest.after_leaf(name, value, try @place.leaf_action(name, value))
+    :close => rest.after_close(try @closes_owed.last())
+  }
+}
+
+pub spec fn Progress.after_open(self, name: Name, action: Action<Name>) -> Progress<Name, Value> {
+  (output, opened) = match action {
+    :keep => (@output.open(name), u8(1))
+    :rename(new_name) => (@output.open(new_name), u8(1))
+    :drop | :unwrap => (@output, u8(0))
+    :wrap(wrapper) => (@output.open(wrapper).open(name), u8(2))
+  }
+
+  closes_owed = @closes_owed + [opened]
+  Progress {
+    ..self,
+    place: @place.inside(name),
+    output,
+    closes_owed,
+    dropped: Int(action is :drop),
+  }
+}
+
+pub spec fn Progress.after_leaf(
+  self,
+  name: Name,
+  value: Value,
+  action: Action<Name>,
+) -> Progress<Name, Value> {
+  output = match action {
+    :keep | :unwrap => @output.leaf(name, value)
+    :rename(new_name) => @output.leaf(new_name, value)
+    :drop => @output
+    :wrap(wrapper) => @output.open(wrapper).leaf(name, value).close()
+  }
+
+  Progress { ..self, place: @place.next(), output }
+}
+
+pub spec fn Progress.after_close(self, owed: u8) -> Progress<Name, Value> {
+  Progress {
+    ..self,
+    place: @place.outside().next(),
+    output: @output.closes(owed),
+    closes_owed: @closes_owed[..max(@closes_owed.size - 1, 0)],
+    dropped: 0,
+  }
+}
+
+// What has been written, and the opens that are withheld since they may end up empty.
+pub spec data Output<Name: Owned + Copy, Value: Owned> {
+  omit_empty: Bool,
+  written: List<Event<Name, Value>> = [],
+  withheld: List<Name> = [],
+}
+
+pub spec fn Output.open(self, name: Name) -> Output<Name, Value> {
+  if @omit_empty { return Output { ..self, withheld: @withheld + [name] } }
+  Output { ..self, written: @written + [:open(name)] }
+}
+
+pub spec fn Output.leaf(self, name: Name, value: Value) -> Output<Name, Value> {
+  Output {
+    ..self,
+    written: @written + opens<Name, Value>(@withheld) + [:leaf(name, value)],
+    withheld: [],
+  }
+}
+
+pub spec fn Output.close(self) -> Output<Name, Value> {
+  if @withheld.is_empty() { return Output { ..self, written: @written + [:close] } }
+  Output { ..self, withheld: @withheld[..@withheld.size - 1] }
+}
+
+pub spec fn Output.closes(self, count: Int) -> Output<Name, Value> {
+  if count <= 0 { self } else { @closes(count - 1).close() }
+}
+
+pub spec fn opens<Name: Owned + Copy, Value: Owned>(names: [Name]) -> [Event<Name, Value>] {
+  names.map(name => Event<Name, Value>.open(name))
+}
+
+// Where a node is in the input, with the rule that decides it.
+pub spec data Place<Name: Owned + Copy, Value: Owned> {
+  rule: Rule<Name, Value>,
+  ancestors: List<Step<Name>> = [],
+  position: Int = 0,
+}
+
+// What the rule does with the leaf that's here.
+pub spec fn Place.leaf_action(self, name: Name, value: Value) -> Action<Name>? {
+  opaque
+
+  node = try @node(name, value)
+  decision = try ask(@rule, node)
+  match try after_first_child(decision, node, none) {
+    :now(action) => action
+    :after_branch(decide) => ask_about_branch(decide, node, branch.leaf(name, value))
+    :after_first_child(_) => none
+  }
+}
+
+// What the rule does with the container that opens here, or none if it needs more than `following`.
+pub spec fn Place.container_action(
+  self,
+  name: Name,
+  following: [Event<Name, Value>],
+) -> Action<Name>? {
+  opaque
+
+  match try @decision(name, following.first()) {
+    :now(action) => action
+    :after_first_child(_) => none
+    :after_branch(decide) => {
+      inner = following[..try matching_close(following)]
+      if inner.size > Size.max_items() { return none }
+      ask_about_branch(decide, try @node(name, none), branch.container(name, children_of(inner)))
+    }
+  }
+}
+
+// The rule's answer for the container that opens here, given the event after that, if it has come.
+pub spec fn Place.decision(self, name: Name, next: Event<Name, Value>?) -> Decision<Name, Value>? {
+  node = try @node(name, none)
+  decision = try ask(@rule, node)
+  if decision is not :after_first_child(_) { return decision }
+  event = next else return decision
+  match event {
+    :open(child) => after_first_child(decision, node, try @inside(name).node(child, none))
+    :leaf(child, value) => after_first_child(decision, node, try @inside(name).node(child, value))
+    :close => after_first_child(decision, node, none)
+  }
+}
+
+spec fn after_first_child<Name: Owned, Value: Owned>(
+  decision: Decision<Name, Value>,
+  node: Node<Name, Value>,
+  child: Node<Name, Value>?,
+) -> Decision<Name, Value>? {
+  :after_first_child(decide) = decision else return decision
+  match try ask_about_child(decide, node, child) {
+    :now(action) => :now(action)
+    :after_branch(decide_later) => :after_branch(decide_later)
+  }
+}
+
+// What a rule is shown of the node that's here. It's none only past what a machine can count.
+pub spec fn Place.node(self, name: Name, value: Value?) -> Node<Name, Value>? {
+  if @ancestors.size > Size.max_items() { return none }
+  Node { name, value, position: try Size.of(@position), ancestors: @ancestors }
+}
+
+// The place of the first child of the container that's here.
+pub spec fn Place.inside(self, name: Name) -> Place<Name, Value> {
+  step = Step { name, position: Size.of(@position) else 0 }
+  Place { ..self, ancestors: @ancestors + [step], position: 0 }
+}
+
+// The place of the next sibling.
+pub spec fn Place.next(self) -> Place<Name, Value> { Place { ..self, position: @position + 1 } }
+
+// The place of the parent.
+pub spec fn Place.outside(self) -> Place<Name, Value> {
+  parent = @ancestors.last() else return self
+  Place { ..self, ancestors: @ancestors[..@ancestors.size - 1], position: parent.position }
+}
+
+// A proof can't suppose that a caller's function returns. To it, these are none if it doesn't.
+
+fn ask<Name: Owned, Value: Owned>(
+  take rule: Rule<Name, Value>,
+  node: Node<Name, Value>,
+) -> Decision<Name, Value>? {
+  rule(node)
+}
+
+fn ask_about_child<Name: Owned, Value: Owned>(
+  take decide: FirstChildRule<Name, Value>,
+  node: Node<Name, Value>,
+  child: Node<Name, Value>?,
+) -> FirstChildDecision<Name, Value>? {
+  decide(node, child)
+}
+
+fn ask_about_branch<Name: Owned, Value: Owned>(
+  take decide: BranchRule<Name, Value>,
+  node: Node<Name, Value>,
+  whole: Branch<Name, Value>,
+) -> Action<Name>? {
+  decide(node, whole)
+}
