@@ -1,6 +1,8 @@
 // Laws about whole streams. This file is only here for its proofs, and users can't import it.
 import ./src/balance { has_no_stray_close, is_balanced, net_opens }
-import ./treestream { Event, Rewriter, Rule }
+import ./src/limit { Limit }
+import ./src/meaning { Place, Progress }
+import ./treestream { Error, Event, Rewriter, Rule }
 
 pub type TextEvent = Event<Text, Text>
 
@@ -35,6 +37,71 @@ pub fn rewrite_chunks(
 
   rewriter.finish()
   output
+}
+
+pub data Setup { rule: Rule<Text, Text>, limit: Limit<Text, Text>, omit_empty: Bool }
+pub data Outcome { output: List<TextEvent>, error: Error<Text>? }
+
+// Like `rewrite_chunks`, but returns the output that came before an error too. It goes on pushing
+// after a failure, as a careless caller would.
+pub fn outcome_of(setup: Setup, chunks: [List<TextEvent>]) -> Outcome {
+  claim result.is_right_for(setup, chunks.flat_map(chunk => chunk))
+
+  Setup { rule, limit, omit_empty } = setup
+  var rewriter = Rewriter.new(rule, limit.most, omit_empty, limit.weigh), output = List<TextEvent>()
+  for at, chunk in chunks {
+    spec done = chunks[..at].flat_map(each => each)
+
+    invariant identical(rewriter.limit, limit)
+    invariant rewriter.has_reached(setup.meaning_of(done), output)
+    invariant if rewriter.failure is none { rewriter.depth() == net_opens(done) }
+
+    var out = List<TextEvent>()
+    prove identical(chunks[..at + 1].flat_map(each => each), done + chunk)
+    proof balance.joined(done, chunk)
+    proof meaning.within_two_parts(setup.start(), limit, done, chunk)
+    proof meaning.output_is_not_read(rewriter.progress([]), output, limit, chunk)
+    prove identical(rewriter.progress([]).following(output), rewriter.progress(output))
+    rewriter.push_all(chunk, edit out) catch _ {}
+    prove identical(rewriter.progress(out).following(output), rewriter.progress(output + out))
+    output.append(out)
+  }
+
+  rewriter.finish() catch error { return Outcome { output, error } }
+  Outcome { output, error: none }
+}
+
+pub spec fn Setup.start(self) -> Progress<Text, Text> {
+  meaning.start(Place { rule: @rule }, @omit_empty)
+}
+
+pub spec fn Setup.meaning_of(self, input: [TextEvent]) -> Progress<Text, Text> {
+  @start().given_within(@limit, input)
+}
+
+// The output and the error are those that src/meaning.stet defines for this input.
+pub spec fn Outcome.is_right_for(self, setup: Setup, input: [TextEvent]) -> Bool {
+  progress = setup.meaning_of(input)
+  @output == progress.output.written and match progress.refusal(setup.limit) {
+    some(:stray_close) => @error is some(:stray_close)
+    some(:too_large(path)) =>
+      @error is some(:too_large(error)) and error.path == path and error.limit == setup.limit.most
+    none if net_opens(input) > 0 => @error is some(:unclosed(count)) and count == net_opens(input)
+    none => @error is none and progress.unread.is_empty()
+  }
+}
+
+// Neither the output nor the error depends on where the input is cut.
+pub proof fn chunking_changes_nothing(
+  setup: Setup,
+  one_way: [List<TextEvent>],
+  another: [List<TextEvent>],
+) {
+  require one_way.flat_map(chunk => chunk) == another.flat_map(chunk => chunk)
+
+  claim if outcome_of(setup, one_way) returns first and outcome_of(setup, another) returns second {
+    first == second
+  }
 }
 
 // However long the stream has run, each open container costs at most its own name, its name in the

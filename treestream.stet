@@ -6,7 +6,7 @@ import ./src/balance { depth_change, has_no_stray_close, net_opens }
 import ./src/branch { Buffer }
 import ./src/events
 import ./src/limit { Limit }
-import ./src/meaning { Progress, Refusal }
+import ./src/meaning { Place, Progress }
 import ./src/rules
 import ./src/walker { Walker }
 
@@ -46,7 +46,7 @@ Error<Name: Owned + Shown> is Shown {
 // Rewrites one stream. Once a push has failed, every later call fails in the same way.
 pub type Rewriter<Name: Owned + Copy, Value: Owned> {
   walker: Walker<Name, Value>,
-  limit: Limit<Name, Value>,
+  internal readonly limit: Limit<Name, Value>,
   buffer: Buffer<Name, Value>,
   internal readonly failure: Error<Name>? = none,
 }
@@ -69,6 +69,8 @@ pub fn Rewriter.new(
   take weigh: fn(Event<Name, Value>) -> Size = count_as_one,
 ) -> Rewriter<Name, Value> {
   claim result.failure is none and result.depth() == 0 and result.is_in_step([], 0)
+  claim result.has_reached(meaning.start(Place { rule }, omit_empty), [])
+  claim identical(result.limit, Limit { most: buffer_limit, weigh })
 
   limit = Limit { most: buffer_limit, weigh }
   Rewriter { walker: Walker.new(rule, omit_empty), limit, buffer: Buffer.new() }
@@ -142,6 +144,12 @@ pub fn Rewriter.push_all(
   take chunk: List<Event<Name, Value>>,
   edit out: List<Event<Name, Value>>,
 ) fails Error<Name> {
+  spec before = (old self).progress(old out)
+  spec was_running = (old self).is_running()
+
+  claim if was_running { @has_reached(before.given_within(@limit, chunk), out) }
+  claim if old @failure is not none { identical(self, old self) and identical(out, old out) }
+  claim identical(@limit, old @limit)
   claim fails == (@failure is not none)
   claim if old @failure is none and has_no_stray_close(old chunk, (old self).depth()) {
     succeeds or fails :too_large(_)
@@ -158,12 +166,19 @@ pub fn Rewriter.push_all(
 
   if @failure is some(failure) { fail failure }
   for at, event in take chunk {
-    invariant @failure is none
+    invariant @failure is none and identical(@limit, old @limit)
+    invariant if was_running {
+      @has_reached(before.given_within(@limit, (old chunk)[..at]), out)
+    }
+
     invariant @depth() == (old self).depth() + net_opens((old chunk)[..at])
     invariant every start: Int {
       if (old self).is_in_step(old out, start) { @is_in_step(out, start) }
     }
 
+    proof meaning.within_two_parts(before, @limit, (old chunk)[..at + 1], (old chunk)[at + 1..])
+    prove identical((old chunk)[..at + 1] + (old chunk)[at + 1..], old chunk)
+    prove identical((old chunk)[..at + 1][..at], (old chunk)[..at])
     @push(event, edit out)
   }
 }

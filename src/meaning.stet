@@ -10,6 +10,14 @@ import ./events { Event, Step }
 import ./limit { Limit }
 import ./rules { Action, BranchRule, Decision, FirstChildDecision, FirstChildRule, Node, Rule }
 
+// A stream that has had no events yet.
+pub spec fn start<Name: Owned + Copy, Value: Owned>(
+  place: Place<Name, Value>,
+  omit_empty: Bool,
+) -> Progress<Name, Value> {
+  Progress { place, output: Output { omit_empty } }
+}
+
 // How far a stream has got.
 pub spec data Progress<Name: Owned + Copy, Value: Owned> {
   place: Place<Name, Value>,
@@ -38,6 +46,17 @@ pub spec fn Progress.refusal(self, limit: Limit<Name, Value>) -> Refusal<Name>? 
       :too_large(@place.inside(name).ancestors)
     else => none
   }
+}
+
+// Like `given`, but leaves out every event after one that's refused.
+pub spec fn Progress.given_within(
+  self,
+  limit: Limit<Name, Value>,
+  events: [Event<Name, Value>],
+) -> Progress<Name, Value> {
+  last = events.last() else return self
+  before = @given_within(limit, events[..events.size - 1])
+  if before.refusal(limit) is none { before.given([last]) } else { before }
 }
 
 // Reads as far as it can.

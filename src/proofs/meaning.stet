@@ -115,3 +115,91 @@ pub proof fn queued_first<Name: Owned + Copy, Value: Owned>(
 
   prove identical(progress.queued(first).queued(second), progress.queued(first + second))
 }
+
+pub proof fn within_two_parts<Name: Owned + Copy, Value: Owned>(
+  progress: Progress<Name, Value>,
+  limit: Limit<Name, Value>,
+  first: [Event<Name, Value>],
+  second: [Event<Name, Value>],
+) {
+  spec halfway = progress.given_within(limit, first)
+
+  claim identical(halfway.given_within(limit, second), progress.given_within(limit, first + second))
+  claim if halfway.refusal(limit) is not none {
+    identical(halfway.given_within(limit, second), halfway)
+  }
+
+  if not second.is_empty() {
+    within_two_parts(progress, limit, first, second[..second.size - 1])
+    prove identical(
+      (first + second)[..first.size + second.size - 1],
+      first + second[..second.size - 1],
+    )
+  }
+}
+
+// The same progress, if `earlier` had been written first. A caller may have taken that away.
+pub spec fn Progress.following(self, earlier: [Event<Name, Value>]) -> Progress<Name, Value> {
+  Progress { ..self, output: @output.following(earlier) }
+}
+
+spec fn Output.following(self, earlier: [Event<Name, Value>]) -> Output<Name, Value> {
+  Output { ..self, written: earlier + @written }
+}
+
+// What has been written never affects what's written next.
+pub proof fn output_is_not_read<Name: Owned + Copy, Value: Owned>(
+  progress: Progress<Name, Value>,
+  earlier: [Event<Name, Value>],
+  limit: Limit<Name, Value>,
+  events: [Event<Name, Value>],
+) {
+  claim identical(
+    progress.following(earlier).given_within(limit, events),
+    progress.given_within(limit, events).following(earlier),
+  )
+
+  if events.last() is some(last) {
+    output_is_not_read(progress, earlier, limit, events[..events.size - 1])
+    settling_reads_no_output(
+      progress.given_within(limit, events[..events.size - 1]).queued([last]),
+      earlier,
+    )
+  }
+}
+
+proof fn settling_reads_no_output<Name: Owned + Copy, Value: Owned>(
+  progress: Progress<Name, Value>,
+  earlier: [Event<Name, Value>],
+) {
+  decreases progress.unread.size
+
+  claim identical(progress.following(earlier).settled(), progress.settled().following(earlier))
+
+  step_reads_no_output(progress, earlier)
+  if progress.step() is some(next) { settling_reads_no_output(next, earlier) }
+}
+
+proof fn step_reads_no_output<Name: Owned + Copy, Value: Owned>(
+  progress: Progress<Name, Value>,
+  earlier: [Event<Name, Value>],
+) {
+  claim if progress.step() is some(next) {
+    identical(progress.following(earlier).step(), next.following(earlier))
+  } else {
+    progress.following(earlier).step() is none
+  }
+
+  closes_read_no_output(progress.output, earlier, progress.closes_owed.last() else 0)
+  if progress.unread.first() is some(event) { cases event }
+}
+
+proof fn closes_read_no_output<Name: Owned + Copy, Value: Owned>(
+  output: Output<Name, Value>,
+  earlier: [Event<Name, Value>],
+  count: Int,
+) {
+  claim identical(output.following(earlier).closes(count), output.closes(count).following(earlier))
+
+  if count > 0 { closes_read_no_output(output, earlier, count - 1) }
+}
