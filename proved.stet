@@ -2,6 +2,7 @@
 import ./src/balance { has_no_stray_close, is_balanced, net_opens }
 import ./src/limit { Limit }
 import ./src/meaning { Place, Progress }
+import ./src/trees { rewritten }
 import ./treestream { Error, Event, Rewriter, Rule }
 
 pub type TextEvent = Event<Text, Text>
@@ -102,6 +103,20 @@ pub proof fn chunking_changes_nothing(
   claim if outcome_of(setup, one_way) returns first and outcome_of(setup, another) returns second {
     first == second
   }
+}
+
+// Each node gets what the rule decided for it, and nothing else is lost, added or reordered.
+pub proof fn each_node_gets_its_action(setup: Setup, chunks: [List<TextEvent>]) {
+  spec input = chunks.flat_map(chunk => chunk)
+
+  require is_balanced(input)
+
+  claim if outcome_of(setup, chunks) returns outcome and outcome.error is none {
+    outcome.output == rewritten(input, Place { rule: setup.rule }, setup.omit_empty)
+  }
+
+  meaning.within_is_given(setup.start(), setup.limit, input)
+  trees.streaming_agrees(input, Place { rule: setup.rule }, setup.omit_empty)
 }
 
 // However long the stream has run, each open container costs at most its own name, its name in the

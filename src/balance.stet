@@ -69,3 +69,22 @@ pub proof fn closes_after<Name: Owned, Value: Owned>(inner: [Event<Name, Value>]
 
   claim matching_close(inner + [:close]) == inner.size
 }
+
+// What's left of balanced events after their first node is balanced too.
+pub proof fn first_node<Name: Owned, Value: Owned>(events: [Event<Name, Value>]) {
+  require is_balanced(events) and not events.is_empty()
+
+  claim match events[0] {
+    :leaf(_, _) => is_balanced(events[1..])
+    :open(_) => matching_close(events[1..]) is some(at) and is_balanced(events[at + 2..])
+    :close => false
+  }
+
+  prove net_opens(events[..1]) >= 0
+
+  joined(events[..1], events[1..])
+  if events[0] is :open(_) and matching_close(events[1..]) is some(at) {
+    prove net_opens(events[..at + 2]) == 0
+    joined(events[..at + 2], events[at + 2..])
+  }
+}

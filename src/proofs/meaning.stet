@@ -65,13 +65,15 @@ proof fn step_is_final<Name: Owned + Copy, Value: Owned>(
   }
 }
 
-proof fn action_is_final<Name: Owned + Copy, Value: Owned>(
+pub proof fn action_is_final<Name: Owned + Copy, Value: Owned>(
   place: Place<Name, Value>,
   name: Name,
   following: [Event<Name, Value>],
   more: [Event<Name, Value>],
 ) {
-  claim if place.container_action(name, following) is some(action) {
+  spec action = place.container_action(name, following)
+
+  claim if action is not none or matching_close(following) is not none {
     identical(place.container_action(name, following + more), action)
   }
 
@@ -202,4 +204,23 @@ proof fn closes_read_no_output<Name: Owned + Copy, Value: Owned>(
   claim identical(output.following(earlier).closes(count), output.closes(count).following(earlier))
 
   if count > 0 { closes_read_no_output(output, earlier, count - 1) }
+}
+
+// If nothing was refused, the limit made no difference.
+pub proof fn within_is_given<Name: Owned + Copy, Value: Owned>(
+  progress: Progress<Name, Value>,
+  limit: Limit<Name, Value>,
+  events: [Event<Name, Value>],
+) {
+  require progress.unread.is_empty()
+
+  spec end = progress.given_within(limit, events)
+
+  claim if end.refusal(limit) is none { identical(end, progress.given(events)) }
+
+  if events.last() is some(last) {
+    within_is_given(progress, limit, events[..events.size - 1])
+    in_two_parts(progress, events[..events.size - 1], [last])
+    prove identical(events[..events.size - 1] + [last], events)
+  }
 }
