@@ -1,9 +1,10 @@
 // Laws about whole streams. This file is only here for its proofs, and users can't import it.
-import ./src/balance { has_no_stray_close, is_balanced, net_opens }
+import ./src/balance { has_no_stray_close, is_balanced, matching_close, net_opens }
 import ./src/limit { Limit }
 import ./src/meaning { Place, Progress }
 import ./src/trees { rewritten }
-import ./treestream { Error, Event, Rewriter, Rule }
+import ./src/values { is_subsequence, values_of }
+import ./treestream { Decision, Error, Event, Node, Rewriter, Rule }
 
 pub type TextEvent = Event<Text, Text>
 
@@ -117,6 +118,62 @@ pub proof fn each_node_gets_its_action(setup: Setup, chunks: [List<TextEvent>]) 
 
   meaning.within_is_given(setup.start(), setup.limit, input)
   trees.streaming_agrees(input, Place { rule: setup.rule }, setup.omit_empty)
+}
+
+// Whatever the rule, no value is made up, changed, repeated or moved past another.
+pub proof fn values_keep_their_order(setup: Setup, chunks: [List<TextEvent>]) {
+  spec input = chunks.flat_map(chunk => chunk)
+
+  require is_balanced(input)
+
+  claim if outcome_of(setup, chunks) returns outcome and outcome.error is none {
+    is_subsequence(values_of(outcome.output), values_of(input))
+  }
+
+  each_node_gets_its_action(setup, chunks)
+  values.only_left_out(input, Place { rule: setup.rule }, setup.omit_empty)
+}
+
+// A document that's only kept comes out as it went in.
+pub proof fn keeping_loses_nothing(limit: Limit<Text, Text>, chunks: [List<TextEvent>]) {
+  spec input = chunks.flat_map(chunk => chunk)
+  spec setup = Setup { rule: keep_all(), limit, omit_empty: false }
+
+  require is_balanced(input)
+
+  claim if outcome_of(setup, chunks) returns outcome and outcome.error is none {
+    outcome.output == input
+  }
+
+  each_node_gets_its_action(setup, chunks)
+  keeping_changes_nothing(input, Place { rule: keep_all() })
+}
+
+// A claim can't make a stored function, so it calls this.
+fn keep_all() -> Rule<Text, Text> { keep }
+
+fn keep(_node: Node<Text, Text>) -> Decision<Text, Text> { :now(:keep) }
+
+proof fn keeping_changes_nothing(siblings: [TextEvent], place: Place<Text, Text>) {
+  require is_balanced(siblings) and identical(place.rule, keep_all())
+  decreases siblings.size
+
+  claim rewritten(siblings, place, false) == siblings
+
+  if siblings.first() is some(first) {
+    following = siblings[1..]
+    balance.first_node(siblings)
+    if first is :leaf(name, value) {
+      prove (place.leaf_action(name, value) else :keep) is :keep
+      keeping_changes_nothing(following, place.next())
+    }
+
+    if first is :open(name) and matching_close(following) is some(close) {
+      prove (place.container_action(name, following[..close + 1]) else :keep) is :keep
+      keeping_changes_nothing(following[..close], place.inside(name))
+      keeping_changes_nothing(following[close + 1..], place.next())
+    }
+  }
 }
 
 // However long the stream has run, each open container costs at most its own name, its name in the
