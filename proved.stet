@@ -183,3 +183,12 @@ pub proof fn only_ancestors_are_held(rewriter: Rewriter<Text, Text>, out: [TextE
 
   claim rewriter.names_held() <= 3 * rewriter.depth()
 }
+
+// Nothing else is held: just four entries for each open container, and two for each event that's
+// unread, because a rule is still waiting for its branch.
+pub proof fn nothing_else_is_held(rewriter: Rewriter<Text, Text>, out: [TextEvent], start: Int) {
+  require rewriter.is_in_step(out, start)
+
+  claim rewriter.holds_nothing_else()
+  claim rewriter.entries_held() <= 4 * rewriter.depth() + 2 * rewriter.progress(out).unread.size
+}

@@ -220,6 +220,22 @@ internal spec fn Rewriter.is_in_step(self, out: [Event<Name, Value>], start: Int
 // The number of names that are held outside the buffer.
 internal spec fn Rewriter.names_held(self) -> Int { @walker.names_held() }
 
+// The number of items in all of the rewriter's lists, apart from an error's path.
+internal spec fn Rewriter.entries_held(self) -> Int {
+  @walker.entries_held() + @buffer.entries_held()
+}
+
+// Lists every field, so that a new one can't grow without being counted. Count it in `entries_held`
+// before you add it here.
+internal spec fn Rewriter.holds_nothing_else(self) -> Bool {
+  @walker.holds_nothing_else() and @buffer.holds_nothing_else() and identical(self, Rewriter {
+    walker: @walker,
+    limit: @limit,
+    buffer: @buffer,
+    failure: @failure,
+  })
+}
+
 // How far the stream has got, if the output so far is `out`.
 internal spec fn Rewriter.progress(self, out: [Event<Name, Value>]) -> Progress<Name, Value> {
   @walker.progress(out).queued(@buffer.events)

@@ -27,6 +27,8 @@ pub type Buffer<Name: Owned, Value: Owned> {
 }
 
 pub fn leaf<Name: Owned, Value: Owned>(name: Name, value: Value) -> Branch<Name, Value> {
+  claim identical(result.events(), [:leaf(name, value)])
+
   Branch { name, value, contents: Children { events: [], inner_sizes: [] } }
 }
 
@@ -34,6 +36,9 @@ pub fn container<Name: Owned, Value: Owned>(
   name: Name,
   take contents: Children<Name, Value>,
 ) -> Branch<Name, Value> {
+  claim identical(result.events(), [:open(name)] + contents.events + [:close])
+  claim identical(result.children(), contents)
+
   Branch { name, value: none, contents }
 }
 
@@ -78,6 +83,7 @@ pub fn Buffer.new() -> Buffer<Name, Value> { Buffer {} }
 pub fn Buffer.depth(self) -> Size { @unclosed.size }
 
 pub fn Buffer.push(edit self, take event: Event<Name, Value>, weight: Size) {
+  claim identical(@events, old @events + [event])
   claim if (old self).is_indexed() { @is_indexed() }
 
   match event {
@@ -180,4 +186,16 @@ spec fn is_unclosed<Name: Owned, Value: Owned>(
 pub spec fn Buffer.is_indexed(self) -> Bool {
   has_right_sizes(@events, @inner_sizes)
     and every level, at in @unclosed { is_unclosed(@events, at, @unclosed.size - 1 - level) }
+}
+
+pub spec fn Buffer.entries_held(self) -> Int { @events.size + @inner_sizes.size + @unclosed.size }
+
+// Lists every field. Count a new one in `entries_held` before you add it here.
+pub spec fn Buffer.holds_nothing_else(self) -> Bool {
+  identical(self, Buffer {
+    events: @events,
+    weight: @weight,
+    inner_sizes: @inner_sizes,
+    unclosed: @unclosed,
+  })
 }

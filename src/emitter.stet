@@ -65,3 +65,8 @@ pub spec fn Emitter.net_opens(self, out: [Event<Name, Value>]) -> Int {
 pub spec fn Emitter.output(self, out: [Event<Name, Value>]) -> Output<Name, Value> {
   Output { omit_empty: @omit_empty, written: out, withheld: @withheld }
 }
+
+// Lists every field. Count a new one in `Walker.entries_held` before you add it here.
+pub spec fn Emitter.holds_nothing_else(self) -> Bool {
+  identical(self, Emitter<Name, Value> { omit_empty: @omit_empty, withheld: @withheld })
+}

@@ -296,6 +296,20 @@ pub spec fn Walker.is_in_step(self, out: [Event<Name, Value>], start: Int) -> Bo
 
 pub spec fn Walker.names_held(self) -> Int { @path.size + @emitter.withheld.size }
 
+pub spec fn Walker.entries_held(self) -> Int { @names_held() + @closes_owed.size }
+
+// Lists every field. Count a new one in `entries_held` before you add it here.
+pub spec fn Walker.holds_nothing_else(self) -> Bool {
+  @emitter.holds_nothing_else() and identical(self, Walker {
+    rule: @rule,
+    emitter: @emitter,
+    path: @path,
+    closes_owed: @closes_owed,
+    next_position: @next_position,
+    state: @state,
+  })
+}
+
 // How far the stream has got. The open of a container that's undecided counts as unread.
 pub spec fn Walker.progress(self, out: [Event<Name, Value>]) -> Progress<Name, Value> {
   done = Progress {
