@@ -27,8 +27,6 @@ pub type Buffer<Name: Owned, Value: Owned> {
 }
 
 pub fn leaf<Name: Owned, Value: Owned>(name: Name, value: Value) -> Branch<Name, Value> {
-  claim identical(result.events(), [:leaf(name, value)])
-
   Branch { name, value, contents: Children { events: [], inner_sizes: [] } }
 }
 

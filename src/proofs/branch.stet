@@ -91,3 +91,8 @@ pub proof fn sizes_are_unique<Name: Owned, Value: Owned>(children: Children<Name
 
   claim identical(children, children_of(children.events))
 }
+
+// This isn't a claim on `leaf`, since with one there, the proof of `Walker.decide_leaf` gets stuck.
+pub proof fn leaf_is_its_event<Name: Owned, Value: Owned>(name: Name, value: Value) {
+  claim identical(leaf(name, value).events(), [:leaf(name, value)])
+}
