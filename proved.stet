@@ -163,10 +163,7 @@ proof fn keeping_changes_nothing(siblings: [TextEvent], place: Place<Text, Text>
   if siblings.first() is some(first) {
     following = siblings[1..]
     balance.first_node(siblings)
-    if first is :leaf(name, value) {
-      prove (place.leaf_action(name, value) else :keep) is :keep
-      keeping_changes_nothing(following, place.next())
-    }
+    if first is :leaf(_, _) { keeping_changes_nothing(following, place.next()) }
 
     if first is :open(name) and matching_close(following) is some(close) {
       prove (place.container_action(name, following[..close + 1]) else :keep) is :keep

@@ -113,16 +113,14 @@ pub fn Rewriter.push(edit self, take event: Event<Name, Value>, edit out: List<E
   if event is :close and @depth() == 0 { fail @stop(:stray_close) }
   spec arrived = @buffer.events + [event]
   spec goal = @progress(out).given([event])
-  proof meaning.queued_first(@walker.progress(out), @buffer.events, [event])
   @walker.preview(event, edit out)
-  prove if (old self).is_running() {
-    @walker.waits_as_told(arrived[0]) and identical(@walker.progress(out).given(arrived), goal)
-  }
+
+  // What's left to do is to read the buffered events and this one.
+  prove if (old self).is_running() { identical(@walker.progress(out).given(arrived), goal) }
 
   if @walker.needs_branch() {
     completes_branch = event is :close and @buffer.depth() == 0
     if not completes_branch {
-      prove has_no_stray_close(arrived, 0)
       proof @walker.still_waits(out, arrived)
       prove if (old self).is_running() {
         identical(goal, @walker.progress(out).queued(arrived))
@@ -172,13 +170,8 @@ pub fn Rewriter.push_all(
     }
 
     invariant @depth() == (old self).depth() + net_opens((old chunk)[..at])
-    invariant every start: Int {
-      if (old self).is_in_step(old out, start) { @is_in_step(out, start) }
-    }
 
     proof meaning.within_two_parts(before, @limit, (old chunk)[..at + 1], (old chunk)[at + 1..])
-    prove identical((old chunk)[..at + 1] + (old chunk)[at + 1..], old chunk)
-    prove identical((old chunk)[..at + 1][..at], (old chunk)[..at])
     @push(event, edit out)
   }
 }

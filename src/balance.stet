@@ -64,12 +64,6 @@ pub proof fn match_is_final<Name: Owned, Value: Owned>(
   if not second.is_empty() { match_is_final(first, second[..second.size - 1]) }
 }
 
-pub proof fn closes_after<Name: Owned, Value: Owned>(inner: [Event<Name, Value>]) {
-  require is_balanced(inner)
-
-  claim matching_close(inner + [:close]) == inner.size
-}
-
 // What's left of balanced events after their first node is balanced too.
 pub proof fn first_node<Name: Owned, Value: Owned>(events: [Event<Name, Value>]) {
   require is_balanced(events) and not events.is_empty()
@@ -82,7 +76,6 @@ pub proof fn first_node<Name: Owned, Value: Owned>(events: [Event<Name, Value>])
 
   prove net_opens(events[..1]) >= 0
 
-  joined(events[..1], events[1..])
   if events[0] is :open(_) and matching_close(events[1..]) is some(at) {
     prove net_opens(events[..at + 2]) == 0
     joined(events[..at + 2], events[at + 2..])

@@ -89,15 +89,10 @@ proof fn joined<Item: Exact>(part: [Item], whole: [Item], next_part: [Item], nex
 
   if not next_whole.is_empty() {
     earlier = next_whole[..next_whole.size - 1]
-    prove identical((whole + next_whole)[..whole.size + next_whole.size - 1], whole + earlier)
     if is_subsequence(next_part, earlier) {
       joined(part, whole, next_part, earlier)
     } else {
       joined(part, whole, next_part[..next_part.size - 1], earlier)
-      prove identical(
-        (part + next_part)[..part.size + next_part.size - 1],
-        part + next_part[..next_part.size - 1],
-      )
     }
   }
 }

@@ -88,18 +88,12 @@ pub fn Walker.replay(
     if (old self).is_in_step(old out, start) { @is_in_step(out, start) }
   }
 
-  proof balance.closes_after(buffered)
   @decide_branch(buffer.contents(), proof_only(arrived), edit out)
   for at in 0..buffer.events.size {
     invariant @is_sound() and @depth() == (old self).depth() + net_opens(buffered[..at])
     invariant @is_decided() or (at > 0 and buffered[at - 1] is :open(_))
     invariant buffer.events.size == buffered.size and identical(buffer.events[at..], buffered[at..])
-    invariant buffer.inner_sizes == (old buffer).inner_sizes
-    invariant @waits_as_told(none)
     invariant if was_as_told { identical(@progress(out).given(arrived[at..]), goal) }
-    invariant every start: Int {
-      if (old self).is_in_step(old out, start) { @is_in_step(out, start) }
-    }
 
     proof meaning.one_at_a_time(@progress(out), arrived, at)
     @preview(buffer.events[at], edit out)
@@ -229,9 +223,6 @@ fn Walker.leave(edit self, edit out: List<Event<Name, Value>>) {
   for closed in 0..owed {
     invariant @emitter.net_opens(out) == (old @emitter).net_opens(old out) - closed
     invariant identical(@emitter.output(out), (old @emitter).output(old out).closes(closed))
-    invariant every start: Int {
-      if (old self).is_in_step(old out, start) { has_no_stray_close(out, start) }
-    }
 
     @emitter.close(edit out)
   }
@@ -349,6 +340,4 @@ pub proof fn Walker.still_waits(self, out: [Event<Name, Value>], following: [Eve
   claim if @waits_as_told(following.first()) {
     identical(@progress(out).given(following), @progress(out).queued(following))
   }
-
-  prove identical(@progress(out).queued(following).unread[1..], following)
 }

@@ -38,14 +38,12 @@ pub proof fn inner_branch<Name: Owned, Value: Owned>(
 
   every_open_closes(events, open)
   inner = events[open + 1..end]
-  prove is_balanced(inner)
   prove every at in 0..inner.size {
     inner_size(inner, at) == inner_size(events, open + 1 + at)
   } by {
     if inner[at] is :open(_) {
       every_open_closes(inner, at)
       balance.match_is_final(inner[at + 1..], events[end..])
-      prove inner[at + 1..] + events[end..] == events[open + at + 2..]
     }
   }
 }
@@ -54,8 +52,6 @@ proof fn every_open_closes<Name: Owned, Value: Owned>(events: [Event<Name, Value
   require is_balanced(events) and 0 <= open < events.size and events[open] is :open(_)
 
   claim matching_close(events[open + 1..]) is not none
-
-  balance.joined(events[..open + 1], events[open + 1..])
 }
 
 // The siblings that follow the first are whole too.
@@ -75,15 +71,9 @@ proof fn after_first_child<Name: Owned, Value: Owned>(
       and has_right_sizes(events[1..span - 1], inner_sizes[1..span - 1])
   }
 
-  prove net_opens(events[..1]) >= 0
   if events[0] is :open(_) { inner_branch(events, inner_sizes, 0) }
   prove net_opens(events[..span]) == 0
   balance.joined(events[..span], events[span..])
-  prove every at in 0..events.size - span {
-    inner_size(events[span..], at) == inner_size(events, span + at)
-  } by {
-    prove events[span..][at + 1..] == events[span + at + 1..]
-  }
 }
 
 pub proof fn sizes_are_unique<Name: Owned, Value: Owned>(children: Children<Name, Value>) {

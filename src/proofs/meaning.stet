@@ -10,7 +10,6 @@ pub proof fn in_two_parts<Name: Owned + Copy, Value: Owned>(
   claim identical(progress.given(first).given(second), progress.given(first + second))
 
   settling_first(progress.queued(first), second)
-  prove identical(progress.queued(first).queued(second), progress.queued(first + second))
 }
 
 pub proof fn one_at_a_time<Name: Owned + Copy, Value: Owned>(
@@ -26,7 +25,6 @@ pub proof fn one_at_a_time<Name: Owned + Copy, Value: Owned>(
   )
 
   in_two_parts(progress, [events[at]], events[at + 1..])
-  prove identical(events[at..], [events[at]] + events[at + 1..])
 }
 
 proof fn settling_first<Name: Owned + Copy, Value: Owned>(
@@ -40,8 +38,6 @@ proof fn settling_first<Name: Owned + Copy, Value: Owned>(
   if progress.step() is some(next) {
     step_is_final(progress, more)
     settling_first(next, more)
-    prove identical(progress.settled(), next.settled())
-    prove identical(progress.queued(more).settled(), next.queued(more).settled())
   }
 }
 
@@ -54,14 +50,8 @@ proof fn step_is_final<Name: Owned + Copy, Value: Owned>(
     identical(progress.queued(more).step(), next.queued(more))
   }
 
-  cases progress.unread.is_empty()
-  if not progress.unread.is_empty() {
-    prove identical((progress.unread + more).first(), progress.unread.first())
-    cases progress.unread[0]
-    prove identical((progress.unread + more)[1..], progress.unread[1..] + more)
-    if progress.unread[0] is :open(name) {
-      action_is_final(progress.place, name, progress.unread[1..], more)
-    }
+  if progress.unread.first() is some(:open(name)) {
+    action_is_final(progress.place, name, progress.unread[1..], more)
   }
 }
 
@@ -78,9 +68,6 @@ pub proof fn action_is_final<Name: Owned + Copy, Value: Owned>(
   }
 
   balance.match_is_final(following, more)
-  if matching_close(following) is some(at) {
-    prove identical((following + more)[..at], following[..at])
-  }
 }
 
 // Deciding a container that was waiting is just the next step.
@@ -96,28 +83,9 @@ pub proof fn open_is_read<Name: Owned + Copy, Value: Owned>(
       Progress { ..waiting, unread: [] }.after_open(name, action).given(following),
     )
   }
-
-  if waiting.dropped == 0
-      and waiting.unread is [:open(name)]
-      and waiting.place.container_action(name, following) is some(action) {
-    prove identical((waiting.unread + following)[1..], following)
-    prove identical(
-      waiting.queued(following).step(),
-      Progress { ..waiting, unread: [] }.after_open(name, action).queued(following),
-    )
-  }
 }
 
-pub proof fn queued_first<Name: Owned + Copy, Value: Owned>(
-  progress: Progress<Name, Value>,
-  first: [Event<Name, Value>],
-  second: [Event<Name, Value>],
-) {
-  claim identical(progress.queued(first).given(second), progress.given(first + second))
-
-  prove identical(progress.queued(first).queued(second), progress.queued(first + second))
-}
-
+// A limit treats events the same whether they come together or a few at a time.
 pub proof fn within_two_parts<Name: Owned + Copy, Value: Owned>(
   progress: Progress<Name, Value>,
   limit: Limit<Name, Value>,
@@ -133,10 +101,6 @@ pub proof fn within_two_parts<Name: Owned + Copy, Value: Owned>(
 
   if not second.is_empty() {
     within_two_parts(progress, limit, first, second[..second.size - 1])
-    prove identical(
-      (first + second)[..first.size + second.size - 1],
-      first + second[..second.size - 1],
-    )
   }
 }
 
@@ -193,7 +157,6 @@ proof fn step_reads_no_output<Name: Owned + Copy, Value: Owned>(
   }
 
   closes_read_no_output(progress.output, earlier, progress.closes_owed.last() else 0)
-  if progress.unread.first() is some(event) { cases event }
 }
 
 proof fn closes_read_no_output<Name: Owned + Copy, Value: Owned>(
@@ -221,6 +184,5 @@ pub proof fn within_is_given<Name: Owned + Copy, Value: Owned>(
   if events.last() is some(last) {
     within_is_given(progress, limit, events[..events.size - 1])
     in_two_parts(progress, events[..events.size - 1], [last])
-    prove identical(events[..events.size - 1] + [last], events)
   }
 }

@@ -59,7 +59,6 @@ proof fn reads_siblings<Name: Owned + Copy, Value: Owned>(
     omit_empty = progress.output.omit_empty
     balance.first_node(siblings)
     if first is :leaf(name, value) {
-      prove identical(siblings + rest, [first] + (following + rest))
       reads_leaf(progress, name, value, following + rest)
       node = leaf_becomes(name, value, progress.place.leaf_action(name, value) else :keep)
       reads_siblings(past(progress, 1, node), following, rest)
@@ -74,8 +73,6 @@ proof fn reads_siblings<Name: Owned + Copy, Value: Owned>(
     if first is :open(name) and matching_close(following) is some(close) {
       inner = following[..close]
       others = following[close + 1..]
-      prove identical(following[..close + 1], inner + [:close])
-      prove identical(siblings + rest, [first] + (inner + ([:close] + (others + rest))))
       reads_container(progress, name, inner, others + rest)
       action = progress.place.container_action(name, inner + [:close]) else :keep
       node = container_becomes(
@@ -85,12 +82,6 @@ proof fn reads_siblings<Name: Owned + Copy, Value: Owned>(
         omit_empty,
       )
       reads_siblings(past(progress, 1, node), others, rest)
-      past_twice(
-        progress,
-        node,
-        sibling_count(others),
-        rewritten(others, progress.place.next(), omit_empty),
-      )
     }
   }
 }
@@ -138,9 +129,7 @@ proof fn reads_leaf<Name: Owned + Copy, Value: Owned>(
   prove identical(
     progress.after_leaf(name, value, action),
     past(progress, 1, leaf_becomes(name, value, action)),
-  ) by {
-    cases action
-  }
+  )
 }
 
 proof fn reads_container<Name: Owned + Copy, Value: Owned>(
@@ -167,7 +156,6 @@ proof fn reads_container<Name: Owned + Copy, Value: Owned>(
   if action is :drop {
     skips(entered, inner, [:close] + rest)
     reads_close(entered, rest)
-    prove identical(entered.after_close(0), past(progress, 1, []))
   } else {
     reads_siblings(entered, inner, [:close] + rest)
     reads_close(past(entered, sibling_count(inner), children), rest)
@@ -191,13 +179,7 @@ proof fn reads_open<Name: Owned + Copy, Value: Owned>(
   claim Size.of(progress.place.position) is not none
 
   takes_a_step(progress, :open(name), following)
-  balance.closes_after(inner)
-  prove identical(following, inner + [:close] + rest)
   meaning.action_is_final(progress.place, name, inner + [:close], rest)
-  prove identical(
-    progress.queued([:open(name)] + following).step(),
-    progress.after_open(name, action).queued(following),
-  )
 }
 
 proof fn reads_close<Name: Owned + Copy, Value: Owned>(
@@ -213,7 +195,6 @@ proof fn reads_close<Name: Owned + Copy, Value: Owned>(
   claim identical(progress.given([:close] + rest), progress.after_close(owed).given(rest))
 
   prove identical(progress.queued([:close] + rest).unread[1..], rest)
-  prove identical(progress.queued([:close] + rest).step(), progress.after_close(owed).queued(rest))
 }
 
 proof fn closes_around<Name: Owned + Copy, Value: Owned>(
@@ -241,10 +222,6 @@ proof fn closes_around<Name: Owned + Copy, Value: Owned>(
   }
 
   prove identical(inside.output.closes(0), inside.output)
-  prove identical(inside.output.closes(1), inside.output.close())
-  prove identical(inside.output.closes(2), inside.output.close().close())
-  prove identical(inside.place.outside(), progress.place)
-  cases action
 }
 
 proof fn encloses<Name: Owned + Copy, Value: Owned>(
@@ -276,8 +253,6 @@ proof fn skips<Name: Owned + Copy, Value: Owned>(
   if inner.last() is some(last) {
     earlier = inner[..inner.size - 1]
     skips(progress, earlier, [last] + rest)
-    prove identical(inner + rest, earlier + ([last] + rest))
-    prove identical(([last] + rest)[1..], rest)
     prove identical(
       Progress { ..progress, dropped: 1 + net_opens(earlier) }.queued([last] + rest).step(),
       skipped.queued(rest),
