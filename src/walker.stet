@@ -1,4 +1,7 @@
 // Keeps track of where the input has got to, asks the rule about each node, and does what it says.
+//
+// The claims here have conditions in place of a `proved require`, which each importer's release
+// would have to prove again for its own types.
 import ./balance { depth_change, has_no_stray_close, is_balanced, net_opens }
 import ./branch { Buffer, Children }
 import ./emitter { Emitter }
@@ -37,18 +40,18 @@ pub fn Walker.depth(self) -> Int {
 
 // Shows the input's next event to a rule that's waiting for a first child.
 pub fn Walker.preview(edit self, event: Event<Name, Value>, edit out: List<Event<Name, Value>>) {
-  proved require @is_sound()
+  spec was_sound = (old self).is_sound()
 
-  claim @is_sound() and @depth() == (old self).depth()
+  claim if was_sound { @is_sound() and @depth() == (old self).depth() }
   claim @is_decided() or @needs_branch()
   claim if (old self).needs_branch() { identical(self, old self) and identical(out, old out) }
-  claim if (old self).waits_as_told(none) {
+  claim if was_sound and (old self).waits_as_told(none) {
     @waits_as_told(event)
       and identical(@progress(out).given([event]), (old self).progress(old out).given([event]))
   }
 
   claim every start: Int {
-    if (old self).is_in_step(old out, start) { @is_in_step(out, start) }
+    if was_sound and (old self).is_in_step(old out, start) { @is_in_step(out, start) }
   }
 
   :awaiting_first_child(decide) = @state else return
@@ -74,26 +77,36 @@ pub fn Walker.replay(
   take buffer: Buffer<Name, Value>,
   edit out: List<Event<Name, Value>>,
 ) {
-  proved require @is_sound() and is_balanced(buffer.events) and buffer.is_indexed()
-
   // The branch's own close has arrived, but isn't in the buffer.
   spec buffered = (old buffer).events
   spec arrived = buffered + [:close]
-  spec was_as_told = (old self).waits_as_told(arrived[0])
+  spec was_sound = (old self).is_sound() and is_balanced(buffered) and (old buffer).is_indexed()
+  spec was_as_told = was_sound and (old self).waits_as_told(arrived[0])
   spec goal = (old self).progress(old out).given(arrived)
 
   claim if was_as_told { identical(@progress(out).given([:close]), goal) }
-  claim @is_sound() and @is_decided() and @depth() == (old self).depth()
+  claim if was_sound {
+    @is_sound() and @is_decided() and @depth() == (old self).depth()
+  }
+
   claim every start: Int {
-    if (old self).is_in_step(old out, start) { @is_in_step(out, start) }
+    if was_sound and (old self).is_in_step(old out, start) { @is_in_step(out, start) }
   }
 
   @decide_branch(buffer.contents(), proof_only(arrived), edit out)
   for at in 0..buffer.events.size {
-    invariant @is_sound() and @depth() == (old self).depth() + net_opens(buffered[..at])
-    invariant @is_decided() or (at > 0 and buffered[at - 1] is :open(_))
+    invariant if was_sound {
+      @is_sound()
+        and @waits_as_told(none)
+        and @depth() == (old self).depth() + net_opens(buffered[..at])
+    }
+
+    invariant if was_sound { @is_decided() or (at > 0 and buffered[at - 1] is :open(_)) }
     invariant buffer.events.size == buffered.size and identical(buffer.events[at..], buffered[at..])
     invariant if was_as_told { identical(@progress(out).given(arrived[at..]), goal) }
+    invariant every start: Int {
+      if was_sound and (old self).is_in_step(old out, start) { @is_in_step(out, start) }
+    }
 
     proof meaning.one_at_a_time(@progress(out), arrived, at)
     @preview(buffer.events[at], edit out)
@@ -101,7 +114,7 @@ pub fn Walker.replay(
 
     // The event before this one opened the container that's waiting.
     if @needs_branch() {
-      proof branch.inner_branch(buffered, buffer.inner_sizes, at - 1)
+      proof if was_sound { branch.inner_branch(buffered, buffer.inner_sizes, at - 1) }
       proof balance.match_is_final(buffered[at..], [:close])
       prove identical(arrived[at..], buffered[at..] + [:close])
       @decide_branch(buffer.contents_of(at - 1), proof_only(arrived[at..]), edit out)
@@ -119,22 +132,25 @@ fn Walker.decide_branch(
   following: ProofOnly<List<Event<Name, Value>>>,
   edit out: List<Event<Name, Value>>,
 ) {
-  proved require @is_sound() and contents.is_start_of(following)
+  spec was_sound = (old self).is_sound() and contents.is_start_of(following)
 
-  claim if (old self).waits_as_told(following.first()) {
+  claim if was_sound and (old self).waits_as_told(following.first()) {
     identical(@progress(out).given(following), (old self).progress(old out).given(following))
   }
 
-  claim @is_sound() and @is_decided() and @depth() == (old self).depth()
+  claim if was_sound {
+    @is_sound() and @is_decided() and @depth() == (old self).depth()
+  }
+
   claim every start: Int {
-    if (old self).is_in_step(old out, start) { @is_in_step(out, start) }
+    if was_sound and (old self).is_in_step(old out, start) { @is_in_step(out, start) }
   }
 
   :awaiting_branch(decide) = @state else panic("a rule is waiting for this branch")
   node = @innermost()
   action = decide(node, branch.container(node.name, contents))
-  proof branch.sizes_are_unique(contents)
-  prove if @waits_as_told(following.first()) {
+  proof if was_sound { branch.sizes_are_unique(contents) }
+  prove if was_sound and @waits_as_told(following.first()) {
     identical(@place().outside().container_action(node.name, following), action)
   }
 
@@ -149,14 +165,22 @@ pub fn Walker.consume(
   take event: Event<Name, Value>,
   edit out: List<Event<Name, Value>>,
 ) {
-  proved require @is_sound() and @is_decided()
+  spec was_sound = (old self).is_sound() and (old self).is_decided()
 
-  claim @is_sound() and @depth() == (old self).depth() + depth_change(old event)
-  claim @is_decided() or old event is :open(_)
-  claim identical(@progress(out), (old self).progress(old out).given([event]))
-  claim @waits_as_told(none)
+  claim if was_sound {
+    @is_sound() and @depth() == (old self).depth() + depth_change(old event)
+  }
+
+  claim if was_sound {
+    @waits_as_told(none) and (@is_decided() or old event is :open(_))
+  }
+
+  claim if was_sound {
+    identical(@progress(out), (old self).progress(old out).given([event]))
+  }
+
   claim every start: Int {
-    if (old self).is_in_step(old out, start) { @is_in_step(out, start) }
+    if was_sound and (old self).is_in_step(old out, start) { @is_in_step(out, start) }
   }
 
   if @state is :dropping(inner) {

@@ -16,10 +16,26 @@ proof fn close_sizes_one_open<Name: Owned, Value: Owned>(events: [Event<Name, Va
         == if at == open { events.size - open - 1 } else { inner_size(events, at) }
     } by {
       prove (events + [:close])[at + 1..] == events[at + 1..] + [:close]
-      if at < open { balance.joined(events[at + 1..open], events[open..]) }
-      if at > open { balance.joined(events[open + 1..at], events[at..]) }
+      if events[at] is :open(_) { only_one_is_innermost(events, open, at) }
     }
   }
+}
+
+proof fn only_one_is_innermost<Name: Owned, Value: Owned>(
+  events: [Event<Name, Value>],
+  open: Int,
+  other: Int,
+) {
+  require is_unclosed(events, open, 0) and 0 <= other < events.size and events[other] is :open(_)
+
+  claim if other < open {
+    net_opens(events[other + 1..]) > 0 or not has_no_stray_close(events[other + 1..], 0)
+  }
+
+  claim if other > open { net_opens(events[other + 1..]) < 0 }
+
+  if other < open { balance.joined(events[other + 1..open], events[open..]) }
+  if other > open { balance.joined(events[open + 1..other], events[other..]) }
 }
 
 // A container's sizes are the same whether it's buffered alone or inside another.

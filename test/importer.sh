@@ -1,0 +1,36 @@
+#!/bin/sh
+# Releases a program that imports the package with types of its own. A release proves again any of
+# the package's claims that a `proved require` rests on, and such a search may fail for other types.
+set -eu
+package=$PWD
+folder=$(mktemp -d)
+trap 'rm -rf "$folder"' EXIT
+cd "$folder"
+
+stet new . tool empty
+stet add "$package" local/treestream
+cat > src/main.stet <<'END'
+import local/treestream { Action, Branch, Decision, Event, Node, Rewriter }
+
+// This can't be copied, and holds a float.
+unique type Reading { celsius: F64 }
+
+fn rule(_node: Node<Int, Reading>) -> Decision<Int, Reading> { :after_branch(wrap) }
+
+fn wrap(_node: Node<Int, Reading>, _branch: Branch<Int, Reading>) -> Action<Int> { :wrap(0) }
+
+fn main() {
+  var rewriter = Rewriter<Int, Reading>.new(rule, buffer_limit: 1)
+  var out = List<Event<Int, Reading>>()
+  rewriter.push_all([:open(1), :leaf(2, Reading { celsius: 1.5 }), :close], edit out)
+  rewriter.finish()
+  Console.print("{out.size} events")
+}
+END
+
+stet release > release.log 2>&1 || { cat release.log; exit 1; }
+test "$(out/main)" = "7 events"
+if grep '^Proved' release.log; then
+  echo "an importer that claims nothing had to prove some of the package's claims"
+  exit 1
+fi
