@@ -78,6 +78,5 @@ pub proof fn first_node<Name: Owned, Value: Owned>(events: [Event<Name, Value>])
 
   if events[0] is :open(_) and matching_close(events[1..]) is some(at) {
     prove net_opens(events[..at + 2]) == 0
-    joined(events[..at + 2], events[at + 2..])
   }
 }

@@ -15,7 +15,6 @@ proof fn close_sizes_one_open<Name: Owned, Value: Owned>(events: [Event<Name, Va
       inner_size(events + [:close], at)
         == if at == open { events.size - open - 1 } else { inner_size(events, at) }
     } by {
-      prove (events + [:close])[at + 1..] == events[at + 1..] + [:close]
       if events[at] is :open(_) { only_one_is_innermost(events, open, at) }
     }
   }
@@ -35,7 +34,6 @@ proof fn only_one_is_innermost<Name: Owned, Value: Owned>(
   claim if other > open { net_opens(events[other + 1..]) < 0 }
 
   if other < open { balance.joined(events[other + 1..open], events[open..]) }
-  if other > open { balance.joined(events[open + 1..other], events[other..]) }
 }
 
 // A container's sizes are the same whether it's buffered alone or inside another.
@@ -89,7 +87,6 @@ proof fn after_first_child<Name: Owned, Value: Owned>(
 
   if events[0] is :open(_) { inner_branch(events, inner_sizes, 0) }
   prove net_opens(events[..span]) == 0
-  balance.joined(events[..span], events[span..])
 }
 
 pub proof fn sizes_are_unique<Name: Owned, Value: Owned>(children: Children<Name, Value>) {
