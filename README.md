@@ -69,7 +69,7 @@ Unless a container is dropped, the rule is then asked about each of its children
 |-|-|
 | `Rewriter.new(rule, buffer_limit)` | Starts a stream. A branch that a rule waits for may have `buffer_limit` events between its open and its close. |
 | …with `omit_empty: true` | Leaves out each container that has no leaf left anywhere inside it. |
-| …with `weigh: f` | Counts each buffered event as `f(event)` and not as 1. Use it to limit bytes, if a single value can be large. |
+| …with `weigh: f` | Counts each buffered event as `f(event)` and not as 1. Use it to limit bytes, if a single value can be large. Events that weigh 0 aren't limited at all. |
 | `push(event, edit out)`, `push_all(chunk, edit out)` | Add the output that's now certain to `out`. Write that out and clear it, or it will grow. |
 | `finish()` | Checks that the input has closed all that it opened. |
 
@@ -78,14 +78,25 @@ The errors are `:stray_close`, `:unclosed(count)` and `:too_large(TooLarge { pat
 Apart from your rule's own work, the time is linear in the input, even for waits inside waits. Depth has no limit, and costs no stack.
 
 ## What's proved
-These hold for every rule, limit and chunking. They're checked with Text for names and values (proved.stet, and the claims in treestream.stet), and cover the calls that return.
-- If the pushes and `finish` succeed, the output is balanced.
-- Unbalanced input always fails, and balanced input can fail only with `:too_large`.
-- `:too_large` comes only while a rule is waiting for a branch, and the next event would take the buffer's weight past the limit.
-- Events are buffered only while a rule is waiting for a branch, and the buffer's running weight never passes the limit. Apart from the buffer and an error's path, at most three names are held for each open container.
+These hold for every rule, `weigh`, limit and chunking, with or without `omit_empty`. The laws about whole streams are in proved.stet.
+- **Balance.** If the pushes and `finish` succeed, the output is balanced. Unbalanced input always fails, and balanced input can fail only with `:too_large`.
+- **Actions.** In a balanced document that isn't refused, each node gets the action that its rule chose, and nothing else is lost, added or moved, apart from the empty containers that `omit_empty` leaves out. src/trees.stet defines that. The rule chose from the node's real name, value, position and ancestors, and its real first child or branch.
+- **Values.** In such a document, no value is made up, changed, repeated or reordered, whatever the rule. If the rule keeps every node at once and `omit_empty` is off, the output is the input.
+- **Chunks.** How the input is cut changes neither the output nor the error, even if it's unbalanced, or you go on pushing after a failure.
+- **What has come out so far.** After each push, the output covers all of the input up to the first container that's undecided or event that's refused. Only the opens that `omit_empty` may yet leave out are held back. src/meaning.stet defines that.
+- **The limit.** `:too_large` comes at just the event that takes an undecided branch's contents past the limit, as `weigh` counts them, and never otherwise. It has that branch's path. `:unclosed` has the right count.
+- **What's held.** Events are buffered only while a rule waits for their branch, and they never weigh more than the limit. Apart from an error's path, a rewriter's lists have at most four entries for each open container, and two for each event of an undecided branch. It has no other lists, and a field that's added later fails the proof until it's listed.
+- **Reading a branch.** A loop over `children()` gives each child whole, in order, and leaves none out.
+
+Where the proofs stop:
+- The laws are proved with Text for names and values. The code is the same for other types, but isn't proved for yours.
+- They cover the calls that return, so they say nothing if your rule or the package panics.
+- The two definitions share the part that says how a rule is asked (`Place`, in src/meaning.stet). The tests' model doesn't use it.
+- What's held is counted in entries, and not in bytes. A list may keep the room that it needed at the document's deepest point.
 
 ## What's only tested
-- That each node gets the right action, that a rule is shown the right things, that empty containers are left out, and that each event comes out at the first push that makes it certain. Generated rules and documents are compared with a model that holds the whole tree.
-- That the weights are added up correctly, and that an error has the right path.
-- That chunking changes neither the output nor the error.
-- That nothing panics. Indexes into the buffer are checked at run time. test/large.stet runs 40 million events, and branches that are a million deep or wide.
+- That the definitions say what SPEC.md does, and that no event could have come out sooner. Generated rules, weights and documents are compared, push by push, with a model that holds the whole tree. That includes input that's cut short or has a stray close.
+- That memory doesn't grow with a document's length. test/memory.stet measures the process's peak over a million rounds of every action and wait.
+- `child(name)`, `parent()`, `inner_events()`, the errors' messages, and that each event weighs 1 by default.
+- That nothing panics, and that the time is linear. Indexes into the buffer are checked at run time. test/large.stet runs 40 million events, and branches that are a million deep or wide.
+- That a program with its own types can import the package and be released, without having to prove any of the above again (test/importer.sh).
