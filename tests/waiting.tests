@@ -98,6 +98,11 @@ test "the limit can be on bytes, and starts again for each branch" {
   expect feed(edit rewriter, "x( a=12 b=345") fails :too_large(_)
 }
 
+test "events that have no bytes can't fill the buffer unnoticed" {
+  var rewriter = Rewriter<Text, Text>.new(x_by_branch, buffer_limit: 4, weigh: value_bytes)
+  expect feed(edit rewriter, "x( {each("a ", "a( ", "a( ) ").repeat(1000)}") fails :too_large(_)
+}
+
 fn markup_bytes(event: TextEvent) -> Size { show([event]).size + 1 }
 
 fn fits_in_bytes(text: Str, buffer_limit: Size) -> Bool {
