@@ -189,3 +189,14 @@ pub proof fn nothing_else_is_held(rewriter: Rewriter<Text, Text>, out: [TextEven
   claim rewriter.holds_nothing_else()
   claim rewriter.entries_held() <= 4 * rewriter.depth() + 2 * rewriter.progress(out).unread.size
 }
+
+// No document can make a rewriter hold more than its depth and the limit allow.
+pub proof fn the_limit_bounds_what_is_held(
+  rewriter: Rewriter<Text, Text>,
+  out: [TextEvent],
+  start: Int,
+) {
+  require rewriter.is_in_step(out, start)
+
+  claim rewriter.entries_held() <= 4 * rewriter.depth() + 2 * rewriter.limit.most
+}

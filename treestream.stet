@@ -58,6 +58,9 @@ pub type Rewriter<Name: Owned + Copy, Value: Owned> {
   claim @walker.needs_branch() or @buffer.events.is_empty()
   claim @buffer.weight == @limit.weight_of(@buffer.events) <= @limit.most
 
+  // Whatever `weigh` says, the buffer can't grow without end.
+  claim @buffer.events.size <= @limit.most
+
 // If a rule waits for a whole branch, the events between its open and its close may weigh up to
 // `buffer_limit`. Each weighs 1, unless `weigh` measures something else, such as its bytes.
 //
