@@ -69,7 +69,7 @@ Unless a container is dropped, the rule is then asked about each of its children
 |-|-|
 | `Rewriter.new(rule, buffer_limit)` | Starts a stream. A branch that a rule waits for may have `buffer_limit` events between its open and its close. |
 | …with `omit_empty: true` | Leaves out each container that has no leaf left anywhere inside it. |
-| …with `weigh: f` | Counts each buffered event as `f(event)` and not as 1. Use it to limit bytes, if a single value can be large. Events that weigh 0 aren't limited at all. |
+| …with `weigh: f` | Counts each buffered event as `f(event)`, but never as less than 1. Use it to limit bytes, if a single value can be large. |
 | `push(event, edit out)`, `push_all(chunk, edit out)` | Add the output that's now certain to `out`. Write that out and clear it, or it will grow. |
 | `finish()` | Checks that the input has closed all that it opened. |
 
@@ -84,8 +84,8 @@ These hold for every rule, `weigh`, limit and chunking, with or without `omit_em
 - **Values.** In such a document, no value is made up, changed, repeated or reordered, whatever the rule. If the rule keeps every node at once and `omit_empty` is off, the output is the input.
 - **Chunks.** How the input is cut changes neither the output nor the error, even if it's unbalanced, or you go on pushing after a failure.
 - **What has come out so far.** After each push, the output covers all of the input up to the first container that's undecided or event that's refused. Only the opens that `omit_empty` may yet leave out are held back. src/meaning.stet defines that.
-- **The limit.** `:too_large` comes at just the event that takes an undecided branch's contents past the limit, as `weigh` counts them, and never otherwise. It has that branch's path. `:unclosed` has the right count.
-- **What's held.** Events are buffered only while a rule waits for their branch, and they never weigh more than the limit. Apart from an error's path, a rewriter's lists have at most four entries for each open container, and two for each event of an undecided branch. It has no other lists, and a field that's added later fails the proof until it's listed.
+- **The limit.** `:too_large` comes at just the event that takes an undecided branch's contents past the limit, counting each as `weigh` does or as 1 if that's more, and never otherwise. It has that branch's path. `:unclosed` has the right count.
+- **What's held.** Events are buffered only while a rule waits for their branch, and neither their weight nor their number ever passes the limit. Apart from an error's path, a rewriter's lists have at most four entries for each open container, and two for each event of an undecided branch. It has no other lists, and a field that's added later fails the proof until it's listed.
 - **Reading a branch.** A loop over `children()` gives each child whole, in order, and leaves none out.
 
 Where the proofs stop:

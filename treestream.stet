@@ -62,7 +62,7 @@ pub type Rewriter<Name: Owned + Copy, Value: Owned> {
   claim @buffer.events.size <= @limit.most
 
 // If a rule waits for a whole branch, the events between its open and its close may weigh up to
-// `buffer_limit`. Each weighs 1, unless `weigh` measures something else, such as its bytes.
+// `buffer_limit`. Each weighs 1, or more if `weigh` says so, as it might for a large value.
 //
 // With `omit_empty`, a container is written only once a leaf is written somewhere inside it.
 pub fn Rewriter.new(
@@ -192,7 +192,8 @@ internal fn Rewriter.depth(self) -> Int { @walker.depth() + @buffer.depth() }
 fn Rewriter.hold(edit self, take event: Event<Name, Value>) fails Error<Name> {
   proved require @walker.needs_branch() and (event is not :close or @buffer.depth() > 0)
 
-  weight = @limit.weigh(event)
+  // Every event takes up room, even if it has none of the bytes that `weigh` counts.
+  weight: Size = max(@limit.weigh(event), 1)
   if @buffer.weight + weight > @limit.most {
     fail @stop(:too_large(TooLarge { path: @walker.path, limit: @limit.most }))
   }

@@ -3,9 +3,9 @@ import ./events { Event }
 
 pub data Limit<Name: Owned, Value: Owned> { most: Size, weigh: fn(Event<Name, Value>) -> Size }
 
-// What these events weigh together.
+// What these events weigh together. None weighs less than 1.
 pub spec fn Limit.weight_of(self, events: [Event<Name, Value>]) -> Int {
-  events.sum(event => @known_weight(event) else 0)
+  events.sum(event => max(@known_weight(event) else 0, 1))
 }
 
 // A proof can't suppose that a caller's function returns. To it, this is none if `weigh` doesn't.

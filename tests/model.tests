@@ -38,7 +38,7 @@ pub fn choose_action(seed: Int, facts: Str) -> Action<Text> {
   }
 }
 
-// Stands for an arbitrary `weigh`. An event of any kind may weigh nothing, or more than 1.
+// Stands for an arbitrary `weigh`. For an event of any kind, it may return 0, or more than 1.
 pub fn choose_weight(event: TextEvent, seed: Int) -> Size { choose(seed, "{event} weight", 7) }
 
 // Returns what should come of any input, whether or not it's balanced.
@@ -85,7 +85,7 @@ fn overflow_among(
 fn first_misfit(tree: Tree, input: [TextEvent], setup: Setup) -> Int? {
   var total = 0
   for time in tree.start + 1..min(tree.end, input.size) {
-    total += if setup.is_weighed { choose_weight(input[time], setup.seed) } else { 1 }
+    total += if setup.is_weighed { max(choose_weight(input[time], setup.seed), 1) } else { 1 }
     if total > setup.buffer_limit { return time }
   }
 

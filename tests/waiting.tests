@@ -91,11 +91,11 @@ fn value_bytes(event: TextEvent) -> Size {
 }
 
 test "the limit can be on bytes, and starts again for each branch" {
-  var rewriter = Rewriter<Text, Text>.new(x_by_branch, buffer_limit: 4, weigh: value_bytes)
-  expect feed(edit rewriter, "x( a=12 b( c=34 ) d ) x( a=1234 )")
-    == "x3( a=12 b( c=34 ) d ) x1( a=1234 )"
-  expect feed(edit rewriter, "a=12345 x=12345") == "a=12345 x0=12345"
-  expect feed(edit rewriter, "x( a=12 b=345") fails :too_large(_)
+  var rewriter = Rewriter<Text, Text>.new(x_by_branch, buffer_limit: 7, weigh: value_bytes)
+  expect feed(edit rewriter, "x( a=12 b( c=34 ) d ) x( a=1234567 )")
+    == "x3( a=12 b( c=34 ) d ) x1( a=1234567 )"
+  expect feed(edit rewriter, "a=12345678 x=12345678") == "a=12345678 x0=12345678"
+  expect feed(edit rewriter, "x( a=1234 b=5678") fails :too_large(_)
 }
 
 test "events that have no bytes can't fill the buffer unnoticed" {
