@@ -46,6 +46,21 @@ fn measure(
   Console.print("{title}: {Clock.monotonic() - start}")
 }
 
+// A caller may go on pushing after a failure, and only look at what `finish` says.
+fn measure_pushes_after_a_failure() {
+  start = Clock.monotonic()
+  var run = Run { rewriter: Rewriter.new(rule, buffer_limit: 0) }, refused = 0
+  run.send(:open(:feed), n)
+  run.send(:open(:entry))
+  for _ in 0..n {
+    run.send(:leaf(:link, 0)) catch :too_large(_) { refused += 1 }
+    if Clock.monotonic() - start > 30s { panic("only {refused} pushes were refused in 30 s") }
+  }
+
+  if refused != n { panic("{refused} pushes were refused, and not {n}") }
+  Console.print("a million pushes after a failure a million deep: {Clock.monotonic() - start}")
+}
+
 fn main() {
   measure("ten million small branches", 2, 2 + 5 * n * 6, (edit run) => {
     run.send(:open(:feed))
@@ -77,4 +92,6 @@ fn main() {
     run.send(:leaf(:link, 0))
     run.send(:close, 2 * n)
   })
+
+  measure_pushes_after_a_failure()
 }
