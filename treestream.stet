@@ -2,6 +2,7 @@
 
 pub module
 
+import cost
 import ./src/balance { depth_change, has_no_stray_close, net_opens }
 import ./src/branch { Buffer }
 import ./src/events
@@ -42,6 +43,10 @@ Error<Name: Owned + Shown> is Shown {
     }
   }
 }
+
+// Repeating a failure takes no longer for a deep document, so a caller may keep pushing. Any small
+// constant would do.
+const steps_to_refuse = 10
 
 // Rewrites one stream. Once a push has failed, every later call fails in the same way.
 pub type Rewriter<Name: Owned + Copy, Value: Owned> {
@@ -90,6 +95,7 @@ pub fn Rewriter.push(edit self, take event: Event<Name, Value>, edit out: List<E
   }
 
   claim if old @failure is not none { identical(self, old self) and identical(out, old out) }
+  claim if old @failure is not none { cost.steps() <= steps_to_refuse }
   claim identical(@limit, old @limit)
   claim fails == (@failure is not none)
   claim if old @failure is none {
@@ -150,6 +156,7 @@ pub fn Rewriter.push_all(
 
   claim if was_running { @has_reached(before.given_within(@limit, chunk), out) }
   claim if old @failure is not none { identical(self, old self) and identical(out, old out) }
+  claim if old @failure is not none { cost.steps() <= steps_to_refuse }
   claim identical(@limit, old @limit)
   claim fails == (@failure is not none)
   claim if old @failure is none and has_no_stray_close(old chunk, (old self).depth()) {
@@ -182,6 +189,8 @@ pub fn Rewriter.push_all(
 // Call this at the end of the input, to find out whether it was cut short. There's nothing left
 // to flush, since the last close released everything.
 pub fn Rewriter.finish(self) fails Error<Name> {
+  claim cost.steps() <= steps_to_refuse
+
   if @failure is some(failure) { fail failure }
   if @depth() > 0 { fail :unclosed(@depth()) }
 }
