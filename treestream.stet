@@ -24,9 +24,9 @@ pub type FirstChildRule<Name: Owned, Value: Owned> = rules.FirstChildRule<Name, 
 pub type BranchRule<Name: Owned, Value: Owned> = rules.BranchRule<Name, Value>
 
 pub type Error<Name: Owned> =
-  | stray_close    // A close came when no container was open.
-  | unclosed(Int)  // The input ended with this many containers open.
-  | too_large(TooLarge<Name>)
+  | stray_close                        // A close came when no container was open.
+  | unclosed(Int)                      // The input ended with this many containers open.
+  | too_large(Frozen<TooLarge<Name>>)  // Shared, since every later call fails with it too.
 
 // A branch outgrew the buffer. The path's last step is the container whose rule was waiting.
 pub data TooLarge<Name: Owned> { path: List<Step<Name>>, limit: Size }
@@ -204,7 +204,7 @@ fn Rewriter.hold(edit self, take event: Event<Name, Value>) fails Error<Name> {
   // Every event takes up room, even if it has none of the bytes that `weigh` counts.
   weight: Size = max(@limit.weigh(event), 1)
   if @buffer.weight + weight > @limit.most {
-    fail @stop(:too_large(TooLarge { path: @walker.path, limit: @limit.most }))
+    fail @stop(:too_large(Frozen.of(TooLarge { path: @walker.path, limit: @limit.most })))
   }
 
   @buffer.push(event, weight)

@@ -71,7 +71,8 @@ fn overflow_among(
     path = ancestors + [Step { name: tree.name, position }]
     verdict = decide(tree, path.map(step => "/{step.name}[{step.position}]").join(""), setup)
     if verdict.saw_branch and first_misfit(tree, input, setup) is some(time) {
-      return Failure { error: :too_large(TooLarge { path, limit: setup.buffer_limit }), time }
+      refusal = Frozen.of(TooLarge { path, limit: setup.buffer_limit })
+      return Failure { error: :too_large(refusal), time }
     }
 
     if verdict.action is :drop { continue }
