@@ -85,7 +85,7 @@ These hold for every rule, `weigh`, limit and chunking, with or without `omit_em
 - **Chunks.** How the input is cut changes neither the output nor the error, even if it's unbalanced, or you go on pushing after a failure.
 - **What has come out so far.** After each push, the output covers all of the input up to the first container that's undecided or event that's refused. Only the opens that `omit_empty` may yet leave out are held back. src/meaning.stet defines that.
 - **The limit.** `:too_large` comes at just the event that takes an undecided branch's contents past the limit, counting each as `weigh` does or as 1 if that's more, and never otherwise. It has that branch's path. `:unclosed` has the right count.
-- **After a failure.** Each later call takes constant time, however deep the document is, apart from freeing what you passed in.
+- **After a failure.** Each later call fails with the same error, and writes nothing. It takes constant time, however deep the document is, apart from freeing what you passed in.
 - **What's held.** Events are buffered only while a rule waits for their branch, and neither their weight nor their number ever passes the limit. Apart from an error's path, a rewriter's lists have at most four entries for each open container, and two for each event of an undecided branch. It has no other lists, and a field that's added later fails the proof until it's listed.
 - **Reading a branch.** A loop over `children()` gives each child whole, in order, and leaves none out.
 

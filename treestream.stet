@@ -98,6 +98,7 @@ pub fn Rewriter.push(edit self, take event: Event<Name, Value>, edit out: List<E
   claim if old @failure is not none { cost.steps() <= steps_to_refuse }
   claim identical(@limit, old @limit)
   claim fails == (@failure is not none)
+  claim if fails error { identical(@failure, error) }
   claim if old @failure is none {
     if old event is :close and (old self).depth() == 0 {
       fails :stray_close
@@ -159,6 +160,7 @@ pub fn Rewriter.push_all(
   claim if old @failure is not none { cost.steps() <= steps_to_refuse }
   claim identical(@limit, old @limit)
   claim fails == (@failure is not none)
+  claim if fails error { identical(@failure, error) }
   claim if old @failure is none and has_no_stray_close(old chunk, (old self).depth()) {
     succeeds or fails :too_large(_)
   }
