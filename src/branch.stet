@@ -145,13 +145,15 @@ spec fn Children.is_whole(self) -> Bool {
   is_balanced(@events) and has_right_sizes(@events, @inner_sizes)
 }
 
-// Whether `first` is the first of these nodes, and `rest` is all the others.
+// Whether `first` is the first of these nodes, and `rest` is all the others. A leaf has nothing
+// inside it.
 spec fn Children.splits_into(
   self,
   first: Branch<Name, Value>?,
   rest: Children<Name, Value>,
 ) -> Bool {
   child = first else return @events.is_empty()
+  if child.value is not none and not child.contents.events.is_empty() { return false }
   child.contents.is_whole() and rest.is_whole() and identical(@events, child.events() + rest.events)
 }
 
