@@ -315,7 +315,7 @@ pub spec fn Walker.entries_held(self) -> Int { @names_held() + @closes_owed.size
 
 // Lists every field. Count a new one in `entries_held` before you add it here.
 pub spec fn Walker.holds_nothing_else(self) -> Bool {
-  @emitter.holds_nothing_else() and identical(self, Walker {
+  @emitter.holds_nothing_else() and @state.holds_no_list() and identical(self, Walker {
     rule: @rule,
     emitter: @emitter,
     path: @path,
@@ -323,6 +323,16 @@ pub spec fn Walker.holds_nothing_else(self) -> Bool {
     next_position: @next_position,
     state: @state,
   })
+}
+
+// Lists all that each case holds. Count anything new in `entries_held` before you add it here.
+spec fn State.holds_no_list(self) -> Bool {
+  match self {
+    :ready => true
+    :awaiting_first_child(decide) => identical(self, :awaiting_first_child(decide))
+    :awaiting_branch(decide) => identical(self, :awaiting_branch(decide))
+    :dropping(inner) => identical(self, :dropping(Size(inner)))
+  }
 }
 
 // How far the stream has got. The open of a container that's undecided counts as unread.
