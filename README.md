@@ -98,6 +98,6 @@ Where the proofs stop:
 ## What's only tested
 - That the definitions say what SPEC.md does, and that no event could have come out sooner. Generated rules, weights and documents are compared, push by push, with a model that holds the whole tree. That includes input that's cut short or has a stray close.
 - That memory doesn't grow with a document's length. test/memory.stet measures the process's peak over a million rounds of every action and wait.
-- `child(name)`, `parent()`, `inner_events()`, the errors' messages, and that each event weighs 1 by default.
+- `child(name)` and `inner_events()`, which the generated rules read too. `parent()`, the errors' messages, that each event weighs 1 by default, and that the rule isn't asked about anything in a dropped container.
 - That nothing panics, and that the time is linear. Indexes into the buffer are checked at run time. test/large.stet runs 40 million events, and branches that are a million deep or wide.
 - That a program with its own types can import the package and be released, without having to prove any of the above again (test/importer.sh).

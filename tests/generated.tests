@@ -3,7 +3,7 @@ import random
 import sim
 import treestream { Action, FirstChildDecision, Rewriter }
 import ./model { Expected, Setup, choose, choose_action, choose_weight }
-import ./notation { TextBranch, TextDecision, TextError, TextEvent, TextNode }
+import ./notation { TextBranch, TextDecision, TextError, TextEvent, TextNode, show }
 
 type Tag = a | b | c
 type Token = open(Tag) | leaf(Tag, u8) | close
@@ -55,7 +55,9 @@ fn arbitrary_first_child_rule(
 }
 
 fn arbitrary_branch_rule(node: TextNode, branch: TextBranch, seed: Int) -> Action<Text> {
-  choose_action(seed, "{facts_of(node)} whole {describe(branch)}")
+  found = if branch.child("b") is some(child) { describe(child) } else { "none" }
+  seen = "{describe(branch)} {show(branch.inner_events())} {found}"
+  choose_action(seed, "{facts_of(node)} whole {seen}")
 }
 
 fn describe(branch: TextBranch) -> Text {

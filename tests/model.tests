@@ -1,6 +1,6 @@
 // A slow model, written from SPEC.md. It holds the whole tree, and uses none of the package's code.
 import treestream { Action, Step, TooLarge }
-import ./notation { TextError, TextEvent }
+import ./notation { TextError, TextEvent, show }
 
 // `start` and `end` are the indexes of the node's first and last events. A container that never
 // closes ends past the end of the input, so what has to wait for its close never comes out.
@@ -153,7 +153,10 @@ fn decide(tree: Tree, path: Str, setup: Setup) -> Verdict {
 
   saw_branch = choose(setup.seed, facts, 4) == 1
   if saw_branch {
-    facts = "{path}={tree.value else "none"} whole {describe(tree)}"
+    first_b = tree.children.first_where(child => child.name == "b")
+    found = if first_b is some(child) { describe(child) } else { "none" }
+    seen = "{describe(tree)} {show(tree.children.flat_map(events_of))} {found}"
+    facts = "{path}={tree.value else "none"} whole {seen}"
     time = tree.end
   }
 
@@ -162,6 +165,11 @@ fn decide(tree: Tree, path: Str, setup: Setup) -> Verdict {
 
 fn describe(tree: Tree) -> Text {
   "{tree.name}={tree.value else "none"}({tree.children.map(describe).join(" ")})"
+}
+
+fn events_of(tree: Tree) -> List<TextEvent> {
+  if tree.value is some(value) { return [:leaf(tree.name, value)] }
+  [TextEvent.open(tree.name)] + tree.children.flat_map(events_of) + [TextEvent.close]
 }
 
 fn container(name: Str, inside: [Timed], source: Tree, setup: Setup) -> List<Timed> {

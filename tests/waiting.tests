@@ -86,6 +86,19 @@ test "nothing in a dropped branch is buffered" {
   expect feed(edit rewriter, "gone( x( a b c ) ) x( ) x=1") == "x0( ) x0=1"
 }
 
+fn drop_before_secrets(node: TextNode) -> TextDecision {
+  match node.name {
+    "secret" => panic("the rule was asked about a node inside a dropped one")
+    "peek" => :after_first_child(name_after_child)
+    else => x_by_branch(node)
+  }
+}
+
+test "the rule isn't asked about anything in a dropped branch, however it was dropped" {
+  dropped = each("gone( secret( secret ) )", "peek( hidden secret )", "x( secret hidden )")
+  expect rewritten("{dropped} x( {dropped} )", drop_before_secrets) == "x1( )"
+}
+
 fn value_bytes(event: TextEvent) -> Size {
   if event is :leaf(_, value) { value.size } else { 0 }
 }
