@@ -1,17 +1,25 @@
 // Runs documents that are far longer, deeper or wider than the tests' through the built package.
 // It panics on a wrong count, and work that's quadratic in any of them would never finish.
-import treestream { Action, Branch, Decision, Event, Node, Rewriter }
+import treestream { Action, Branch, Decision, Event, FirstChildDecision, Node, Rewriter }
 
 const n = 1_000_000
 
-type Tag = feed | entry | id | junk | link | wrapper
+type Tag = feed | section | entry | id | junk | link | wrapper
 
 fn rule(node: Node<Tag, Int>) -> Decision<Tag, Int> {
   match node.name {
+    :section => :after_first_child(drop_if_childless)
     :entry => :after_branch(wrap_unless_odd)
     :junk => :now(:drop)
     :feed | :id | :link | :wrapper => :now(:keep)
   }
+}
+
+fn drop_if_childless(
+  _node: Node<Tag, Int>,
+  child: Node<Tag, Int>?,
+) -> FirstChildDecision<Tag, Int> {
+  :now(if child is none { :drop } else { :keep })
 }
 
 fn wrap_unless_odd(_node: Node<Tag, Int>, entry: Branch<Tag, Int>) -> Action<Tag> {
@@ -78,6 +86,14 @@ fn main() {
     run.send(:open(:entry), n)
     run.send(:leaf(:link, 0))
     run.send(:close, n)
+  })
+
+  measure("a million waits for a first child, in one chunk", 0, 2 * n + 1, (edit run) => {
+    var chunk = List.filled(n, Event<Tag, Int>.open(:section))
+    chunk.push(:leaf(:link, 0))
+    chunk.grow_by(n, :close)
+    run.rewriter.push_all(chunk, edit run.out)
+    run.written = run.out.size
   })
 
   measure("a million leaves in one branch", n, n + 4, (edit run) => {
