@@ -93,6 +93,7 @@ Where the proofs stop:
 - The laws are proved with Text for names and values. The code is the same for other types, but isn't proved for yours.
 - They cover the calls that return, so they say nothing if your rule or the package panics.
 - The two definitions share the part that says how a rule is asked (`Place`, in src/meaning.stet). The tests' model doesn't use it.
+- Time after a failure is counted in Stet's model of steps. test/large.stet measures it too.
 - What's held is counted in entries, and not in bytes. A list may keep the room that it needed at the document's deepest point.
 
 ## What's only tested
