@@ -85,7 +85,7 @@ These hold for every rule, `weigh`, limit and chunking, with or without `omit_em
 - **Chunks.** How the input is cut changes neither the output nor the error, even if it's unbalanced, or you go on pushing after a failure.
 - **What has come out so far.** After each push, the output covers all of the input up to the first container that's undecided or event that's refused. Only the opens that `omit_empty` may yet leave out are held back. src/meaning.stet defines that.
 - **The limit.** `:too_large` comes at just the event that takes an undecided branch's contents past the limit, counting each as `weigh` does or as 1 if that's more, and never otherwise. It has that branch's path. `:unclosed` has the right count.
-- **After a failure.** Each later call fails with the same error, and writes nothing. It takes constant time, however deep the document is, apart from freeing what you passed in.
+- **After a failure.** Each later call fails with the same error, and writes nothing.
 - **What's held.** Events are buffered only while a rule waits for their branch, and neither their weight nor their number ever passes the limit. Apart from an error's path, a rewriter's lists have at most four entries for each open container, and two for each event of an undecided branch. It has no other lists, and a field that's added later fails the proof until it's listed.
 - **Reading a branch.** A loop over `children()` gives each child whole, in order, and leaves none out.
 
@@ -93,12 +93,11 @@ Where the proofs stop:
 - The laws are proved with Text for names and values. The code is the same for other types, but isn't proved for yours.
 - They cover the calls that return, so they say nothing if your rule or the package panics.
 - The two definitions share the part that says how a rule is asked (`Place`, in src/meaning.stet). The tests' model doesn't use it.
-- Time after a failure is counted in Stet's model of steps. test/large.stet measures it too.
 - What's held is counted in entries, and not in bytes. A list may keep the room that it needed at the document's deepest point.
 
 ## What's only tested
 - That the definitions say what SPEC.md does, and that no event could have come out sooner. Generated rules, weights and documents are compared, push by push, with a model that holds the whole tree. That includes input that's cut short or has a stray close.
 - That memory doesn't grow with a document's length. test/memory.stet measures the process's peak over a million rounds of every action and wait.
 - `child(name)` and `inner_events()`, which the generated rules read too. `parent()`, the errors' messages, that each event weighs 1 by default, and that the rule isn't asked about anything in a dropped container.
-- That nothing panics, and that the time is linear. Indexes into the buffer are checked at run time. test/large.stet runs 40 million events, and branches that are a million deep or wide.
+- That nothing panics, and that the time is linear, even if you go on pushing after a failure. Indexes into the buffer are checked at run time. test/large.stet runs 40 million events, and branches that are a million deep or wide.
 - That a program with its own types can import the package and be released, without having to prove any of the above again (test/importer.sh).

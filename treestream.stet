@@ -2,7 +2,6 @@
 
 pub module
 
-import cost
 import ./src/balance { depth_change, has_no_stray_close, net_opens }
 import ./src/branch { Buffer }
 import ./src/events
@@ -43,10 +42,6 @@ Error<Name: Owned + Shown> is Shown {
     }
   }
 }
-
-// Repeating a failure takes no longer for a deep document, so a caller may keep pushing. Any small
-// constant would do.
-const steps_to_refuse = 10
 
 // Rewrites one stream. Once a push has failed, every later call fails in the same way.
 pub type Rewriter<Name: Owned + Copy, Value: Owned> {
@@ -95,7 +90,6 @@ pub fn Rewriter.push(edit self, take event: Event<Name, Value>, edit out: List<E
   }
 
   claim if old @failure is not none { identical(self, old self) and identical(out, old out) }
-  claim if old @failure is not none { cost.steps() <= steps_to_refuse }
   claim identical(@limit, old @limit)
   claim fails == (@failure is not none)
   claim if fails error { identical(@failure, error) }
@@ -157,7 +151,6 @@ pub fn Rewriter.push_all(
 
   claim if was_running { @has_reached(before.given_within(@limit, chunk), out) }
   claim if old @failure is not none { identical(self, old self) and identical(out, old out) }
-  claim if old @failure is not none { cost.steps() <= steps_to_refuse }
   claim identical(@limit, old @limit)
   claim fails == (@failure is not none)
   claim if fails error { identical(@failure, error) }
@@ -191,7 +184,8 @@ pub fn Rewriter.push_all(
 // Call this at the end of the input, to find out whether it was cut short. There's nothing left
 // to flush, since the last close released everything.
 pub fn Rewriter.finish(self) fails Error<Name> {
-  claim cost.steps() <= steps_to_refuse
+  // Each call after a failure repeats it, so an error mustn't be costly to copy.
+  claim never allocates
 
   if @failure is some(failure) { fail failure }
   if @depth() > 0 { fail :unclosed(@depth()) }

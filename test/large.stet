@@ -60,8 +60,9 @@ fn measure_pushes_after_a_failure() {
   var run = Run { rewriter: Rewriter.new(rule, buffer_limit: 0) }, refused = 0
   run.send(:open(:feed), n)
   run.send(:open(:entry))
-  for _ in 0..n {
+  for _ in 0..n / 2 {
     run.send(:leaf(:link, 0)) catch :too_large(_) { refused += 1 }
+    run.rewriter.push_all([:close], edit run.out) catch :too_large(_) { refused += 1 }
     if Clock.monotonic() - start > 30s { panic("only {refused} pushes were refused in 30 s") }
   }
 
