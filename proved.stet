@@ -1,7 +1,7 @@
 // Laws about whole streams. This file is only here for its proofs, and users can't import it.
 import ./src/balance { has_no_stray_close, is_balanced, matching_close, net_opens }
 import ./src/limit { Limit }
-import ./src/meaning { Place, Progress }
+import ./src/meaning { Place, Progress, Verdict }
 import ./src/trees { rewritten }
 import ./src/values { is_subsequence, values_of }
 import ./treestream { Decision, Error, Event, Node, Rewriter, Rule }
@@ -166,7 +166,10 @@ proof fn keeping_changes_nothing(siblings: [TextEvent], place: Place<Text, Text>
     if first is :leaf(_, _) { keeping_changes_nothing(following, place.next()) }
 
     if first is :open(name) and matching_close(following) is some(close) {
-      prove (place.container_action(name, following[..close + 1]) else :keep) is :keep
+      prove identical(
+        place.verdict(name, following[..close + 1]) else Verdict {},
+        Verdict<Text, Text> {},
+      )
       keeping_changes_nothing(following[..close], place.inside(name))
       keeping_changes_nothing(following[close + 1..], place.next())
     }
@@ -181,13 +184,16 @@ pub proof fn only_ancestors_are_held(rewriter: Rewriter<Text, Text>, out: [TextE
   claim rewriter.names_held() <= 3 * rewriter.depth()
 }
 
-// Nothing else is held: just four entries for each open container, and two for each event that's
-// unread, because a rule is still waiting for its branch.
+// Nothing else is held: just four entries for each open container, one more if it gave an inside
+// rule, and two for each event that's unread, because a rule is still waiting for its branch.
 pub proof fn nothing_else_is_held(rewriter: Rewriter<Text, Text>, out: [TextEvent], start: Int) {
   require rewriter.is_in_step(out, start)
 
+  spec progress = rewriter.progress(out)
+  spec inside_rules = progress.owed.count(owed => owed.has_rule)
+
   claim rewriter.holds_nothing_else()
-  claim rewriter.entries_held() <= 4 * rewriter.depth() + 2 * rewriter.progress(out).unread.size
+  claim rewriter.entries_held() <= 4 * rewriter.depth() + inside_rules + 2 * progress.unread.size
 }
 
 // No document can make a rewriter hold more than its depth and the limit allow.
@@ -198,5 +204,5 @@ pub proof fn the_limit_bounds_what_is_held(
 ) {
   require rewriter.is_in_step(out, start)
 
-  claim rewriter.entries_held() <= 4 * rewriter.depth() + 2 * rewriter.limit.most
+  claim rewriter.entries_held() <= 5 * rewriter.depth() + 2 * rewriter.limit.most
 }

@@ -8,6 +8,7 @@ import ./balance { depth_change, matching_close }
 import ./branch { Branch, children_of }
 import ./events { Event, Step }
 import ./limit { Limit }
+import ./owed { Owed }
 import ./rules { Action, BranchRule, Decision, FirstChildDecision, FirstChildRule, Node, Rule }
 
 // A stream that has had no events yet.
@@ -22,7 +23,8 @@ pub spec fn start<Name: Owned + Copy, Value: Owned>(
 pub spec data Progress<Name: Owned + Copy, Value: Owned> {
   place: Place<Name, Value>,
   output: Output<Name, Value>,
-  closes_owed: List<u8> = [],  // How many containers each ancestor opened in the output.
+  owed: List<Owed> = [],  // One for each ancestor.
+  outer_rules: List<Rule<Name, Value>> = [],  // Those that ancestors' inside rules have replaced.
   dropped: Int = 0,  // How many open containers are dropped, or inside one that is.
   unread: List<Event<Name, Value>> = [],  // The first of these is at `place`.
 }
@@ -77,27 +79,32 @@ pub spec fn Progress.step(self) -> Progress<Name, Value>? {
   }
 
   match event {
-    :open(name) => rest.after_open(name, try @place.container_action(name, rest.unread))
+    :open(name) => rest.after_open(name, try @place.verdict(name, rest.unread))
     :leaf(name, value) => rest.after_leaf(name, value, try @place.leaf_action(name, value))
-    :close => rest.after_close(try @closes_owed.last())
+    :close => rest.after_close(try @owed.last())
   }
 }
 
-pub spec fn Progress.after_open(self, name: Name, action: Action<Name>) -> Progress<Name, Value> {
-  (output, opened) = match action {
+pub spec fn Progress.after_open(
+  self,
+  name: Name,
+  verdict: Verdict<Name, Value>,
+) -> Progress<Name, Value> {
+  (output, opened) = match verdict.action {
     :keep => (@output.open(name), u8(1))
     :rename(new_name) => (@output.open(new_name), u8(1))
     :drop | :unwrap => (@output, u8(0))
     :wrap(wrapper) => (@output.open(wrapper).open(name), u8(2))
   }
 
-  closes_owed = @closes_owed + [opened]
+  has_rule = verdict.inside_rule() is not none
   Progress {
     ..self,
-    place: @place.inside(name),
+    place: @place.within(name, verdict),
     output,
-    closes_owed,
-    dropped: Int(action is :drop),
+    owed: @owed + [Owed { closes: opened, has_rule }],
+    outer_rules: if has_rule { @outer_rules + [@place.rule] } else { @outer_rules },
+    dropped: Int(verdict.action is :drop),
   }
 }
 
@@ -117,13 +124,21 @@ pub spec fn Progress.after_leaf(
   Progress { ..self, place: @place.next(), output }
 }
 
-pub spec fn Progress.after_close(self, owed: u8) -> Progress<Name, Value> {
-  Progress {
+pub spec fn Progress.after_close(self, owed: Owed) -> Progress<Name, Value> {
+  closed = Progress {
     ..self,
     place: @place.outside().next(),
-    output: @output.closes(owed),
-    closes_owed: @closes_owed[..max(@closes_owed.size - 1, 0)],
+    output: @output.closes(owed.closes),
+    owed: @owed[..max(@owed.size - 1, 0)],
     dropped: 0,
+  }
+
+  if not owed.has_rule { return closed }
+  rule = @outer_rules.last() else return closed
+  Progress {
+    ..closed,
+    place: Place { ..closed.place, rule },
+    outer_rules: @outer_rules[..@outer_rules.size - 1],
   }
 }
 
@@ -160,6 +175,17 @@ pub spec fn opens<Name: Owned + Copy, Value: Owned>(names: [Name]) -> [Event<Nam
   names.map(name => Event<Name, Value>.open(name))
 }
 
+// What a rule has decided for a container.
+pub spec data Verdict<Name: Owned + Copy, Value: Owned> {
+  action: Action<Name> = :keep,
+  inside: Rule<Name, Value>? = none,
+}
+
+// A rule that comes with a drop goes unused.
+pub spec fn Verdict.inside_rule(self) -> Rule<Name, Value>? {
+  if @action is :drop { none } else { @inside }
+}
+
 // Where a node is in the input, with the rule that decides it.
 pub spec data Place<Name: Owned + Copy, Value: Owned> {
   rule: Rule<Name, Value>,
@@ -174,27 +200,29 @@ pub spec fn Place.leaf_action(self, name: Name, value: Value) -> Action<Name>? {
   node = try @node(name, value)
   decision = try ask(@rule, node)
   match try after_first_child(decision, node, none) {
-    :now(action) => action
+    :now(action) | :now_with_rule(action, _) => action
     :after_branch(decide) => ask_about_branch(decide, node, branch.leaf(name, value))
     :after_first_child(_) => none
   }
 }
 
 // What the rule does with the container that opens here, or none if it needs more than `following`.
-pub spec fn Place.container_action(
+pub spec fn Place.verdict(
   self,
   name: Name,
   following: [Event<Name, Value>],
-) -> Action<Name>? {
+) -> Verdict<Name, Value>? {
   opaque
 
   match try @decision(name, following.first()) {
-    :now(action) => action
+    :now(action) => Verdict { action }
+    :now_with_rule(action, inside) => Verdict { action, inside }
     :after_first_child(_) => none
     :after_branch(decide) => {
       inner = following[..try matching_close(following)]
       if inner.size > Size.max_items() { return none }
-      ask_about_branch(decide, try @node(name, none), branch.container(name, children_of(inner)))
+      whole = branch.container(name, children_of(inner))
+      Verdict { action: try ask_about_branch(decide, try @node(name, none), whole) }
     }
   }
 }
@@ -220,6 +248,7 @@ spec fn after_first_child<Name: Owned, Value: Owned>(
   :after_first_child(decide) = decision else return decision
   match try ask_about_child(decide, node, child) {
     :now(action) => :now(action)
+    :now_with_rule(action, inside) => :now_with_rule(action, inside)
     :after_branch(decide_later) => :after_branch(decide_later)
   }
 }
@@ -234,6 +263,11 @@ pub spec fn Place.node(self, name: Name, value: Value?) -> Node<Name, Value>? {
 pub spec fn Place.inside(self, name: Name) -> Place<Name, Value> {
   step = Step { name, position: Size.of(@position) else 0 }
   Place { ..self, ancestors: @ancestors + [step], position: 0 }
+}
+
+// The same, once the container is decided. Its inside rule, if it gave one, is then in charge.
+pub spec fn Place.within(self, name: Name, verdict: Verdict<Name, Value>) -> Place<Name, Value> {
+  Place { ..@inside(name), rule: verdict.inside_rule() else @rule }
 }
 
 // The place of the next sibling.

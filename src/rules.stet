@@ -22,14 +22,17 @@ pub type Action<Name: Owned> =
   | wrap(Name)  // Puts the node inside a new container.
 
 // A rule's answer for a node: an action, or a function that will decide once more has arrived.
+// An action may come with another rule, which decides every node inside this one.
 pub type Decision<Name: Owned, Value: Owned> =
   | now(Action<Name>)
+  | now_with_rule(Action<Name>, Rule<Name, Value>)
   | after_first_child(FirstChildRule<Name, Value>)
   | after_branch(BranchRule<Name, Value>)
 
 // The answer once the first child is known. It may turn out that the whole branch is needed.
 pub type FirstChildDecision<Name: Owned, Value: Owned> =
   | now(Action<Name>)
+  | now_with_rule(Action<Name>, Rule<Name, Value>)
   | after_branch(BranchRule<Name, Value>)
 
 // A rule uses no ports and keeps no state, so its answer depends on the node alone.

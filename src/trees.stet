@@ -4,7 +4,7 @@ part proofs/trees
 
 import ./balance { has_no_stray_close, is_balanced, matching_close, net_opens }
 import ./events { Event }
-import ./meaning { Output, Place, Progress, opens }
+import ./meaning { Output, Place, Progress, Verdict, opens }
 import ./rules { Action }
 
 // What a run of complete siblings becomes, if the first is at this place.
@@ -24,9 +24,9 @@ pub spec fn rewritten<Name: Owned + Copy, Value: Owned>(
     }
     :open(name) => {
       close = matching_close(following) else return []
-      action = place.container_action(name, following[..close + 1]) else :keep
-      children = rewritten(following[..close], place.inside(name), omit_empty)
-      container_becomes(name, children, action, omit_empty)
+      verdict = place.verdict(name, following[..close + 1]) else Verdict {}
+      children = rewritten(following[..close], place.within(name, verdict), omit_empty)
+      container_becomes(name, children, verdict.action, omit_empty)
         + rewritten(following[close + 1..], place.next(), omit_empty)
     }
     :close => []

@@ -1,7 +1,7 @@
 // The terms that the claims use for the order of values. None of this is compiled.
 import ./balance { matching_close }
 import ./events { Event }
-import ./meaning { Place }
+import ./meaning { Place, Verdict }
 import ./trees { container_becomes, leaf_becomes, rewritten }
 
 // The leaves' values, in order.
@@ -41,12 +41,13 @@ pub proof fn only_left_out<Name: Owned + Copy, Value: Owned>(
     }
 
     if first is :open(name) and matching_close(following) is some(close) {
-      action = place.container_action(name, following[..close + 1]) else :keep
+      verdict = place.verdict(name, following[..close + 1]) else Verdict {}
+      action = verdict.action
       inner = following[..close]
       others = following[close + 1..]
-      children = rewritten(inner, place.inside(name), omit_empty)
+      children = rewritten(inner, place.within(name, verdict), omit_empty)
       node = container_becomes(name, children, action, omit_empty)
-      only_left_out(inner, place.inside(name), omit_empty)
+      only_left_out(inner, place.within(name, verdict), omit_empty)
       only_left_out(others, place.next(), omit_empty)
       all_left_out(values_of(inner))
       prove identical(values_of(node), if action is :drop { [] } else { values_of(children) }) by {

@@ -6,21 +6,21 @@ import ./balance { depth_change, has_no_stray_close, is_balanced, net_opens }
 import ./branch { Buffer, Children }
 import ./emitter { Emitter }
 import ./events { Event, Step }
-import ./meaning { Place, Progress }
+import ./meaning { Place, Progress, Verdict }
+import ./owed { CloseCount, Owed }
 import ./rules { Action, BranchRule, FirstChildRule, Node, Rule }
 
 pub type Walker<Name: Owned + Copy, Value: Owned> {
-  rule: Rule<Name, Value>,
+  rule: Rule<Name, Value>,  // Decides the next node.
+  // The rules that open containers have replaced with their own. The outermost comes first.
+  outer_rules: List<Rule<Name, Value>> = [],
   emitter: Emitter<Name, Value>,
   // The open containers, apart from those inside a dropped one.
   pub readonly path: List<Step<Name>> = [],
-  closes_owed: List<CloseCount> = [],  // One for each of those that is decided.
+  owed: List<Owed> = [],  // One for each of those that is decided.
   next_position: Size = 0,
   state: State<Name, Value> = :ready,
 }
-
-// An unwrapped or dropped container opens none in the output, and a wrapped one opens two.
-type CloseCount = u8 where it <= 2
 
 // What the innermost open container needs.
 type State<Name: Owned, Value: Owned> =
@@ -62,7 +62,8 @@ pub fn Walker.preview(edit self, event: Event<Name, Value>, edit out: List<Event
   }
 
   match take decide(@innermost(), child) {
-    :now(action) => @apply(action, edit out)
+    :now(action) => @apply(action, none, edit out)
+    :now_with_rule(action, inside) => @apply(action, inside, edit out)
     :after_branch(decide_later) => @state = :awaiting_branch(decide_later)
   }
 }
@@ -151,11 +152,11 @@ fn Walker.decide_branch(
   action = decide(node, branch.container(node.name, contents))
   proof if was_sound { branch.sizes_are_unique(contents) }
   prove if was_sound and @waits_as_told(following.first()) {
-    identical(@place().outside().container_action(node.name, following), action)
+    identical(@place().outside().verdict(node.name, following), Verdict<Name, Value> { action })
   }
 
   proof meaning.open_is_read(@progress(out), following)
-  @apply(action, edit out)
+  @apply(action, none, edit out)
 }
 
 // Handles the event that was just previewed, unless it has to be buffered. A close needs an open
@@ -205,7 +206,8 @@ fn Walker.enter(edit self, take name: Name, edit out: List<Event<Name, Value>>) 
   @path.push(Step { name, position: @next_position })
   @next_position = 0
   match take @rule(@innermost()) {
-    :now(action) => @apply(action, edit out)
+    :now(action) => @apply(action, none, edit out)
+    :now_with_rule(action, inside) => @apply(action, inside, edit out)
     :after_first_child(decide) => @state = :awaiting_first_child(decide)
     :after_branch(decide) => @state = :awaiting_branch(decide)
   }
@@ -217,9 +219,16 @@ fn Walker.innermost(self) -> Node<Name, Value> {
   Node { name: step.name, value: none, position: step.position, ancestors: @path[..@path.size - 1] }
 }
 
-// Carries out the action for the innermost open container.
-fn Walker.apply(edit self, take action: Action<Name>, edit out: List<Event<Name, Value>>) {
+// Carries out the action for the innermost open container, and puts its inside rule in charge.
+fn Walker.apply(
+  edit self,
+  take action: Action<Name>,
+  take inside: Rule<Name, Value>?,
+  edit out: List<Event<Name, Value>>,
+) {
   step = @path.last() else panic("a container is open")
+  has_rule = inside is not none and action is not :drop
+  if has_rule and take inside is some(rule) { @outer_rules.push(replace(edit @rule, rule)) }
   @state = if action is :drop { :dropping(0) } else { :ready }
   opened: CloseCount = match take action {
     :drop | :unwrap => 0
@@ -238,17 +247,21 @@ fn Walker.apply(edit self, take action: Action<Name>, edit out: List<Event<Name,
     }
   }
 
-  @closes_owed.push(opened)
+  @owed.push(Owed { closes: opened, has_rule })
 }
 
 fn Walker.leave(edit self, edit out: List<Event<Name, Value>>) {
   step = @path.pop() else panic("a container is open")
-  owed = @closes_owed.pop() else panic("a container is decided before it closes")
-  for closed in 0..owed {
+  owed = @owed.pop() else panic("a container is decided before it closes")
+  for closed in 0..owed.closes {
     invariant @emitter.net_opens(out) == (old @emitter).net_opens(old out) - closed
     invariant identical(@emitter.output(out), (old @emitter).output(old out).closes(closed))
 
     @emitter.close(edit out)
+  }
+
+  if owed.has_rule {
+    @rule = @outer_rules.pop() else panic("an inside rule replaced another")
   }
 
   @next_position = step.position + 1
@@ -281,10 +294,10 @@ fn Walker.decide_leaf(self, name: Name, value: Value) -> Action<Name> {
 
   node = Node<Name, Value> { name, value, position: @next_position, ancestors: @path }
   match take @rule(node) {
-    :now(action) => action
+    :now(action) | :now_with_rule(action, _) => action
     :after_branch(decide) => decide(node, branch.leaf(name, value))
     :after_first_child(decide) => match take decide(node, none) {
-      :now(action) => action
+      :now(action) | :now_with_rule(action, _) => action
       :after_branch(decide_later) => decide_later(node, branch.leaf(name, value))
     }
   }
@@ -292,12 +305,13 @@ fn Walker.decide_leaf(self, name: Name, value: Value) -> Action<Name> {
 
 // The claims above are written in terms of these definitions, which are never compiled.
 
-// Every open container is decided, except for the innermost while its rule waits.
+// Every open container is decided, except for the innermost while its rule waits. A replaced
+// rule is held only until the container that replaced it closes.
 pub spec fn Walker.is_sound(self) -> Bool {
-  match @state {
-    :ready => @closes_owed.size == @path.size
-    :dropping(_) => @closes_owed.size == @path.size > 0
-    :awaiting_first_child(_) | :awaiting_branch(_) => @closes_owed.size == @path.size - 1
+  @outer_rules.size == @owed.count(owed => owed.has_rule) and match @state {
+    :ready => @owed.size == @path.size
+    :dropping(_) => @owed.size == @path.size > 0
+    :awaiting_first_child(_) | :awaiting_branch(_) => @owed.size == @path.size - 1
   }
 }
 
@@ -306,20 +320,22 @@ pub spec fn Walker.is_decided(self) -> Bool { @state is :ready | :dropping(_) }
 // The output has just as many containers open as are owed a close. `start` counts those that were
 // opened by output that the caller has since taken out of `out`.
 pub spec fn Walker.is_in_step(self, out: [Event<Name, Value>], start: Int) -> Bool {
-  has_no_stray_close(out, start) and start + @emitter.net_opens(out) == @closes_owed.sum()
+  has_no_stray_close(out, start)
+    and start + @emitter.net_opens(out) == @owed.sum(owed => owed.closes)
 }
 
 pub spec fn Walker.names_held(self) -> Int { @path.size + @emitter.withheld.size }
 
-pub spec fn Walker.entries_held(self) -> Int { @names_held() + @closes_owed.size }
+pub spec fn Walker.entries_held(self) -> Int { @names_held() + @owed.size + @outer_rules.size }
 
 // Lists every field. Count a new one in `entries_held` before you add it here.
 pub spec fn Walker.holds_nothing_else(self) -> Bool {
   @emitter.holds_nothing_else() and @state.holds_no_list() and identical(self, Walker {
     rule: @rule,
+    outer_rules: @outer_rules,
     emitter: @emitter,
     path: @path,
-    closes_owed: @closes_owed,
+    owed: @owed,
     next_position: @next_position,
     state: @state,
   })
@@ -339,8 +355,9 @@ spec fn State.holds_no_list(self) -> Bool {
 pub spec fn Walker.progress(self, out: [Event<Name, Value>]) -> Progress<Name, Value> {
   done = Progress {
     place: @place(),
+    outer_rules: @outer_rules,
     output: @emitter.output(out),
-    closes_owed: @closes_owed,
+    owed: @owed,
     dropped: if @state is :dropping(inner) { inner + 1 } else { 0 },
   }
 

@@ -2,7 +2,7 @@
 import random
 import sim
 import treestream { Action, FirstChildDecision, Rewriter }
-import ./model { Expected, Setup, choose, choose_action, choose_weight }
+import ./model { Expected, Setup, choose, choose_action, choose_inside, choose_weight }
 import ./notation { TextBranch, TextDecision, TextError, TextEvent, TextNode, show }
 
 type Tag = a | b | c
@@ -39,7 +39,10 @@ fn arbitrary_rule(node: TextNode, seed: Int) -> TextDecision {
   match choose(seed, facts, 4) {
     0 => :after_first_child(arbitrary_first_child_rule(_, _, seed))
     1 => :after_branch(arbitrary_branch_rule(_, _, seed))
-    else => :now(choose_action(seed, facts))
+    else => match choose_inside(seed, facts) {
+      some(inside) => :now_with_rule(choose_action(seed, facts), arbitrary_rule(_, inside))
+      none => :now(choose_action(seed, facts))
+    }
   }
 }
 
@@ -51,7 +54,8 @@ fn arbitrary_first_child_rule(
   seen = if child is some(first) { "first {facts_of(first)}" } else { "childless" }
   facts = "{facts_of(node)} {seen}"
   if choose(seed, facts, 4) == 1 { return :after_branch(arbitrary_branch_rule(_, _, seed)) }
-  :now(choose_action(seed, facts))
+  inside = choose_inside(seed, facts) else return :now(choose_action(seed, facts))
+  :now_with_rule(choose_action(seed, facts), arbitrary_rule(_, inside))
 }
 
 fn arbitrary_branch_rule(node: TextNode, branch: TextBranch, seed: Int) -> Action<Text> {

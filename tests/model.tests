@@ -1,4 +1,5 @@
-// A slow model, written from SPEC.md. It holds the whole tree, and uses none of the package's code.
+// A slow model, written from SPEC.md and NOTES.md. It holds the whole tree, and uses none of the
+// package's code.
 import treestream { Action, Step, TooLarge }
 import ./notation { TextError, TextEvent, show }
 
@@ -38,15 +39,23 @@ pub fn choose_action(seed: Int, facts: Str) -> Action<Text> {
   }
 }
 
+// Returns the seed of the rule for a node's inside, if it gives one.
+pub fn choose_inside(seed: Int, facts: Str) -> Int? {
+  if choose(seed, "{facts} inside", 3) == 0 { choose(seed, facts, 1 << 30) } else { none }
+}
+
 // Stands for an arbitrary `weigh`. For an event of any kind, it may return 0, or more than 1.
 pub fn choose_weight(event: TextEvent, seed: Int) -> Size { choose(seed, "{event} weight", 7) }
 
 // Returns what should come of any input, whether or not it's balanced.
 pub fn expected(input: [TextEvent], setup: Setup) -> Expected {
   trees = trees_from(input, 0)
-  failure = overflow_among(trees, [], input, setup) else imbalance(trees, input)
+  failure = overflow_among(trees, [], setup.seed, input, setup) else imbalance(trees, input)
   end = failure?.time else input.size
-  Expected { output: rewrite_all(trees, "", setup).filter(timed => timed.time < end), failure }
+  Expected {
+    output: rewrite_all(trees, "", setup.seed, setup).filter(timed => timed.time < end),
+    failure,
+  }
 }
 
 // The trees stop short of a stray close, and run one event past the input for each missing close.
@@ -64,19 +73,22 @@ fn imbalance(trees: [Tree], input: [TextEvent]) -> Failure? {
 fn overflow_among(
   siblings: [Tree],
   ancestors: List<Step<Text>>,
+  rule: Int,
   input: [TextEvent],
   setup: Setup,
 ) -> Failure? {
   for position, tree in siblings {
     path = ancestors + [Step { name: tree.name, position }]
-    verdict = decide(tree, path.map(step => "/{step.name}[{step.position}]").join(""), setup)
+    verdict = decide(tree, path.map(step => "/{step.name}[{step.position}]").join(""), rule)
     if verdict.saw_branch and first_misfit(tree, input, setup) is some(time) {
       refusal = Frozen.of(TooLarge { path, limit: setup.buffer_limit })
       return Failure { error: :too_large(refusal), time }
     }
 
     if verdict.action is :drop { continue }
-    if overflow_among(tree.children, path, input, setup) is some(found) { return found }
+    if overflow_among(tree.children, path, verdict.inside, input, setup) is some(found) {
+      return found
+    }
   }
 
   none
@@ -113,20 +125,20 @@ fn trees_from(input: [TextEvent], start: Int) -> List<Tree> {
   trees
 }
 
-fn rewrite_all(siblings: [Tree], parent_path: Str, setup: Setup) -> List<Timed> {
+fn rewrite_all(siblings: [Tree], parent_path: Str, rule: Int, setup: Setup) -> List<Timed> {
   var output = List<Timed>()
   for position, tree in siblings {
-    output.append(rewrite(tree, "{parent_path}/{tree.name}[{position}]", setup))
+    output.append(rewrite(tree, "{parent_path}/{tree.name}[{position}]", rule, setup))
   }
 
   output
 }
 
-fn rewrite(tree: Tree, path: Str, setup: Setup) -> List<Timed> {
-  Verdict { action, time: decided, .. } = decide(tree, path, setup)
+fn rewrite(tree: Tree, path: Str, rule: Int, setup: Setup) -> List<Timed> {
+  Verdict { action, inside, time: decided, .. } = decide(tree, path, rule)
   if action is :drop { return [] }
   name = if action is :rename(new_name) { new_name } else { tree.name }
-  children = rewrite_all(tree.children, path, setup)
+  children = rewrite_all(tree.children, path, inside, setup)
   output: List<Timed> = match tree.value {
     some(value) => [Timed { event: :leaf(name, value), time: tree.start }]
     none => if action is :unwrap { children } else { container(name, children, tree, setup) }
@@ -136,12 +148,13 @@ fn rewrite(tree: Tree, path: Str, setup: Setup) -> List<Timed> {
   wrapped.map(timed => Timed { ..timed, time: max(timed.time, decided) })
 }
 
-// `time` is the index of the last event that the rule waited for.
-data Verdict { action: Action<Text>, time: Int, saw_branch: Bool }
+// `inside` is the seed of the rule that decides the node's children. `time` is the index of the
+// last event that the rule waited for.
+data Verdict { action: Action<Text>, inside: Int, time: Int, saw_branch: Bool }
 
-fn decide(tree: Tree, path: Str, setup: Setup) -> Verdict {
+fn decide(tree: Tree, path: Str, rule: Int) -> Verdict {
   var facts = "{path}={tree.value else "none"}", time = tree.start
-  if choose(setup.seed, facts, 4) == 0 {
+  if choose(rule, facts, 4) == 0 {
     if tree.children.first() is some(child) {
       facts.add(" first {path}/{child.name}[0]={child.value else "none"}")
       time = child.start
@@ -151,7 +164,7 @@ fn decide(tree: Tree, path: Str, setup: Setup) -> Verdict {
     }
   }
 
-  saw_branch = choose(setup.seed, facts, 4) == 1
+  saw_branch = choose(rule, facts, 4) == 1
   if saw_branch {
     first_b = tree.children.first_where(child => child.name == "b")
     found = if first_b is some(child) { describe(child) } else { "none" }
@@ -160,7 +173,8 @@ fn decide(tree: Tree, path: Str, setup: Setup) -> Verdict {
     time = tree.end
   }
 
-  Verdict { action: choose_action(setup.seed, facts), time, saw_branch }
+  inside = if saw_branch { rule } else { choose_inside(rule, facts) else rule }
+  Verdict { action: choose_action(rule, facts), inside, time, saw_branch }
 }
 
 fn describe(tree: Tree) -> Text {

@@ -36,8 +36,13 @@ pub fn feed(edit rewriter: Rewriter<Text, Text>, text: Str) -> Text {
 }
 
 // Rewrites a whole document.
-pub fn rewritten(text: Str, take rule: Rule<Text, Text>, omit_empty: Bool = false) -> Text {
-  var rewriter = Rewriter.new(rule, buffer_limit: 100, omit_empty)
+pub fn rewritten(
+  text: Str,
+  take rule: Rule<Text, Text>,
+  omit_empty: Bool = false,
+  buffer_limit: Size = 100,
+) -> Text {
+  var rewriter = Rewriter.new(rule, buffer_limit, omit_empty)
   output = feed(edit rewriter, text)
   rewriter.finish()
   output

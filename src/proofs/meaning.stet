@@ -51,20 +51,20 @@ proof fn step_is_final<Name: Owned + Copy, Value: Owned>(
   }
 
   if progress.unread.first() is some(:open(name)) {
-    action_is_final(progress.place, name, progress.unread[1..], more)
+    verdict_is_final(progress.place, name, progress.unread[1..], more)
   }
 }
 
-pub proof fn action_is_final<Name: Owned + Copy, Value: Owned>(
+pub proof fn verdict_is_final<Name: Owned + Copy, Value: Owned>(
   place: Place<Name, Value>,
   name: Name,
   following: [Event<Name, Value>],
   more: [Event<Name, Value>],
 ) {
-  spec action = place.container_action(name, following)
+  spec verdict = place.verdict(name, following)
 
-  claim if action is not none or matching_close(following) is not none {
-    identical(place.container_action(name, following + more), action)
+  claim if verdict is not none or matching_close(following) is not none {
+    identical(place.verdict(name, following + more), verdict)
   }
 
   balance.match_is_final(following, more)
@@ -77,10 +77,10 @@ pub proof fn open_is_read<Name: Owned + Copy, Value: Owned>(
 ) {
   claim if waiting.dropped == 0
       and waiting.unread is [:open(name)]
-      and waiting.place.container_action(name, following) is some(action) {
+      and waiting.place.verdict(name, following) is some(verdict) {
     identical(
       waiting.given(following),
-      Progress { ..waiting, unread: [] }.after_open(name, action).given(following),
+      Progress { ..waiting, unread: [] }.after_open(name, verdict).given(following),
     )
   }
 }
@@ -156,7 +156,7 @@ proof fn step_reads_no_output<Name: Owned + Copy, Value: Owned>(
     progress.following(earlier).step() is none
   }
 
-  closes_read_no_output(progress.output, earlier, progress.closes_owed.last() else 0)
+  closes_read_no_output(progress.output, earlier, progress.owed.last()?.closes else 0)
 }
 
 proof fn closes_read_no_output<Name: Owned + Copy, Value: Owned>(

@@ -74,11 +74,11 @@ proof fn reads_siblings<Name: Owned + Copy, Value: Owned>(
       inner = following[..close]
       others = following[close + 1..]
       reads_container(progress, name, inner, others + rest)
-      action = progress.place.container_action(name, inner + [:close]) else :keep
+      verdict = progress.place.verdict(name, inner + [:close]) else Verdict {}
       node = container_becomes(
         name,
-        rewritten(inner, progress.place.inside(name), omit_empty),
-        action,
+        rewritten(inner, progress.place.within(name, verdict), omit_empty),
+        verdict.action,
         omit_empty,
       )
       reads_siblings(past(progress, 1, node), others, rest)
@@ -140,26 +140,26 @@ proof fn reads_container<Name: Owned + Copy, Value: Owned>(
 ) {
   spec end = progress.given([:open(name)] + (inner + ([:close] + rest)))
   spec omit_empty = progress.output.omit_empty
-  spec action = progress.place.container_action(name, inner + [:close]) else :keep
-  spec children = rewritten(inner, progress.place.inside(name), omit_empty)
+  spec verdict = progress.place.verdict(name, inner + [:close]) else Verdict {}
+  spec children = rewritten(inner, progress.place.within(name, verdict), omit_empty)
 
   require is_between(progress) and is_balanced(inner) and end.unread.is_empty()
   decreases (inner.size + 1, 0)
 
   claim identical(
     end,
-    past(progress, 1, container_becomes(name, children, action, omit_empty)).given(rest),
+    past(progress, 1, container_becomes(name, children, verdict.action, omit_empty)).given(rest),
   )
 
   reads_open(progress, name, inner, rest)
-  entered = progress.after_open(name, action)
-  if action is :drop {
+  entered = progress.after_open(name, verdict)
+  if verdict.action is :drop {
     skips(entered, inner, [:close] + rest)
     reads_close(entered, rest)
   } else {
     reads_siblings(entered, inner, [:close] + rest)
     reads_close(past(entered, sibling_count(inner), children), rest)
-    closes_around(progress, name, action, sibling_count(inner), children)
+    closes_around(progress, name, verdict, sibling_count(inner), children)
   }
 }
 
@@ -171,28 +171,26 @@ proof fn reads_open<Name: Owned + Copy, Value: Owned>(
 ) {
   spec following = inner + ([:close] + rest)
   spec end = progress.given([:open(name)] + following)
-  spec action = progress.place.container_action(name, inner + [:close]) else :keep
+  spec verdict = progress.place.verdict(name, inner + [:close]) else Verdict {}
 
   require is_between(progress) and is_balanced(inner) and end.unread.is_empty()
 
-  claim identical(end, progress.after_open(name, action).given(following))
+  claim identical(end, progress.after_open(name, verdict).given(following))
   claim Size.of(progress.place.position) is not none
 
   takes_a_step(progress, :open(name), following)
-  meaning.action_is_final(progress.place, name, inner + [:close], rest)
+  meaning.verdict_is_final(progress.place, name, inner + [:close], rest)
 }
 
 proof fn reads_close<Name: Owned + Copy, Value: Owned>(
   progress: Progress<Name, Value>,
   rest: [Event<Name, Value>],
 ) {
-  require progress.unread.is_empty()
-    and progress.dropped <= 1
-    and not progress.closes_owed.is_empty()
+  require progress.unread.is_empty() and progress.dropped <= 1
 
-  spec owed = progress.closes_owed.last() else 0
-
-  claim identical(progress.given([:close] + rest), progress.after_close(owed).given(rest))
+  claim if progress.owed.last() is some(owed) {
+    identical(progress.given([:close] + rest), progress.after_close(owed).given(rest))
+  }
 
   prove identical(progress.queued([:close] + rest).unread[1..], rest)
 }
@@ -200,23 +198,24 @@ proof fn reads_close<Name: Owned + Copy, Value: Owned>(
 proof fn closes_around<Name: Owned + Copy, Value: Owned>(
   progress: Progress<Name, Value>,
   name: Name,
-  action: Action<Name>,
+  verdict: Verdict<Name, Value>,
   count: Int,
   children: [Event<Name, Value>],
 ) {
   require is_between(progress)
-    and action is not :drop
+    and verdict.action is not :drop
     and Size.of(progress.place.position) is not none
 
-  spec inside = past(progress.after_open(name, action), count, children)
-  spec nodes = container_becomes(name, children, action, progress.output.omit_empty)
+  spec inside = past(progress.after_open(name, verdict), count, children)
+  spec nodes = container_becomes(name, children, verdict.action, progress.output.omit_empty)
 
-  claim identical(inside.after_close(inside.closes_owed.last() else 0), past(progress, 1, nodes))
+  claim inside.owed.last() is some(owed)
+    and identical(inside.after_close(owed), past(progress, 1, nodes))
 
   output = progress.output
   encloses(output, name, children)
-  if action is :rename(new_name) { encloses(output, new_name, children) }
-  if action is :wrap(wrapper) {
+  if verdict.action is :rename(new_name) { encloses(output, new_name, children) }
+  if verdict.action is :wrap(wrapper) {
     encloses(output.open(wrapper), name, children)
     encloses(output, wrapper, enclosed(name, children, output.omit_empty))
   }
