@@ -185,7 +185,8 @@ pub proof fn only_ancestors_are_held(rewriter: Rewriter<Text, Text>, out: [TextE
 }
 
 // Nothing else is held: just four entries for each open container, one more if it gave an inside
-// rule, and two for each event that's unread, because a rule is still waiting for its branch.
+// rule, and two for each event that's unread, because a rule is still waiting for its header or
+// branch.
 pub proof fn nothing_else_is_held(rewriter: Rewriter<Text, Text>, out: [TextEvent], start: Int) {
   require rewriter.is_in_step(out, start)
 

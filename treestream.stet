@@ -2,7 +2,7 @@
 
 pub module
 
-import ./src/balance { depth_change, has_no_stray_close, net_opens }
+import ./src/balance { child_count, depth_change, has_no_stray_close, net_opens }
 import ./src/branch { Buffer }
 import ./src/events
 import ./src/limit { Limit }
@@ -18,8 +18,11 @@ pub type Children<Name: Owned, Value: Owned> = branch.Children<Name, Value>
 pub type Action<Name: Owned> = rules.Action<Name>
 pub type Decision<Name: Owned, Value: Owned> = rules.Decision<Name, Value>
 pub type FirstChildDecision<Name: Owned, Value: Owned> = rules.FirstChildDecision<Name, Value>
+pub type HeaderDecision<Name: Owned, Value: Owned> = rules.HeaderDecision<Name, Value>
 pub type Rule<Name: Owned, Value: Owned> = rules.Rule<Name, Value>
 pub type FirstChildRule<Name: Owned, Value: Owned> = rules.FirstChildRule<Name, Value>
+pub type BoundaryTest<Name: Owned, Value: Owned> = rules.BoundaryTest<Name, Value>
+pub type HeaderRule<Name: Owned, Value: Owned> = rules.HeaderRule<Name, Value>
 pub type BranchRule<Name: Owned, Value: Owned> = rules.BranchRule<Name, Value>
 
 pub type Error<Name: Owned> =
@@ -27,7 +30,7 @@ pub type Error<Name: Owned> =
   | unclosed(Int)                      // The input ended with this many containers open.
   | too_large(Frozen<TooLarge<Name>>)  // Shared, since every later call fails with it too.
 
-// A branch outgrew the buffer. The path's last step is the container whose rule was waiting.
+// A branch or a header outgrew the buffer. The path ends at the container whose rule was waiting.
 pub data TooLarge<Name: Owned> { path: List<Step<Name>>, limit: Size }
 
 Error<Name: Owned + Shown> is Shown {
@@ -52,17 +55,18 @@ pub type Rewriter<Name: Owned + Copy, Value: Owned> {
 }
   claim @walker.is_sound()
   claim has_no_stray_close(@buffer.events, 0) and @buffer.depth() == net_opens(@buffer.events)
-  claim @buffer.is_indexed()
+  claim @buffer.is_indexed() and @buffer.child_count == child_count(@buffer.events)
 
-  // Events are buffered only while a rule waits for their branch, and never past the limit.
-  claim @walker.needs_branch() or @buffer.events.is_empty()
+  // Events are buffered only while a rule waits for them, and never past the limit.
+  claim @walker.needs_buffer() or @buffer.events.is_empty()
   claim @buffer.weight == @limit.weight_of(@buffer.events) <= @limit.most
 
   // Whatever `weigh` says, the buffer can't grow without end.
   claim @buffer.events.size <= @limit.most
 
 // If a rule waits for a whole branch, the events between its open and its close may weigh up to
-// `buffer_limit`. Each weighs 1, or more if `weigh` says so, as it might for a large value.
+// `buffer_limit`, and so may those of a header. Each weighs 1, or more if `weigh` says so, as it
+// might for a large value.
 //
 // With `omit_empty`, a container is written only once a leaf is written somewhere inside it.
 pub fn Rewriter.new(
@@ -101,9 +105,9 @@ pub fn Rewriter.push(edit self, take event: Event<Name, Value>, edit out: List<E
     }
   }
 
-  // A branch is refused only if it really doesn't fit.
+  // A branch or a header is refused only if it really doesn't fit.
   claim if old @failure is none and @failure is some(:too_large(refusal)) {
-    @walker.needs_branch()
+    @walker.needs_buffer()
       and identical(refusal.path, @walker.path)
       and @limit.weight_of(old @buffer.events + [old event]) > @limit.most
   }
@@ -122,9 +126,9 @@ pub fn Rewriter.push(edit self, take event: Event<Name, Value>, edit out: List<E
   // What's left to do is to read the buffered events and this one.
   prove if (old self).is_running() { identical(@walker.progress(out).given(arrived), goal) }
 
-  if @walker.needs_branch() {
-    completes_branch = event is :close and @buffer.depth() == 0
-    if not completes_branch {
+  if @walker.needs_buffer() {
+    if @buffer.depth() == 0 { @walker.review(@buffer, event, edit out) }
+    if @walker.needs_buffer() {
       proof @walker.still_waits(out, arrived)
       prove if (old self).is_running() {
         identical(goal, @walker.progress(out).queued(arrived))
@@ -195,7 +199,7 @@ pub fn Rewriter.finish(self) fails Error<Name> {
 internal fn Rewriter.depth(self) -> Int { @walker.depth() + @buffer.depth() }
 
 fn Rewriter.hold(edit self, take event: Event<Name, Value>) fails Error<Name> {
-  proved require @walker.needs_branch() and (event is not :close or @buffer.depth() > 0)
+  proved require @walker.needs_buffer() and (event is not :close or @buffer.depth() > 0)
 
   // Every event takes up room, even if it has none of the bytes that `weigh` counts.
   weight: Size = max(@limit.weigh(event), 1)
@@ -245,7 +249,9 @@ internal spec fn Rewriter.progress(self, out: [Event<Name, Value>]) -> Progress<
 
 // No push has failed, and any wait is the one that the rule asked for.
 internal spec fn Rewriter.is_running(self) -> Bool {
-  @failure is none and @walker.waits_as_told(@buffer.events.first())
+  @failure is none
+    and @walker.waits_as_told(@buffer.events)
+    and @walker.header_goes_on(@buffer.events)
 }
 
 // The rewriter has written just what it should have by this point, and failed just if it should.

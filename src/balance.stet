@@ -29,6 +29,15 @@ pub spec fn is_balanced<Name: Owned, Value: Owned>(events: [Event<Name, Value>])
   has_no_stray_close(events, 0) and net_opens(events) == 0
 }
 
+// The number of nodes that begin among these events, and aren't inside another.
+pub spec fn child_count<Name: Owned, Value: Owned>(events: [Event<Name, Value>]) -> Int {
+  claim 0 <= result <= events.size
+
+  last = events.last() else return 0
+  earlier = events[..events.size - 1]
+  child_count(earlier) + Int(net_opens(earlier) == 0 and last is not :close)
+}
+
 // A stream can be checked a piece at a time.
 pub proof fn joined<Name: Owned, Value: Owned>(
   first: [Event<Name, Value>],

@@ -7,7 +7,7 @@ part proofs/branch
 import ./balance { has_no_stray_close, is_balanced, matching_close, net_opens }
 import ./events { Event }
 
-// A complete node, as it is in the input.
+// A complete node, as it is in the input, or a node with just the children of its header.
 pub type Branch<Name: Owned, Value: Owned> {
   pub readonly name: read Name,
   pub readonly value: read Value?,  // This is none for a container.
@@ -15,12 +15,16 @@ pub type Branch<Name: Owned, Value: Owned> {
 }
 
 // A run of siblings, which can be looped over.
-pub type Children<Name: Owned, Value: Owned> { events: [Event<Name, Value>], inner_sizes: [Size] }
+pub type Children<Name: Owned, Value: Owned> {
+  internal readonly events: [Event<Name, Value>],
+  inner_sizes: [Size],
+}
 
 // The contents of a container, as far as they've arrived.
 pub type Buffer<Name: Owned, Value: Owned> {
   pub readonly events: List<Event<Name, Value>> = [],
   pub readonly weight: Size = 0,
+  pub readonly child_count: Size = 0,  // The direct children that have begun.
   // For an open that has closed, the number of events in between.
   pub readonly inner_sizes: List<Size> = [],
   unclosed: List<Size> = [],  // The indexes of the other opens.
@@ -75,6 +79,16 @@ fn Children.inside(self, open: Size) -> Children<Name, Value> {
   Children { events: @events[open + 1..end], inner_sizes: @inner_sizes[open + 1..end] }
 }
 
+// Returns the index just past the child that begins at this one.
+internal fn Children.end_of(self, start: Size) -> Size {
+  start + if @events[start] is :open(_) { @inner_sizes[start] + 2 } else { 1 }
+}
+
+// Returns the children that come before the one that begins at this index.
+internal fn Children.before(self, end: Size) -> Children<Name, Value> {
+  Children { events: @events[..end], inner_sizes: @inner_sizes[..end] }
+}
+
 pub fn Buffer.new() -> Buffer<Name, Value> { Buffer {} }
 
 // Returns the number of containers that are open inside the buffered one.
@@ -84,6 +98,7 @@ pub fn Buffer.push(edit self, take event: Event<Name, Value>, weight: Size) {
   claim identical(@events, old @events + [event])
   claim if (old self).is_indexed() { @is_indexed() }
 
+  if @depth() == 0 { @child_count += 1 }
   match event {
     :open(_) => @unclosed.push(@events.size)
     :leaf(_, _) => {}
@@ -195,6 +210,7 @@ pub spec fn Buffer.holds_nothing_else(self) -> Bool {
   identical(self, Buffer {
     events: @events,
     weight: @weight,
+    child_count: @child_count,
     inner_sizes: @inner_sizes,
     unclosed: @unclosed,
   })

@@ -4,12 +4,15 @@
 // rule wants to see more. It stops at a container whose rule wants more than has arrived.
 part proofs/meaning
 
-import ./balance { depth_change, matching_close }
+import ./balance { child_count, depth_change, matching_close, net_opens }
 import ./branch { Branch, children_of }
 import ./events { Event, Step }
 import ./limit { Limit }
 import ./owed { Owed }
-import ./rules { Action, BranchRule, Decision, FirstChildDecision, FirstChildRule, Node, Rule }
+import ./rules {
+  Action, BoundaryTest, BranchRule, Decision, FirstChildDecision, FirstChildRule, HeaderDecision,
+  HeaderRule, Node, Rule,
+}
 
 // A stream that has had no events yet.
 pub spec fn start<Name: Owned + Copy, Value: Owned>(
@@ -198,11 +201,11 @@ pub spec fn Place.leaf_action(self, name: Name, value: Value) -> Action<Name>? {
   opaque
 
   node = try @node(name, value)
-  decision = try ask(@rule, node)
-  match try after_first_child(decision, node, none) {
+  decision = try after_first_child(try ask(@rule, node), node, none)
+  match try after_header(decision, node, branch.leaf(name, value), none) {
     :now(action) | :now_with_rule(action, _) => action
     :after_branch(decide) => ask_about_branch(decide, node, branch.leaf(name, value))
-    :after_first_child(_) => none
+    :after_first_child(_) | :after_header(_, _) => none
   }
 }
 
@@ -214,10 +217,10 @@ pub spec fn Place.verdict(
 ) -> Verdict<Name, Value>? {
   opaque
 
-  match try @decision(name, following.first()) {
+  match try @latest_decision(name, following) {
     :now(action) => Verdict { action }
     :now_with_rule(action, inside) => Verdict { action, inside }
-    :after_first_child(_) => none
+    :after_first_child(_) | :after_header(_, _) => none
     :after_branch(decide) => {
       inner = following[..try matching_close(following)]
       if inner.size > Size.max_items() { return none }
@@ -225,6 +228,21 @@ pub spec fn Place.verdict(
       Verdict { action: try ask_about_branch(decide, try @node(name, none), whole) }
     }
   }
+}
+
+// The rule's answer for the container that opens here, given all that has come after that.
+pub spec fn Place.latest_decision(
+  self,
+  name: Name,
+  following: [Event<Name, Value>],
+) -> Decision<Name, Value>? {
+  decision = try @decision(name, following.first())
+  :after_header(is_boundary, _) = decision else return decision
+  size = Header { start: @inside(name), is_boundary }.size(following) else return decision
+  if size > Size.max_items() { return none }
+  header = branch.container(name, children_of(following[..size]))
+  boundary = @inside(name).after(following[..size]).begun_by(following[size])
+  after_header(decision, try @node(name, none), header, boundary)
 }
 
 // The rule's answer for the container that opens here, given the event after that, if it has come.
@@ -246,7 +264,23 @@ spec fn after_first_child<Name: Owned, Value: Owned>(
   child: Node<Name, Value>?,
 ) -> Decision<Name, Value>? {
   :after_first_child(decide) = decision else return decision
-  match try ask_about_child(decide, node, child) {
+  as_decision(try ask_about_child(decide, node, child))
+}
+
+spec fn after_header<Name: Owned, Value: Owned>(
+  decision: Decision<Name, Value>,
+  node: Node<Name, Value>,
+  header: Branch<Name, Value>,
+  boundary: Node<Name, Value>?,
+) -> Decision<Name, Value>? {
+  :after_header(_, decide) = decision else return decision
+  as_decision(try ask_about_header(decide, node, header, boundary))
+}
+
+pub spec fn as_decision<Name: Owned, Value: Owned>(
+  answer: FirstChildDecision<Name, Value>,
+) -> Decision<Name, Value> {
+  match answer {
     :now(action) => :now(action)
     :now_with_rule(action, inside) => :now_with_rule(action, inside)
     :after_branch(decide_later) => :after_branch(decide_later)
@@ -257,6 +291,15 @@ spec fn after_first_child<Name: Owned, Value: Owned>(
 pub spec fn Place.node(self, name: Name, value: Value?) -> Node<Name, Value>? {
   if @ancestors.size > Size.max_items() { return none }
   Node { name, value, position: try Size.of(@position), ancestors: @ancestors }
+}
+
+// What a rule is shown of the node that this event begins here. A close begins none.
+pub spec fn Place.begun_by(self, event: Event<Name, Value>) -> Node<Name, Value>? {
+  match event {
+    :open(name) => @node(name, none)
+    :leaf(name, value) => @node(name, value)
+    :close => none
+  }
 }
 
 // The place of the first child of the container that's here.
@@ -273,10 +316,42 @@ pub spec fn Place.within(self, name: Name, verdict: Verdict<Name, Value>) -> Pla
 // The place of the next sibling.
 pub spec fn Place.next(self) -> Place<Name, Value> { Place { ..self, position: @position + 1 } }
 
+// The place of the sibling that follows these ones.
+pub spec fn Place.after(self, siblings: [Event<Name, Value>]) -> Place<Name, Value> {
+  Place { ..self, position: @position + child_count(siblings) }
+}
+
 // The place of the parent.
 pub spec fn Place.outside(self) -> Place<Name, Value> {
   parent = @ancestors.last() else return self
   Place { ..self, ancestors: @ancestors[..@ancestors.size - 1], position: parent.position }
+}
+
+// A header that a rule waits for. `start` is the place of its container's first child.
+pub spec data Header<Name: Owned + Copy, Value: Owned> {
+  start: Place<Name, Value>,
+  is_boundary: BoundaryTest<Name, Value>,
+}
+
+// Given the events after the container's open, returns how many are in the header, if it has ended.
+pub spec fn Header.size(self, following: [Event<Name, Value>]) -> Int? {
+  claim if result is some(at) { 0 <= at < following.size }
+
+  last = try following.last()
+  earlier = following[..following.size - 1]
+  if @size(earlier) is some(at) { return at }
+  if @is_ended_by(earlier, last) { earlier.size } else { none }
+}
+
+// Whether `event` closes the container, or begins a direct child that passes the test.
+pub spec fn Header.is_ended_by(
+  self,
+  earlier: [Event<Name, Value>],
+  event: Event<Name, Value>,
+) -> Bool {
+  if net_opens(earlier) != 0 { return false }
+  child = @start.after(earlier).begun_by(event) else return event is :close
+  ask_if_boundary(@is_boundary, child) == true
 }
 
 // A proof can't suppose that a caller's function returns. To it, these are none if it doesn't.
@@ -294,6 +369,22 @@ fn ask_about_child<Name: Owned, Value: Owned>(
   child: Node<Name, Value>?,
 ) -> FirstChildDecision<Name, Value>? {
   decide(node, child)
+}
+
+fn ask_if_boundary<Name: Owned, Value: Owned>(
+  take is_boundary: BoundaryTest<Name, Value>,
+  child: Node<Name, Value>,
+) -> Bool? {
+  is_boundary(child)
+}
+
+fn ask_about_header<Name: Owned, Value: Owned>(
+  take decide: HeaderRule<Name, Value>,
+  node: Node<Name, Value>,
+  header: Branch<Name, Value>,
+  boundary: Node<Name, Value>?,
+) -> HeaderDecision<Name, Value>? {
+  decide(node, header, boundary)
 }
 
 fn ask_about_branch<Name: Owned, Value: Owned>(

@@ -27,6 +27,7 @@ pub type Decision<Name: Owned, Value: Owned> =
   | now(Action<Name>)
   | now_with_rule(Action<Name>, Rule<Name, Value>)
   | after_first_child(FirstChildRule<Name, Value>)
+  | after_header(BoundaryTest<Name, Value>, HeaderRule<Name, Value>)
   | after_branch(BranchRule<Name, Value>)
 
 // The answer once the first child is known. It may turn out that the whole branch is needed.
@@ -35,6 +36,9 @@ pub type FirstChildDecision<Name: Owned, Value: Owned> =
   | now_with_rule(Action<Name>, Rule<Name, Value>)
   | after_branch(BranchRule<Name, Value>)
 
+// Once the header is known, the answers are the same.
+pub type HeaderDecision<Name: Owned, Value: Owned> = FirstChildDecision<Name, Value>
+
 // A rule uses no ports and keeps no state, so its answer depends on the node alone.
 pub type Rule<Name: Owned, Value: Owned> = fn(Node<Name, Value>) -> Decision<Name, Value>
 
@@ -42,6 +46,15 @@ pub type Rule<Name: Owned, Value: Owned> = fn(Node<Name, Value>) -> Decision<Nam
 // is a leaf or is empty.
 pub type FirstChildRule<Name: Owned, Value: Owned> =
   fn(Node<Name, Value>, Node<Name, Value>?) -> FirstChildDecision<Name, Value>
+
+// Is shown a container's direct children, each as it begins, until one passes. That child is the
+// boundary, and those before it are the header.
+pub type BoundaryTest<Name: Owned, Value: Owned> = fn(Node<Name, Value>) -> Bool
+
+// Is given a node, its header and its boundary, as soon as that begins. If the node ends first, the
+// header has all of its children, and the boundary is none.
+pub type HeaderRule<Name: Owned, Value: Owned> =
+  fn(Node<Name, Value>, Branch<Name, Value>, Node<Name, Value>?) -> HeaderDecision<Name, Value>
 
 // Is given a node and all that's in it, once it has closed.
 pub type BranchRule<Name: Owned, Value: Owned> =

@@ -2,13 +2,15 @@
 //
 // The claims here have conditions in place of a `proved require`, which each importer's release
 // would have to prove again for its own types.
-import ./balance { depth_change, has_no_stray_close, is_balanced, net_opens }
+import ./balance { child_count, depth_change, has_no_stray_close, is_balanced, net_opens }
 import ./branch { Buffer, Children }
 import ./emitter { Emitter }
 import ./events { Event, Step }
-import ./meaning { Place, Progress, Verdict }
+import ./meaning { Header, Place, Progress, Verdict }
 import ./owed { CloseCount, Owed }
-import ./rules { Action, BranchRule, FirstChildRule, Node, Rule }
+import ./rules {
+  Action, BoundaryTest, BranchRule, FirstChildDecision, FirstChildRule, HeaderRule, Node, Rule,
+}
 
 pub type Walker<Name: Owned + Copy, Value: Owned> {
   rule: Rule<Name, Value>,  // Decides the next node.
@@ -26,6 +28,7 @@ pub type Walker<Name: Owned + Copy, Value: Owned> {
 type State<Name: Owned, Value: Owned> =
   | ready
   | awaiting_first_child(FirstChildRule<Name, Value>)
+  | awaiting_header(BoundaryTest<Name, Value>, HeaderRule<Name, Value>)
   | awaiting_branch(BranchRule<Name, Value>)
   | dropping(Size)  // The innermost container is dropped, and this many are open inside it.
 
@@ -43,10 +46,10 @@ pub fn Walker.preview(edit self, event: Event<Name, Value>, edit out: List<Event
   spec was_sound = (old self).is_sound()
 
   claim if was_sound { @is_sound() and @depth() == (old self).depth() }
-  claim @is_decided() or @needs_branch()
-  claim if (old self).needs_branch() { identical(self, old self) and identical(out, old out) }
-  claim if was_sound and (old self).waits_as_told(none) {
-    @waits_as_told(event)
+  claim @is_decided() or @needs_buffer()
+  claim if (old self).needs_buffer() { identical(self, old self) and identical(out, old out) }
+  claim if was_sound and (old self).waits_as_told([]) {
+    @waits_as_told([event])
       and identical(@progress(out).given([event]), (old self).progress(old out).given([event]))
   }
 
@@ -55,37 +58,69 @@ pub fn Walker.preview(edit self, event: Event<Name, Value>, edit out: List<Event
   }
 
   :awaiting_first_child(decide) = @state else return
-  child: Node<Name, Value>? = match event {
-    :open(name) => Node { name, value: none, position: 0, ancestors: @path }
-    :leaf(name, value) => Node { name, value, position: 0, ancestors: @path }
-    :close => none
+  @obey(decide(@innermost(), @child(event, 0)), edit out)
+}
+
+// Whether a rule waits for a header or a branch, so that the next events have to be buffered.
+pub fn Walker.needs_buffer(self) -> Bool { @needs_header() or @needs_branch() }
+
+fn Walker.needs_header(self) -> Bool { @state is :awaiting_header(_, _) }
+
+fn Walker.needs_branch(self) -> Bool { @state is :awaiting_branch(_) }
+
+// Decides the innermost container if its next event ends the wait. That event isn't in the buffer,
+// and the children that are have all closed.
+pub fn Walker.review(
+  edit self,
+  buffer: Buffer<Name, Value>,
+  next: Event<Name, Value>,
+  edit out: List<Event<Name, Value>>,
+) {
+  spec arrived = buffer.events + [next]
+  spec was_sound = (old self).is_sound()
+    and is_balanced(buffer.events)
+    and buffer.is_indexed()
+    and buffer.child_count == child_count(buffer.events)
+
+  claim if was_sound
+      and (old self).waits_as_told(buffer.events)
+      and (old self).header_goes_on(buffer.events)
+      and (old self).needs_buffer() {
+    @waits_as_told(arrived)
+      and @header_goes_on(arrived)
+      and identical(@progress(out).given(arrived), (old self).progress(old out).given(arrived))
   }
 
-  match take decide(@innermost(), child) {
-    :now(action) => @apply(action, none, edit out)
-    :now_with_rule(action, inside) => @apply(action, inside, edit out)
-    :after_branch(decide_later) => @state = :awaiting_branch(decide_later)
+  claim if (old self).needs_buffer() { @is_decided() or (@needs_buffer() and next is not :close) }
+  claim if was_sound { @is_sound() and @depth() == (old self).depth() }
+  claim every start: Int {
+    if was_sound and (old self).is_in_step(old out, start) { @is_in_step(out, start) }
+  }
+
+  if @needs_header() and @ends_header(next, buffer.child_count) {
+    @decide_header(buffer.contents(), next, buffer.child_count, proof_only(arrived), edit out)
+  }
+
+  if @needs_branch() and next is :close {
+    @decide_branch(buffer.contents(), proof_only(arrived), edit out)
   }
 }
 
-// Whether the next events have to be buffered, and given to `replay` when their container closes.
-pub fn Walker.needs_branch(self) -> Bool { @state is :awaiting_branch(_) }
-
-// Decides the innermost container, and then handles its contents. A branch among them that has to
-// be seen whole is read where it lies, so no event is buffered twice.
+// Handles the children that were buffered until their container was decided. A header or a
+// branch among them is read where it lies, so no event is buffered twice.
 pub fn Walker.replay(
   edit self,
   take buffer: Buffer<Name, Value>,
   edit out: List<Event<Name, Value>>,
 ) {
-  // The branch's own close has arrived, but isn't in the buffer.
   spec buffered = (old buffer).events
-  spec arrived = buffered + [:close]
-  spec was_sound = (old self).is_sound() and is_balanced(buffered) and (old buffer).is_indexed()
-  spec was_as_told = was_sound and (old self).waits_as_told(arrived[0])
-  spec goal = (old self).progress(old out).given(arrived)
+  spec was_sound = (old self).is_sound()
+    and (old self).is_decided()
+    and is_balanced(buffered)
+    and (old buffer).is_indexed()
+  spec goal = (old self).progress(old out).given(buffered)
 
-  claim if was_as_told { identical(@progress(out).given([:close]), goal) }
+  claim if was_sound { identical(@progress(out), goal) }
   claim if was_sound {
     @is_sound() and @is_decided() and @depth() == (old self).depth()
   }
@@ -94,39 +129,84 @@ pub fn Walker.replay(
     if was_sound and (old self).is_in_step(old out, start) { @is_in_step(out, start) }
   }
 
-  @decide_branch(buffer.contents(), proof_only(arrived), edit out)
   for at in 0..buffer.events.size {
     invariant if was_sound {
       @is_sound()
-        and @waits_as_told(none)
+        and @waits_as_told([])
         and @depth() == (old self).depth() + net_opens(buffered[..at])
     }
 
     invariant if was_sound { @is_decided() or (at > 0 and buffered[at - 1] is :open(_)) }
     invariant buffer.events.size == buffered.size and identical(buffer.events[at..], buffered[at..])
-    invariant if was_as_told { identical(@progress(out).given(arrived[at..]), goal) }
+    invariant if was_sound { identical(@progress(out).given(buffered[at..]), goal) }
     invariant every start: Int {
       if was_sound and (old self).is_in_step(old out, start) { @is_in_step(out, start) }
     }
 
-    proof meaning.one_at_a_time(@progress(out), arrived, at)
+    proof meaning.one_at_a_time(@progress(out), buffered, at)
     @preview(buffer.events[at], edit out)
-    proof meaning.one_at_a_time(@progress(out), arrived, at)
+    proof meaning.one_at_a_time(@progress(out), buffered, at)
 
     // The event before this one opened the container that's waiting.
-    if @needs_branch() {
+    if @needs_buffer() {
       proof if was_sound { branch.inner_branch(buffered, buffer.inner_sizes, at - 1) }
-      proof balance.match_is_final(buffered[at..], [:close])
-      prove identical(arrived[at..], buffered[at..] + [:close])
-      @decide_branch(buffer.contents_of(at - 1), proof_only(arrived[at..]), edit out)
-      proof meaning.one_at_a_time(@progress(out), arrived, at)
+      @decide_complete(buffer.contents_of(at - 1), proof_only(buffered[at..]), edit out)
+      proof meaning.one_at_a_time(@progress(out), buffered, at)
     }
 
     @consume(buffer.take_event(at), edit out)
   }
 }
 
-// `following` is all the input that has arrived since the innermost container opened.
+// Decides the innermost container, whose contents are all inside a buffer.
+//
+// Here and below, `following` is all the input that has arrived since that container opened.
+fn Walker.decide_complete(
+  edit self,
+  contents: Children<Name, Value>,
+  following: ProofOnly<List<Event<Name, Value>>>,
+  edit out: List<Event<Name, Value>>,
+) {
+  if @needs_header() {
+    // Each child is skipped in one step, or else nested headers would take quadratic time.
+    var size: Size = 0, position: Size = 0
+    while not @ends_header(contents.events.get(size) else :close, position) {
+      size = contents.end_of(size)
+      position += 1
+    }
+
+    @decide_header(
+      contents.before(size),
+      contents.events.get(size) else :close,
+      position,
+      following,
+      edit out,
+    )
+  }
+
+  if @needs_branch() { @decide_branch(contents, following, edit out) }
+}
+
+// Whether this event closes the innermost container, or begins its boundary at this position.
+fn Walker.ends_header(self, event: Event<Name, Value>, position: Size) -> Bool {
+  :awaiting_header(is_boundary, _) = @state else panic("a rule is waiting for this header")
+  is_boundary(@child(event, position) else return true)
+}
+
+// `next` is the event that ended the header, and `position` counts the children before it.
+fn Walker.decide_header(
+  edit self,
+  header: Children<Name, Value>,
+  next: Event<Name, Value>,
+  position: Size,
+  following: ProofOnly<List<Event<Name, Value>>>,
+  edit out: List<Event<Name, Value>>,
+) {
+  :awaiting_header(_, decide) = @state else panic("a rule is waiting for this header")
+  node = @innermost()
+  @obey(decide(node, branch.container(node.name, header), @child(next, position)), edit out)
+}
+
 fn Walker.decide_branch(
   edit self,
   contents: Children<Name, Value>,
@@ -135,7 +215,7 @@ fn Walker.decide_branch(
 ) {
   spec was_sound = (old self).is_sound() and contents.is_start_of(following)
 
-  claim if was_sound and (old self).waits_as_told(following.first()) {
+  claim if was_sound and (old self).waits_as_told(following) {
     identical(@progress(out).given(following), (old self).progress(old out).given(following))
   }
 
@@ -151,7 +231,7 @@ fn Walker.decide_branch(
   node = @innermost()
   action = decide(node, branch.container(node.name, contents))
   proof if was_sound { branch.sizes_are_unique(contents) }
-  prove if was_sound and @waits_as_told(following.first()) {
+  prove if was_sound and @waits_as_told(following) {
     identical(@place().outside().verdict(node.name, following), Verdict<Name, Value> { action })
   }
 
@@ -173,7 +253,7 @@ pub fn Walker.consume(
   }
 
   claim if was_sound {
-    @waits_as_told(none) and (@is_decided() or old event is :open(_))
+    @waits_as_told([]) and (@is_decided() or old event is :open(_))
   }
 
   claim if was_sound {
@@ -209,6 +289,7 @@ fn Walker.enter(edit self, take name: Name, edit out: List<Event<Name, Value>>) 
     :now(action) => @apply(action, none, edit out)
     :now_with_rule(action, inside) => @apply(action, inside, edit out)
     :after_first_child(decide) => @state = :awaiting_first_child(decide)
+    :after_header(is_boundary, decide) => @state = :awaiting_header(is_boundary, decide)
     :after_branch(decide) => @state = :awaiting_branch(decide)
   }
 }
@@ -217,6 +298,28 @@ fn Walker.enter(edit self, take name: Name, edit out: List<Event<Name, Value>>) 
 fn Walker.innermost(self) -> Node<Name, Value> {
   step = @path.last() else panic("a container is open")
   Node { name: step.name, value: none, position: step.position, ancestors: @path[..@path.size - 1] }
+}
+
+// Returns the child of the innermost container that this event begins, or none for a close.
+fn Walker.child(self, event: Event<Name, Value>, position: Size) -> Node<Name, Value>? {
+  match event {
+    :open(name) => Node { name, value: none, position, ancestors: @path }
+    :leaf(name, value) => Node { name, value, position, ancestors: @path }
+    :close => none
+  }
+}
+
+// Does what the innermost container's rule has said, after its first child or its header.
+fn Walker.obey(
+  edit self,
+  take answer: FirstChildDecision<Name, Value>,
+  edit out: List<Event<Name, Value>>,
+) {
+  match take answer {
+    :now(action) => @apply(action, none, edit out)
+    :now_with_rule(action, inside) => @apply(action, inside, edit out)
+    :after_branch(decide) => @state = :awaiting_branch(decide)
+  }
 }
 
 // Carries out the action for the innermost open container, and puts its inside rule in charge.
@@ -293,13 +396,16 @@ fn Walker.decide_leaf(self, name: Name, value: Value) -> Action<Name> {
   claim identical(@place().leaf_action(name, value), result)
 
   node = Node<Name, Value> { name, value, position: @next_position, ancestors: @path }
-  match take @rule(node) {
+  answer = match take @rule(node) {
+    :now(action) | :now_with_rule(action, _) => return action
+    :after_branch(decide) => return decide(node, branch.leaf(name, value))
+    :after_first_child(decide) => decide(node, none)
+    :after_header(_, decide) => decide(node, branch.leaf(name, value), none)
+  }
+
+  match take answer {
     :now(action) | :now_with_rule(action, _) => action
     :after_branch(decide) => decide(node, branch.leaf(name, value))
-    :after_first_child(decide) => match take decide(node, none) {
-      :now(action) | :now_with_rule(action, _) => action
-      :after_branch(decide_later) => decide_later(node, branch.leaf(name, value))
-    }
   }
 }
 
@@ -311,7 +417,8 @@ pub spec fn Walker.is_sound(self) -> Bool {
   @outer_rules.size == @owed.count(owed => owed.has_rule) and match @state {
     :ready => @owed.size == @path.size
     :dropping(_) => @owed.size == @path.size > 0
-    :awaiting_first_child(_) | :awaiting_branch(_) => @owed.size == @path.size - 1
+    :awaiting_first_child(_) | :awaiting_header(_, _) | :awaiting_branch(_) =>
+      @owed.size == @path.size - 1
   }
 }
 
@@ -346,6 +453,7 @@ spec fn State.holds_no_list(self) -> Bool {
   match self {
     :ready => true
     :awaiting_first_child(decide) => identical(self, :awaiting_first_child(decide))
+    :awaiting_header(is_boundary, decide) => identical(self, :awaiting_header(is_boundary, decide))
     :awaiting_branch(decide) => identical(self, :awaiting_branch(decide))
     :dropping(inner) => identical(self, :dropping(Size(inner)))
   }
@@ -366,17 +474,26 @@ pub spec fn Walker.progress(self, out: [Event<Name, Value>]) -> Progress<Name, V
   Progress { ..done, place: @place().outside(), unread: [:open(step.name)] }
 }
 
-// If the walker is waiting, it's for what the rule asked, given the event after the open, if any.
-pub spec fn Walker.waits_as_told(self, next: Event<Name, Value>?) -> Bool {
+// If the walker is waiting, it's for what the rule asked, given these events after the open.
+pub spec fn Walker.waits_as_told(self, seen: [Event<Name, Value>]) -> Bool {
   step = @path.last() else return true
-  decision = @place().outside().decision(step.name, next)
-  match @state {
-    :ready | :dropping(_) => true
-    :awaiting_first_child(decide) =>
-      @next_position == 0 and decision is some(:after_first_child(told)) and identical(told, decide)
-    :awaiting_branch(decide) =>
-      @next_position == 0 and decision is some(:after_branch(told)) and identical(told, decide)
-  }
+  place = @place().outside()
+  @is_decided()
+    or (@next_position == 0 and match @state {
+      :ready | :dropping(_) => true
+      :awaiting_first_child(decide) =>
+        identical(place.decision(step.name, seen.first()), :after_first_child(decide))
+      :awaiting_header(is_boundary, decide) =>
+        identical(place.decision(step.name, none), :after_header(is_boundary, decide))
+      :awaiting_branch(decide) =>
+        identical(place.latest_decision(step.name, seen), :after_branch(decide))
+    })
+}
+
+// If the walker is waiting for a header, none of these events after the open has ended it.
+pub spec fn Walker.header_goes_on(self, seen: [Event<Name, Value>]) -> Bool {
+  :awaiting_header(is_boundary, _) = @state else return true
+  Header { start: @place(), is_boundary }.size(seen) is none
 }
 
 // Where the input's next node will be.
@@ -384,11 +501,11 @@ spec fn Walker.place(self) -> Place<Name, Value> {
   Place { rule: @rule, ancestors: @path, position: @next_position }
 }
 
-// Nothing more can be read until the branch that a rule is waiting for has closed.
+// Nothing more can be read until the header or the branch that a rule is waiting for has ended.
 pub proof fn Walker.still_waits(self, out: [Event<Name, Value>], following: [Event<Name, Value>]) {
-  require @is_sound() and @needs_branch() and has_no_stray_close(following, 0)
+  require @is_sound() and @needs_buffer() and has_no_stray_close(following, 0)
 
-  claim if @waits_as_told(following.first()) {
+  claim if @waits_as_told(following) and @header_goes_on(following) {
     identical(@progress(out).given(following), @progress(out).queued(following))
   }
 }

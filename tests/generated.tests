@@ -1,8 +1,10 @@
 // Runs arbitrary rules on arbitrary documents.
 import random
 import sim
-import treestream { Action, FirstChildDecision, Rewriter }
-import ./model { Expected, Setup, choose, choose_action, choose_inside, choose_weight }
+import treestream { Action, FirstChildDecision, HeaderDecision, Rewriter }
+import ./model {
+  Expected, Setup, choose, choose_action, choose_boundary, choose_inside, choose_weight,
+}
 import ./notation { TextBranch, TextDecision, TextError, TextEvent, TextNode, show }
 
 type Tag = a | b | c
@@ -36,9 +38,10 @@ fn facts_of(node: TextNode) -> Text {
 
 fn arbitrary_rule(node: TextNode, seed: Int) -> TextDecision {
   facts = facts_of(node)
-  match choose(seed, facts, 4) {
+  match choose(seed, facts, 5) {
     0 => :after_first_child(arbitrary_first_child_rule(_, _, seed))
     1 => :after_branch(arbitrary_branch_rule(_, _, seed))
+    2 => :after_header(arbitrary_test(_, seed), arbitrary_header_rule(_, _, _, seed))
     else => match choose_inside(seed, facts) {
       some(inside) => :now_with_rule(choose_action(seed, facts), arbitrary_rule(_, inside))
       none => :now(choose_action(seed, facts))
@@ -52,16 +55,34 @@ fn arbitrary_first_child_rule(
   seed: Int,
 ) -> FirstChildDecision<Text, Text> {
   seen = if child is some(first) { "first {facts_of(first)}" } else { "childless" }
-  facts = "{facts_of(node)} {seen}"
-  if choose(seed, facts, 4) == 1 { return :after_branch(arbitrary_branch_rule(_, _, seed)) }
+  arbitrary_answer("{facts_of(node)} {seen}", seed)
+}
+
+fn arbitrary_test(child: TextNode, seed: Int) -> Bool { choose_boundary(seed, facts_of(child)) }
+
+fn arbitrary_header_rule(
+  node: TextNode,
+  header: TextBranch,
+  boundary: TextNode?,
+  seed: Int,
+) -> HeaderDecision<Text, Text> {
+  end = if boundary is some(child) { facts_of(child) } else { "the end" }
+  arbitrary_answer("{facts_of(node)} header {contents_of(header)} until {end}", seed)
+}
+
+fn arbitrary_answer(facts: Str, seed: Int) -> FirstChildDecision<Text, Text> {
+  if choose(seed, facts, 5) == 1 { return :after_branch(arbitrary_branch_rule(_, _, seed)) }
   inside = choose_inside(seed, facts) else return :now(choose_action(seed, facts))
   :now_with_rule(choose_action(seed, facts), arbitrary_rule(_, inside))
 }
 
 fn arbitrary_branch_rule(node: TextNode, branch: TextBranch, seed: Int) -> Action<Text> {
+  choose_action(seed, "{facts_of(node)} whole {contents_of(branch)}")
+}
+
+fn contents_of(branch: TextBranch) -> Text {
   found = if branch.child("b") is some(child) { describe(child) } else { "none" }
-  seen = "{describe(branch)} {show(branch.inner_events())} {found}"
-  choose_action(seed, "{facts_of(node)} whole {seen}")
+  "{describe(branch)} {show(branch.inner_events())} {found}"
 }
 
 fn describe(branch: TextBranch) -> Text {

@@ -39,6 +39,8 @@ pub fn choose_action(seed: Int, facts: Str) -> Action<Text> {
   }
 }
 
+pub fn choose_boundary(seed: Int, facts: Str) -> Bool { choose(seed, "{facts} boundary", 3) == 0 }
+
 // Returns the seed of the rule for a node's inside, if it gives one.
 pub fn choose_inside(seed: Int, facts: Str) -> Int? {
   if choose(seed, "{facts} inside", 3) == 0 { choose(seed, facts, 1 << 30) } else { none }
@@ -69,7 +71,7 @@ fn imbalance(trees: [Tree], input: [TextEvent]) -> Failure? {
   none
 }
 
-// Finds the first branch that a rule has to see whole, and that doesn't fit.
+// Finds the first branch or header that a rule has to see whole, and that doesn't fit.
 fn overflow_among(
   siblings: [Tree],
   ancestors: List<Step<Text>>,
@@ -80,7 +82,7 @@ fn overflow_among(
   for position, tree in siblings {
     path = ancestors + [Step { name: tree.name, position }]
     verdict = decide(tree, path.map(step => "/{step.name}[{step.position}]").join(""), rule)
-    if verdict.saw_branch and first_misfit(tree, input, setup) is some(time) {
+    if verdict.is_buffered and first_misfit(tree.start, verdict.time, input, setup) is some(time) {
       refusal = Frozen.of(TooLarge { path, limit: setup.buffer_limit })
       return Failure { error: :too_large(refusal), time }
     }
@@ -94,10 +96,10 @@ fn overflow_among(
   none
 }
 
-// Returns the index of the event that takes a tree's contents past the limit.
-fn first_misfit(tree: Tree, input: [TextEvent], setup: Setup) -> Int? {
+// Returns the index of the event that takes those between `start` and `end` past the limit.
+fn first_misfit(start: Int, end: Int, input: [TextEvent], setup: Setup) -> Int? {
   var total = 0
-  for time in tree.start + 1..min(tree.end, input.size) {
+  for time in start + 1..min(end, input.size) {
     total += if setup.is_weighed { max(choose_weight(input[time], setup.seed), 1) } else { 1 }
     if total > setup.buffer_limit { return time }
   }
@@ -149,14 +151,15 @@ fn rewrite(tree: Tree, path: Str, rule: Int, setup: Setup) -> List<Timed> {
 }
 
 // `inside` is the seed of the rule that decides the node's children. `time` is the index of the
-// last event that the rule waited for.
-data Verdict { action: Action<Text>, inside: Int, time: Int, saw_branch: Bool }
+// last event that the rule waited for. If `is_buffered`, the contents before that are weighed.
+data Verdict { action: Action<Text>, inside: Int, time: Int, is_buffered: Bool }
 
 fn decide(tree: Tree, path: Str, rule: Int) -> Verdict {
   var facts = "{path}={tree.value else "none"}", time = tree.start
-  if choose(rule, facts, 4) == 0 {
+  wait = choose(rule, facts, 5)
+  if wait == 0 {
     if tree.children.first() is some(child) {
-      facts.add(" first {path}/{child.name}[0]={child.value else "none"}")
+      facts.add(" first {child_facts(path, 0, child)}")
       time = child.start
     } else {
       facts.add(" childless")
@@ -164,17 +167,40 @@ fn decide(tree: Tree, path: Str, rule: Int) -> Verdict {
     }
   }
 
-  saw_branch = choose(rule, facts, 4) == 1
-  if saw_branch {
-    first_b = tree.children.first_where(child => child.name == "b")
-    found = if first_b is some(child) { describe(child) } else { "none" }
-    seen = "{describe(tree)} {show(tree.children.flat_map(events_of))} {found}"
-    facts = "{path}={tree.value else "none"} whole {seen}"
+  saw_header = wait == 2
+  if saw_header {
+    var header = Tree { ..tree, children: [] }, end = "the end"
     time = tree.end
+    for position, child in tree.children {
+      if choose_boundary(rule, child_facts(path, position, child)) {
+        end = child_facts(path, position, child)
+        time = child.start
+        break
+      }
+
+      header.children.push(child)
+    }
+
+    facts.add(" header {contents_of(header)} until {end}")
   }
 
-  inside = if saw_branch { rule } else { choose_inside(rule, facts) else rule }
-  Verdict { action: choose_action(rule, facts), inside, time, saw_branch }
+  if choose(rule, facts, 5) == 1 {
+    action = choose_action(rule, "{path}={tree.value else "none"} whole {contents_of(tree)}")
+    return Verdict { action, inside: rule, time: tree.end, is_buffered: true }
+  }
+
+  inside = choose_inside(rule, facts) else rule
+  Verdict { action: choose_action(rule, facts), inside, time, is_buffered: saw_header }
+}
+
+fn child_facts(parent_path: Str, position: Int, child: Tree) -> Text {
+  "{parent_path}/{child.name}[{position}]={child.value else "none"}"
+}
+
+fn contents_of(tree: Tree) -> Text {
+  first_b = tree.children.first_where(child => child.name == "b")
+  found = if first_b is some(child) { describe(child) } else { "none" }
+  "{describe(tree)} {show(tree.children.flat_map(events_of))} {found}"
 }
 
 fn describe(tree: Tree) -> Text {

@@ -7,6 +7,7 @@ pub type TextNode = treestream.Node<Text, Text>
 pub type TextBranch = treestream.Branch<Text, Text>
 pub type TextError = treestream.Error<Text>
 pub type TextDecision = treestream.Decision<Text, Text>
+pub type TextHeaderDecision = treestream.HeaderDecision<Text, Text>
 
 pub fn parse(text: Str) -> List<TextEvent> { text.words().map(parse_word) }
 
