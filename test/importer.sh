@@ -10,12 +10,22 @@ cd "$folder"
 stet new . tool empty
 stet add "$package" local/treestream
 cat > src/main.stet <<'END'
-import local/treestream { Action, Branch, Decision, Event, Node, Rewriter }
+import local/treestream { Action, Branch, Decision, Event, HeaderDecision, Node, Rewriter }
 
 // This can't be copied, and holds a float.
 unique type Reading { celsius: F64 }
 
-fn rule(_node: Node<Int, Reading>) -> Decision<Int, Reading> { :after_branch(wrap) }
+fn rule(_node: Node<Int, Reading>) -> Decision<Int, Reading> { :after_header(is_last, go_inside) }
+
+fn is_last(child: Node<Int, Reading>) -> Bool { child.name == 9 }
+
+fn go_inside(
+  node: Node<Int, Reading>,
+  _header: Branch<Int, Reading>,
+  _boundary: Node<Int, Reading>?,
+) -> HeaderDecision<Int, Reading> {
+  if node.name == 1 { :now_with_rule(:wrap(0), rule) } else { :after_branch(wrap) }
+}
 
 fn wrap(_node: Node<Int, Reading>, _branch: Branch<Int, Reading>) -> Action<Int> { :wrap(0) }
 

@@ -1,6 +1,8 @@
 // Measures that memory doesn't grow with the length of a document, whatever happens to its nodes.
 // It's apart from large.stet, whose deep and wide branches would hide a leak under their peak.
-import treestream { Action, Branch, Decision, Event, FirstChildDecision, Node, Rewriter }
+import treestream {
+  Action, Branch, Decision, Event, FirstChildDecision, HeaderDecision, Node, Rewriter,
+}
 import unix { Process }
 
 // Holding on to one number or name in each round would use several times the allowance.
@@ -14,8 +16,23 @@ fn rule(node: Node<Text, Text>) -> Decision<Text, Text> {
   match node.name {
     "peek" => :after_first_child(as_first_child)
     "whole" => :after_branch(as_contents)
+    "head" => :after_header(is_body, with_own_rule)
     else => :now(action_named(node.name))
   }
+}
+
+fn is_body(child: Node<Text, Text>) -> Bool { child.name == "body" }
+
+fn with_own_rule(
+  node: Node<Text, Text>,
+  _header: Branch<Text, Text>,
+  _body: Node<Text, Text>?,
+) -> HeaderDecision<Text, Text> {
+  :now_with_rule(:keep, rename_body(_, "body of {node.position}"))
+}
+
+fn rename_body(node: Node<Text, Text>, name: Str) -> Decision<Text, Text> {
+  if is_body(node) { :now(:rename(name)) } else { rule(node) }
 }
 
 fn as_first_child(
@@ -42,10 +59,11 @@ fn action_named(name: Str) -> Action<Text> {
 // Has each action and each wait, on a leaf, on an empty container and on a full one.
 fn one_round() -> List<TextEvent> {
   var events = List<TextEvent>()
-  for name in ["keep", "rename", "drop", "unwrap", "wrap", "peek", "whole"] {
+  for name in ["keep", "rename", "drop", "unwrap", "wrap", "peek", "whole", "head"] {
     events.append([:open(name), :close, :open(name), :leaf(name, "value"), :close])
   }
 
+  events.append([:open("head"), :leaf("keep", "value"), :open("body"), :close, :close])
   events + [:open("peek"), :open("whole"), :leaf("drop", "value"), :close, :close]
 }
 
@@ -59,7 +77,7 @@ fn measure(root: Str, omit_empty: Bool) {
   var rewriter = Rewriter<Text, Text>.new(rule, buffer_limit: 3, omit_empty)
   var out = List<TextEvent>(), warm_peak = 0
   round = one_round()
-  rewriter.push(:open(root), edit out)
+  rewriter.push_all([:open(root), :leaf("body", "value")], edit out)
   for done in 0..rounds {
     if done == 1000 { warm_peak = peak_memory() }
     rewriter.push_all(round, edit out)
@@ -88,6 +106,7 @@ fn check_that_growth_shows() {
 fn main() {
   measure("keep", omit_empty: false)
   measure("keep", omit_empty: true)
+  measure("head", omit_empty: false)
   measure("drop", omit_empty: false)
   check_that_growth_shows()
 }

@@ -1,0 +1,104 @@
+// Runs huge documents through waits for a header, and rules for the inside. It panics on a wrong
+// count, and work that's quadratic in any of them would never finish.
+import treestream { Branch, Decision, Event, HeaderDecision, Node, Rewriter, Rule }
+
+const n = 1_000_000
+
+type Tag = wiki | page | ns | rev | text
+
+fn pages(node: Node<Tag, Int>) -> Decision<Tag, Int> {
+  if node.name == :page { :after_header(is_revision, by_namespace) } else { :now(:keep) }
+}
+
+fn is_revision(child: Node<Tag, Int>) -> Bool { child.name == :rev }
+
+fn by_namespace(
+  _page: Node<Tag, Int>,
+  header: Branch<Tag, Int>,
+  _revision: Node<Tag, Int>?,
+) -> HeaderDecision<Tag, Int> {
+  :now(if header.child(:ns)?.value == 0 { :keep } else { :drop })
+}
+
+// Gives each container a rule of its own, which checks that it's in charge at just one depth.
+fn at_depth(node: Node<Tag, Int>, depth: Int) -> Decision<Tag, Int> {
+  if node.ancestors.size != depth { panic("the rule for depth {depth} was asked about another") }
+  :now_with_rule(:keep, at_depth(_, depth + 1))
+}
+
+// These two carry large settings, which mustn't be copied for each node.
+fn with_ballast(node: Node<Tag, Int>, ballast: [Int]) -> Decision<Tag, Int> {
+  match node.name {
+    :wiki => :after_header(is_in_ballast(_, ballast), by_namespace)
+    :page => :now_with_rule(:keep, pages)
+    :ns | :rev | :text => :now(:keep)
+  }
+}
+
+fn is_in_ballast(child: Node<Tag, Int>, ballast: [Int]) -> Bool { ballast.get(child.position) == 1 }
+
+// Counts the output, and doesn't keep it.
+type Run { rewriter: Rewriter<Tag, Int>, out: List<Event<Tag, Int>> = [], written: Int = 0 }
+
+fn Run.send(edit self, events: [Event<Tag, Int>], times: Size = 1) {
+  for _ in 0..times {
+    @rewriter.push_all(events, edit @out)
+    @written += @out.size
+    @out.clear()
+  }
+}
+
+fn measure(
+  title: Str,
+  take rule: Rule<Tag, Int>,
+  buffer_limit: Size,
+  expected: Int,
+  send_all: fn(edit Run) fails treestream.Error<Tag>,
+) {
+  start = Clock.monotonic()
+  var run = Run { rewriter: Rewriter.new(rule, buffer_limit) }
+  send_all(edit run)
+  run.rewriter.finish()
+  if run.written != expected {
+    panic("{title}: wrote {run.written} events, and not {expected}")
+  }
+
+  Console.print("{title}: {Clock.monotonic() - start}")
+}
+
+fn main() {
+  measure("two pages of a million revisions", pages, 2, 3 * n + 6, (edit run) => {
+    run.send([:open(:wiki)])
+    for namespace in 0..2 {
+      run.send([:open(:page), :leaf(:text, 0), :leaf(:ns, namespace)])
+      run.send([:open(:rev), :leaf(:text, 0), :close], n)
+      run.send([:close])
+    }
+
+    run.send([:close])
+  })
+
+  measure("a million headers, one inside another", pages, 3 * n, 3 * n, (edit run) => {
+    run.send([:open(:page), :leaf(:ns, 0)], n)
+    run.send([:close], n)
+  })
+
+  measure("the same, each with a boundary at its end", pages, 4 * n, 4 * n, (edit run) => {
+    run.send([:open(:page), :leaf(:ns, 0)], n)
+    run.send([:leaf(:rev, 0), :close], n)
+  })
+
+  measure("a million inside rules, one inside another", at_depth(_, 0), 0, 3 * n, (edit run) => {
+    run.send([:open(:page)], n)
+    run.send([:leaf(:text, 0), :close], n)
+  })
+
+  ballast = List.filled(n, 0)
+  measure("large settings", with_ballast(_, ballast), 5 * n, 4 * n + 6, (edit run) => {
+    run.send([:open(:wiki), :leaf(:ns, 0)], 2)
+    run.send([:open(:page), :close], n)
+    run.send([:close])
+    run.send([:open(:page), :close], n)
+    run.send([:close])
+  })
+}
