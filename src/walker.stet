@@ -70,7 +70,7 @@ fn Walker.needs_branch(self) -> Bool { @state is :awaiting_branch(_) }
 
 // Decides the innermost container if its next event ends the wait. That event isn't in the buffer,
 // and the children that are have all closed.
-pub fn Walker.review(
+pub inline fn Walker.review(
   edit self,
   buffer: Buffer<Name, Value>,
   next: Event<Name, Value>,
