@@ -127,6 +127,7 @@ pub fn Rewriter.push(edit self, take event: Event<Name, Value>, edit out: List<E
   prove if (old self).is_running() { identical(@walker.progress(out).given(arrived), goal) }
 
   if @walker.needs_buffer() {
+    proof @walker.keeps_waiting(@buffer.events, [event])
     if @buffer.depth() == 0 { @walker.review(@buffer, event, edit out) }
     if @walker.needs_buffer() {
       proof @walker.still_waits(out, arrived)
@@ -138,6 +139,7 @@ pub fn Rewriter.push(edit self, take event: Event<Name, Value>, edit out: List<E
       return @hold(event)
     }
 
+    proof meaning.in_two_parts(@walker.progress(out), @buffer.events, [event])
     @walker.replay(replace(edit @buffer, Buffer.new()), edit out)
   }
 

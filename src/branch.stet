@@ -17,7 +17,7 @@ pub type Branch<Name: Owned, Value: Owned> {
 // A run of siblings, which can be looped over.
 pub type Children<Name: Owned, Value: Owned> {
   internal readonly events: [Event<Name, Value>],
-  inner_sizes: [Size],
+  internal readonly inner_sizes: [Size],
 }
 
 // The contents of a container, as far as they've arrived.

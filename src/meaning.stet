@@ -4,7 +4,7 @@
 // rule wants to see more. It stops at a container whose rule wants more than has arrived.
 part proofs/meaning
 
-import ./balance { child_count, depth_change, matching_close, net_opens }
+import ./balance { child_count, depth_change, has_no_stray_close, matching_close, net_opens }
 import ./branch { Branch, children_of }
 import ./events { Event, Step }
 import ./limit { Limit }
@@ -27,7 +27,10 @@ pub spec data Progress<Name: Owned + Copy, Value: Owned> {
   place: Place<Name, Value>,
   output: Output<Name, Value>,
   owed: List<Owed> = [],  // One for each ancestor.
-  outer_rules: List<Rule<Name, Value>> = [],  // Those that ancestors' inside rules have replaced.
+  // The rules that ancestors have replaced with their own. Each is there, but is held as an
+  // optional, since the prover can't compare the items of a plain list in a program that has just
+  // one rule.
+  outer_rules: List<Rule<Name, Value>?> = [],
   dropped: Int = 0,  // How many open containers are dropped, or inside one that is.
   unread: List<Event<Name, Value>> = [],  // The first of these is at `place`.
 }
@@ -106,7 +109,7 @@ pub spec fn Progress.after_open(
     place: @place.within(name, verdict),
     output,
     owed: @owed + [Owed { closes: opened, has_rule }],
-    outer_rules: if has_rule { @outer_rules + [@place.rule] } else { @outer_rules },
+    outer_rules: if has_rule { @outer_rules + [some(@place.rule)] } else { @outer_rules },
     dropped: Int(verdict.action is :drop),
   }
 }
@@ -128,20 +131,14 @@ pub spec fn Progress.after_leaf(
 }
 
 pub spec fn Progress.after_close(self, owed: Owed) -> Progress<Name, Value> {
-  closed = Progress {
+  restored = if owed.has_rule and @outer_rules.last() is some(rule) { rule } else { none }
+  Progress {
     ..self,
-    place: @place.outside().next(),
+    place: Place { ..@place.outside().next(), rule: restored else @place.rule },
     output: @output.closes(owed.closes),
     owed: @owed[..max(@owed.size - 1, 0)],
+    outer_rules: @outer_rules[..max(@outer_rules.size - Int(owed.has_rule), 0)],
     dropped: 0,
-  }
-
-  if not owed.has_rule { return closed }
-  rule = @outer_rules.last() else return closed
-  Progress {
-    ..closed,
-    place: Place { ..closed.place, rule },
-    outer_rules: @outer_rules[..@outer_rules.size - 1],
   }
 }
 
@@ -236,12 +233,14 @@ pub spec fn Place.latest_decision(
   name: Name,
   following: [Event<Name, Value>],
 ) -> Decision<Name, Value>? {
+  opaque
+
   decision = try @decision(name, following.first())
   :after_header(is_boundary, _) = decision else return decision
   size = Header { start: @inside(name), is_boundary }.size(following) else return decision
   if size > Size.max_items() { return none }
   header = branch.container(name, children_of(following[..size]))
-  boundary = @inside(name).after(following[..size]).begun_by(following[size])
+  boundary = @inside(name).skip(child_count(following[..size])).begun_by(following[size])
   after_header(decision, try @node(name, none), header, boundary)
 }
 
@@ -316,9 +315,9 @@ pub spec fn Place.within(self, name: Name, verdict: Verdict<Name, Value>) -> Pla
 // The place of the next sibling.
 pub spec fn Place.next(self) -> Place<Name, Value> { Place { ..self, position: @position + 1 } }
 
-// The place of the sibling that follows these ones.
-pub spec fn Place.after(self, siblings: [Event<Name, Value>]) -> Place<Name, Value> {
-  Place { ..self, position: @position + child_count(siblings) }
+// The place of the sibling that's `count` further on.
+pub spec fn Place.skip(self, count: Int) -> Place<Name, Value> {
+  Place { ..self, position: @position + count }
 }
 
 // The place of the parent.
@@ -336,21 +335,21 @@ pub spec data Header<Name: Owned + Copy, Value: Owned> {
 // Given the events after the container's open, returns how many are in the header, if it has ended.
 pub spec fn Header.size(self, following: [Event<Name, Value>]) -> Int? {
   claim if result is some(at) { 0 <= at < following.size }
+  claim if result is none { has_no_stray_close(following, 0) }
 
   last = try following.last()
   earlier = following[..following.size - 1]
   if @size(earlier) is some(at) { return at }
-  if @is_ended_by(earlier, last) { earlier.size } else { none }
+  if net_opens(earlier) == 0 and @is_ended_by(last, child_count(earlier)) {
+    earlier.size
+  } else {
+    none
+  }
 }
 
-// Whether `event` closes the container, or begins a direct child that passes the test.
-pub spec fn Header.is_ended_by(
-  self,
-  earlier: [Event<Name, Value>],
-  event: Event<Name, Value>,
-) -> Bool {
-  if net_opens(earlier) != 0 { return false }
-  child = @start.after(earlier).begun_by(event) else return event is :close
+// Whether this event, after `count` whole children, is the close or begins a child that passes.
+pub spec fn Header.is_ended_by(self, event: Event<Name, Value>, count: Int) -> Bool {
+  child = @start.skip(count).begun_by(event) else return event is :close
   ask_if_boundary(@is_boundary, child) == true
 }
 

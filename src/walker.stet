@@ -3,10 +3,10 @@
 // The claims here have conditions in place of a `proved require`, which each importer's release
 // would have to prove again for its own types.
 import ./balance { child_count, depth_change, has_no_stray_close, is_balanced, net_opens }
-import ./branch { Buffer, Children }
+import ./branch { Buffer, Children, has_right_sizes }
 import ./emitter { Emitter }
 import ./events { Event, Step }
-import ./meaning { Header, Place, Progress, Verdict }
+import ./meaning { Header, Place, Progress, Verdict, as_decision }
 import ./owed { CloseCount, Owed }
 import ./rules {
   Action, BoundaryTest, BranchRule, FirstChildDecision, FirstChildRule, HeaderRule, Node, Rule,
@@ -46,7 +46,7 @@ pub fn Walker.preview(edit self, event: Event<Name, Value>, edit out: List<Event
   spec was_sound = (old self).is_sound()
 
   claim if was_sound { @is_sound() and @depth() == (old self).depth() }
-  claim @is_decided() or @needs_buffer()
+  claim @is_decided() or @needs_branch() or (old self).needs_header()
   claim if (old self).needs_buffer() { identical(self, old self) and identical(out, old out) }
   claim if was_sound and (old self).waits_as_told([]) {
     @waits_as_told([event])
@@ -57,8 +57,11 @@ pub fn Walker.preview(edit self, event: Event<Name, Value>, edit out: List<Event
     if was_sound and (old self).is_in_step(old out, start) { @is_in_step(out, start) }
   }
 
+  proof @keeps_waiting([], [event])
   :awaiting_first_child(decide) = @state else return
-  @obey(decide(@innermost(), @child(event, 0)), edit out)
+  answer = decide(@innermost(), @child(event, 0))
+  prove if was_sound and @waits_as_told([]) { @was_told(answer, [event]) }
+  @obey(answer, proof_only([event]), edit out)
 }
 
 // Whether a rule waits for a header or a branch, so that the next events have to be buffered.
@@ -97,6 +100,8 @@ pub inline fn Walker.review(
     if was_sound and (old self).is_in_step(old out, start) { @is_in_step(out, start) }
   }
 
+  proof @keeps_waiting(buffer.events, [next])
+  prove identical(arrived[..arrived.size - 1], buffer.events)
   if @needs_header() and @ends_header(next, buffer.child_count) {
     @decide_header(buffer.contents(), next, buffer.child_count, proof_only(arrived), edit out)
   }
@@ -150,6 +155,8 @@ pub fn Walker.replay(
     // The event before this one opened the container that's waiting.
     if @needs_buffer() {
       proof if was_sound { branch.inner_branch(buffered, buffer.inner_sizes, at - 1) }
+      proof @keeps_waiting([buffered[at]], buffered[at + 1..])
+      prove identical([buffered[at]] + buffered[at + 1..], buffered[at..])
       @decide_complete(buffer.contents_of(at - 1), proof_only(buffered[at..]), edit out)
       proof meaning.one_at_a_time(@progress(out), buffered, at)
     }
@@ -167,12 +174,25 @@ fn Walker.decide_complete(
   following: ProofOnly<List<Event<Name, Value>>>,
   edit out: List<Event<Name, Value>>,
 ) {
+  spec was_sound =
+    (old self).is_sound() and (old self).needs_buffer() and contents.is_start_of(following)
+
+  claim if was_sound and (old self).waits_as_told(following) {
+    identical(@progress(out).given(following), (old self).progress(old out).given(following))
+  }
+
+  claim if was_sound {
+    @is_sound() and @is_decided() and @depth() == (old self).depth()
+  }
+
+  claim every start: Int {
+    if was_sound and (old self).is_in_step(old out, start) { @is_in_step(out, start) }
+  }
+
   if @needs_header() {
-    // Each child is skipped in one step, or else nested headers would take quadratic time.
-    var size: Size = 0, position: Size = 0
-    while not @ends_header(contents.events.get(size) else :close, position) {
-      size = contents.end_of(size)
-      position += 1
+    (size, position) = @find_boundary(contents, following)
+    proof if was_sound {
+      branch.first_children(contents.events, contents.inner_sizes, size)
     }
 
     @decide_header(
@@ -187,8 +207,46 @@ fn Walker.decide_complete(
   if @needs_branch() { @decide_branch(contents, following, edit out) }
 }
 
+// Returns the numbers of events and of children in the header. Each child is skipped in one step,
+// or else nested headers would take quadratic time.
+fn Walker.find_boundary(
+  self,
+  contents: Children<Name, Value>,
+  following: ProofOnly<List<Event<Name, Value>>>,
+) -> (Size, Size) {
+  spec is_whole = contents.is_start_of(following)
+
+  claim if is_whole and @header() is some(header) {
+    header.size(following) == result.0
+      and result.0 <= contents.events.size
+      and header.includes(following[..result.0], result.1)
+  }
+
+  var size: Size = 0, position: Size = 0
+  while not @ends_header(contents.events.get(size) else :close, position) {
+    invariant if is_whole and @header() is some(header) {
+      size <= contents.events.size and header.includes(following[..size], position)
+    }
+
+    end = contents.end_of(size)
+    proof if is_whole and @header() is some(header) {
+      branch.child_at(contents.events, contents.inner_sizes, size)
+      prove every n in size..=end { identical(contents.events[..n], following[..n]) }
+      header.passes_over(following, size, end, position)
+    }
+
+    size = end
+    position += 1
+  }
+
+  proof if is_whole and @header() is some(header) { header.ends_at(following, size, position) }
+  (size, position)
+}
+
 // Whether this event closes the innermost container, or begins its boundary at this position.
 fn Walker.ends_header(self, event: Event<Name, Value>, position: Size) -> Bool {
+  claim @header() is some(header) and result == header.is_ended_by(event, position)
+
   :awaiting_header(is_boundary, _) = @state else panic("a rule is waiting for this header")
   is_boundary(@child(event, position) else return true)
 }
@@ -196,15 +254,41 @@ fn Walker.ends_header(self, event: Event<Name, Value>, position: Size) -> Bool {
 // `next` is the event that ended the header, and `position` counts the children before it.
 fn Walker.decide_header(
   edit self,
-  header: Children<Name, Value>,
+  children: Children<Name, Value>,
   next: Event<Name, Value>,
   position: Size,
   following: ProofOnly<List<Event<Name, Value>>>,
   edit out: List<Event<Name, Value>>,
 ) {
+  spec was_sound = (old self).is_sound()
+  spec size = children.events.size
+  spec was_as_told = was_sound
+    and (old self).waits_as_told(following)
+    and (old self).header() is some(header)
+    and header.size(following) == size
+    and identical(children.events, following[..size])
+    and has_right_sizes(children.events, children.inner_sizes)
+    and identical(next, following[size])
+    and position == child_count(children.events)
+
+  claim if was_as_told {
+    @waits_as_told(following)
+      and identical(@progress(out).given(following), (old self).progress(old out).given(following))
+  }
+
+  claim @is_decided() or @needs_branch()
+  claim if was_sound { @is_sound() and @depth() == (old self).depth() }
+  claim every start: Int {
+    if was_sound and (old self).is_in_step(old out, start) { @is_in_step(out, start) }
+  }
+
   :awaiting_header(_, decide) = @state else panic("a rule is waiting for this header")
   node = @innermost()
-  @obey(decide(node, branch.container(node.name, header), @child(next, position)), edit out)
+  answer = decide(node, branch.container(node.name, children), @child(next, position))
+  proof if was_as_told { branch.sizes_are_unique(children) }
+  prove if was_as_told { identical(@place().outside().inside(node.name), @place()) }
+  prove if was_as_told { @was_told(answer, following) }
+  @obey(answer, following, edit out)
 }
 
 fn Walker.decide_branch(
@@ -313,8 +397,23 @@ fn Walker.child(self, event: Event<Name, Value>, position: Size) -> Node<Name, V
 fn Walker.obey(
   edit self,
   take answer: FirstChildDecision<Name, Value>,
+  following: ProofOnly<List<Event<Name, Value>>>,
   edit out: List<Event<Name, Value>>,
 ) {
+  spec was_sound = (old self).is_sound() and not (old self).is_decided()
+
+  claim if was_sound and (old self).was_told(old answer, following) {
+    @waits_as_told(following)
+      and identical(@progress(out).given(following), (old self).progress(old out).given(following))
+  }
+
+  claim @is_decided() or @needs_branch()
+  claim if was_sound { @is_sound() and @depth() == (old self).depth() }
+  claim every start: Int {
+    if was_sound and (old self).is_in_step(old out, start) { @is_in_step(out, start) }
+  }
+
+  proof meaning.open_is_read(@progress(out), following)
   match take answer {
     :now(action) => @apply(action, none, edit out)
     :now_with_rule(action, inside) => @apply(action, inside, edit out)
@@ -354,6 +453,10 @@ fn Walker.apply(
 }
 
 fn Walker.leave(edit self, edit out: List<Event<Name, Value>>) {
+  claim if (old self).is_decided() and (old @owed).last() is some(last) {
+    identical(@progress(out), (old self).progress(old out).after_close(last))
+  }
+
   step = @path.pop() else panic("a container is open")
   owed = @owed.pop() else panic("a container is decided before it closes")
   for closed in 0..owed.closes {
@@ -463,7 +566,7 @@ spec fn State.holds_no_list(self) -> Bool {
 pub spec fn Walker.progress(self, out: [Event<Name, Value>]) -> Progress<Name, Value> {
   done = Progress {
     place: @place(),
-    outer_rules: @outer_rules,
+    outer_rules: @outer_rules.map(rule => some(rule)),
     output: @emitter.output(out),
     owed: @owed,
     dropped: if @state is :dropping(inner) { inner + 1 } else { 0 },
@@ -492,13 +595,39 @@ pub spec fn Walker.waits_as_told(self, seen: [Event<Name, Value>]) -> Bool {
 
 // If the walker is waiting for a header, none of these events after the open has ended it.
 pub spec fn Walker.header_goes_on(self, seen: [Event<Name, Value>]) -> Bool {
-  :awaiting_header(is_boundary, _) = @state else return true
-  Header { start: @place(), is_boundary }.size(seen) is none
+  header = @header() else return true
+  header.size(seen) is none
+}
+
+// The header that the walker is waiting for, if any.
+spec fn Walker.header(self) -> Header<Name, Value>? {
+  :awaiting_header(is_boundary, _) = @state else return none
+  Header { start: Place { ..@place(), position: 0 }, is_boundary }
+}
+
+// This is the rule's answer for the innermost container, given these events after its open.
+spec fn Walker.was_told(
+  self,
+  answer: FirstChildDecision<Name, Value>,
+  seen: [Event<Name, Value>],
+) -> Bool {
+  @next_position == 0
+    and @path.last() is some(step)
+    and identical(@place().outside().latest_decision(step.name, seen), as_decision(answer))
 }
 
 // Where the input's next node will be.
 spec fn Walker.place(self) -> Place<Name, Value> {
   Place { rule: @rule, ancestors: @path, position: @next_position }
+}
+
+// A wait for a header or a branch is still the one that the rule asked for when more has arrived.
+pub proof fn Walker.keeps_waiting(self, seen: [Event<Name, Value>], more: [Event<Name, Value>]) {
+  claim if @needs_buffer() and @waits_as_told(seen) { @waits_as_told(seen + more) }
+
+  if @path.last() is some(step) {
+    meaning.decision_is_final(@place().outside(), step.name, seen, more)
+  }
 }
 
 // Nothing more can be read until the header or the branch that a rule is waiting for has ended.
@@ -507,5 +636,14 @@ pub proof fn Walker.still_waits(self, out: [Event<Name, Value>], following: [Eve
 
   claim if @waits_as_told(following) and @header_goes_on(following) {
     identical(@progress(out).given(following), @progress(out).queued(following))
+  }
+
+  if @waits_as_told(following) and @header_goes_on(following) and @path.last() is some(step) {
+    place = @place().outside()
+    prove identical(place.inside(step.name), @place())
+    prove place.latest_decision(step.name, following)
+      is some(:after_header(_, _) | :after_branch(_))
+    prove place.verdict(step.name, following) is none
+    prove identical(@progress(out).queued(following).unread[1..], following)
   }
 }

@@ -1,35 +1,43 @@
 // Runs huge documents through waits for a header, and rules for the inside. It panics on a wrong
 // count, and work that's quadratic in any of them would never finish.
-import treestream { Branch, Decision, Event, HeaderDecision, Node, Rewriter, Rule }
+import treestream { Action, Branch, Decision, Event, HeaderDecision, Node, Rewriter, Rule }
 
 const n = 1_000_000
 
 type Tag = wiki | page | ns | rev | text
 
 fn pages(node: Node<Tag, Int>) -> Decision<Tag, Int> {
-  if node.name == :page { :after_header(is_revision, by_namespace) } else { :now(:keep) }
+  if node.name == :page { :after_header(is_revision, by_header) } else { :now(:keep) }
 }
 
 fn is_revision(child: Node<Tag, Int>) -> Bool { child.name == :rev }
 
-fn by_namespace(
-  _page: Node<Tag, Int>,
+fn by_header(
+  page: Node<Tag, Int>,
   header: Branch<Tag, Int>,
   _revision: Node<Tag, Int>?,
 ) -> HeaderDecision<Tag, Int> {
-  :now(if header.child(:ns)?.value == 0 { :keep } else { :drop })
+  if header.child(:ns) is none {
+    :after_branch(by_namespace)
+  } else {
+    :now(by_namespace(page, header))
+  }
 }
 
-// Gives each container a rule of its own, which checks that it's in charge at just one depth.
+fn by_namespace(_page: Node<Tag, Int>, seen: Branch<Tag, Int>) -> Action<Tag> {
+  if seen.child(:ns)?.value == 0 { :keep } else { :drop }
+}
+
+// Gives each container a rule of its own, which drops a node that's at any other depth.
 fn at_depth(node: Node<Tag, Int>, depth: Int) -> Decision<Tag, Int> {
-  if node.ancestors.size != depth { panic("the rule for depth {depth} was asked about another") }
+  if node.ancestors.size != depth { return :now(:drop) }
   :now_with_rule(:keep, at_depth(_, depth + 1))
 }
 
 // These two carry large settings, which mustn't be copied for each node.
 fn with_ballast(node: Node<Tag, Int>, ballast: [Int]) -> Decision<Tag, Int> {
   match node.name {
-    :wiki => :after_header(is_in_ballast(_, ballast), by_namespace)
+    :wiki => :after_header(is_in_ballast(_, ballast), by_header)
     :page => :now_with_rule(:keep, pages)
     :ns | :rev | :text => :now(:keep)
   }
@@ -86,6 +94,11 @@ fn main() {
   measure("the same, each with a boundary at its end", pages, 4 * n, 4 * n, (edit run) => {
     run.send([:open(:page), :leaf(:ns, 0)], n)
     run.send([:leaf(:rev, 0), :close], n)
+  })
+
+  measure("a million headers that go on to their branches", pages, 4 * n, 4 * n, (edit run) => {
+    run.send([:open(:page), :leaf(:rev, 0), :leaf(:ns, 0)], n)
+    run.send([:close], n)
   })
 
   measure("a million inside rules, one inside another", at_depth(_, 0), 0, 3 * n, (edit run) => {

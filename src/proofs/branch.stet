@@ -89,6 +89,54 @@ proof fn after_first_child<Name: Owned, Value: Owned>(
   prove net_opens(events[..span]) == 0
 }
 
+// A child ends where its size says, and is open until then.
+pub proof fn child_at<Name: Owned, Value: Owned>(
+  events: [Event<Name, Value>],
+  inner_sizes: [Size],
+  start: Int,
+) {
+  require has_right_sizes(events, inner_sizes) and is_balanced(events)
+  require 0 <= start < events.size and net_opens(events[..start]) == 0
+
+  spec end = start + if events[start] is :open(_) { inner_sizes[start] + 2 } else { 1 }
+
+  claim start < end <= events.size and net_opens(events[..end]) == 0
+  claim every n in start + 1..end { net_opens(events[..n]) > 0 }
+
+  prove net_opens(events[..start + 1]) >= 0
+  if events[start] is :open(_) {
+    inner_branch(events, inner_sizes, start)
+    inner = events[start + 1..end - 1]
+    prove is_balanced(inner)
+    prove every n in start + 1..end { net_opens(events[..n]) > 0 } by {
+      prove net_opens(inner[..n - start - 1]) >= 0
+      prove identical(events[..n], events[..start + 1] + inner[..n - start - 1])
+    }
+  }
+}
+
+// The sizes of the first few children are the same without the others.
+pub proof fn first_children<Name: Owned, Value: Owned>(
+  events: [Event<Name, Value>],
+  inner_sizes: [Size],
+  end: Int,
+) {
+  require has_right_sizes(events, inner_sizes)
+    and 0 <= end <= events.size
+    and is_balanced(events[..end])
+
+  claim has_right_sizes(events[..end], inner_sizes[..end])
+
+  first = events[..end]
+  prove every at in 0..end { inner_size(first, at) == inner_size(events, at) } by {
+    if first[at] is :open(_) {
+      every_open_closes(first, at)
+      balance.match_is_final(first[at + 1..], events[end..])
+      prove identical(first[at + 1..] + events[end..], events[at + 1..])
+    }
+  }
+}
+
 pub proof fn sizes_are_unique<Name: Owned, Value: Owned>(children: Children<Name, Value>) {
   require has_right_sizes(children.events, children.inner_sizes)
 

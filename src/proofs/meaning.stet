@@ -52,6 +52,17 @@ proof fn step_is_final<Name: Owned + Copy, Value: Owned>(
 
   if progress.unread.first() is some(:open(name)) {
     verdict_is_final(progress.place, name, progress.unread[1..], more)
+    prove identical((progress.unread + more)[1..], progress.unread[1..] + more)
+  }
+
+  if progress.unread.first() is some(:close) and progress.owed.last() is some(owed) {
+    rest = Progress { ..progress, unread: progress.unread[1..] }
+    prove identical(rest.queued(more).outer_rules.last(), rest.outer_rules.last())
+    prove identical(
+      rest.queued(more).after_close(owed).place.rule,
+      rest.after_close(owed).place.rule,
+    )
+    prove identical(rest.queued(more).after_close(owed), rest.after_close(owed).queued(more))
   }
 }
 
@@ -68,6 +79,79 @@ pub proof fn verdict_is_final<Name: Owned + Copy, Value: Owned>(
   }
 
   balance.match_is_final(following, more)
+  decision_is_final(place, name, following, more)
+}
+
+// Only a wait for the first child or the header gives way to another answer as more arrives.
+pub proof fn decision_is_final<Name: Owned + Copy, Value: Owned>(
+  place: Place<Name, Value>,
+  name: Name,
+  following: [Event<Name, Value>],
+  more: [Event<Name, Value>],
+) {
+  spec decision = place.latest_decision(name, following)
+
+  claim if decision is some(:now(_) | :now_with_rule(_, _) | :after_branch(_))
+      or matching_close(following) is not none {
+    identical(place.latest_decision(name, following + more), decision)
+  }
+
+  if place.decision(name, following.first()) is some(:after_header(is_boundary, _)) {
+    header = Header { start: place.inside(name), is_boundary }
+    header.size_is_final(following, more)
+    if header.size(following) is some(size) {
+      prove identical((following + more)[..size], following[..size])
+    }
+  }
+}
+
+// A header that has ended isn't changed by what comes after it.
+pub proof fn Header.size_is_final(
+  self,
+  following: [Event<Name, Value>],
+  more: [Event<Name, Value>],
+) {
+  claim if @size(following) is some(size) { @size(following + more) == size }
+
+  if not more.is_empty() { @size_is_final(following, more[..more.size - 1]) }
+}
+
+// The header hasn't ended among these events, which make up `count` whole children.
+pub spec fn Header.includes(self, events: [Event<Name, Value>], count: Int) -> Bool {
+  @size(events) is none and net_opens(events) == 0 and child_count(events) == count
+}
+
+pub proof fn Header.ends_at(self, following: [Event<Name, Value>], at: Int, count: Int) {
+  require 0 <= at < following.size
+    and @includes(following[..at], count)
+    and @is_ended_by(following[at], count)
+
+  claim @size(following) == at
+
+  prove @size(following[..at + 1]) == at
+
+  @size_is_final(following[..at + 1], following[at + 1..])
+  prove identical(following[..at + 1] + following[at + 1..], following)
+}
+
+// Nothing inside a child can end the header, or counts as another child.
+pub proof fn Header.passes_over(
+  self,
+  following: [Event<Name, Value>],
+  at: Int,
+  end: Int,
+  count: Int,
+) {
+  require 0 <= at < end <= following.size
+  require @includes(following[..at], count) and not @is_ended_by(following[at], count)
+  require every n in at + 1..end { net_opens(following[..n]) > 0 }
+  decreases end
+
+  claim @size(following[..end]) is none and child_count(following[..end]) == count + 1
+
+  prove identical(following[..end][..end - 1], following[..end - 1])
+
+  if end > at + 1 { @passes_over(following, at, end - 1, count) }
 }
 
 // Deciding a container that was waiting is just the next step.
