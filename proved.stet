@@ -1,7 +1,7 @@
 // Laws about whole streams. This file is only here for its proofs, and users can't import it.
-import ./src/balance { has_no_stray_close, is_balanced, matching_close, net_opens }
+import ./src/balance { child_count, has_no_stray_close, is_balanced, matching_close, net_opens }
 import ./src/limit { Limit }
-import ./src/meaning { Place, Progress, Verdict }
+import ./src/meaning { Header, Place, Progress, Verdict }
 import ./src/trees { rewritten }
 import ./src/values { is_subsequence, values_of }
 import ./treestream { Decision, Error, Event, Node, Rewriter, Rule }
@@ -118,6 +118,64 @@ pub proof fn each_node_gets_its_action(setup: Setup, chunks: [List<TextEvent>]) 
 
   meaning.within_is_given(setup.start(), setup.limit, input)
   trees.streaming_agrees(input, Place { rule: setup.rule }, setup.omit_empty)
+}
+
+// Whatever rules a container or anything in it gives, the nodes after it become what they would
+// have after any other sibling.
+pub proof fn an_inside_rule_stays_inside(
+  place: Place<Text, Text>,
+  name: Text,
+  inner: [TextEvent],
+  later: [TextEvent],
+  omit_empty: Bool,
+) {
+  require is_balanced(inner)
+
+  spec container = [:open(name)] + inner + [:close]
+
+  claim rewritten(container + later, place, omit_empty)
+    == rewritten(container, place, omit_empty) + rewritten(later, place.next(), omit_empty)
+
+  following = inner + [:close]
+  prove identical(following[..inner.size], inner)
+  prove matching_close(following) == inner.size
+  balance.match_is_final(following, later)
+  prove identical(container[1..], following)
+  prove identical((container + later)[1..], following + later)
+  prove identical((following + later)[..inner.size + 1], following)
+  prove identical((following + later)[..inner.size], inner)
+  prove identical((following + later)[inner.size + 1..], later)
+}
+
+// A wait for the header is over once a direct child passes the test, and nothing that comes later
+// changes the answer.
+pub proof fn a_boundary_ends_the_wait(
+  place: Place<Text, Text>,
+  name: Text,
+  children: [TextEvent],
+  boundary: TextEvent,
+  later: [TextEvent],
+) {
+  require is_balanced(children)
+
+  spec answer = place.latest_decision(name, children + [boundary])
+
+  claim if place.decision(name, none) is some(:after_header(is_boundary, _))
+      and Header { start: place.inside(name), is_boundary }.is_ended_by(
+        boundary,
+        child_count(children),
+      ) {
+    answer is not some(:after_header(_, _) | :after_first_child(_))
+      and identical(place.latest_decision(name, children + [boundary] + later), answer)
+  }
+
+  if place.decision(name, none) is some(:after_header(is_boundary, _)) {
+    header = Header { start: place.inside(name), is_boundary }
+    seen = children + [boundary]
+    prove identical(seen[..children.size], children)
+    header.size_is_final(seen, later)
+    if header.size(seen) is some(size) { prove identical((seen + later)[..size], seen[..size]) }
+  }
 }
 
 // Whatever the rule, no value is made up, changed, repeated or moved past another.
