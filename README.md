@@ -43,7 +43,7 @@ fn main() {
   rewriter.finish()  // This fails if the input was cut short.
 }
 ```
-demo/main.stet uses every action and both kinds of wait. Build it with `stet build demo/main.stet -o tmp/demo`.
+demo/main.stet uses every action, and waits for a first child and for a branch. Build it with `stet build demo/main.stet -o tmp/demo`.
 
 ## Rules
 A rule is a named function that's given a `Node`, with its `name`, its `value` (none for a container), its `position` among its siblings (from 0), its `ancestors` and its `parent()`. These describe the input, whatever has been renamed or dropped. To give a rule settings, pass it as `tidy(_, settings)`.
@@ -51,7 +51,9 @@ A rule is a named function that's given a `Node`, with its `name`, its `value` (
 | It answers | And then |
 |-|-|
 | `:now(action)` | The action is carried out at once. |
-| `:after_first_child(f)` | `f(node, child)` is called as soon as the first child begins, or with none if there isn't one. It answers `:now(action)` or `:after_branch(g)`. Nothing is buffered for this. |
+| `:now_with_rule(action, inside)` | The same, and the rule `inside` decides everything in the container. |
+| `:after_first_child(f)` | `f(node, child)` is called as soon as the first child begins, or with none if there isn't one. It answers `:now`, `:now_with_rule` or `:after_branch`. Nothing is buffered for this. |
+| `:after_header(test, f)` | The children are buffered until one passes `test(child)`, and `f(node, header, boundary)` is called as soon as that one begins. It answers `:now`, `:now_with_rule` or `:after_branch`. |
 | `:after_branch(g)` | The branch is buffered, and `g(node, branch)` returns an action when it closes. A `Branch` has `name`, `value`, `children()`, `child(name)` and `inner_events()`, as they are in the input. |
 
 | Action | What it does |
@@ -64,40 +66,86 @@ A rule is a named function that's given a `Node`, with its `name`, its `value` (
 
 Unless a container is dropped, the rule is then asked about each of its children. It isn't asked about a wrapper. To do two things to one node, push one rewriter's output into another.
 
+## Deciding a record from its header
+This filters a wiki's pages by namespace, and a page may have any number of revisions. demo/pages.stet runs it.
+
+```stet
+fn articles(node: Node<Text, Text>) -> Decision<Text, Text> {
+  if node.name == "page" { :after_header(is_revision, by_header) } else { :now(:keep) }
+}
+
+fn is_revision(child: Node<Text, Text>) -> Bool { child.name == "rev" }
+
+fn by_header(
+  _page: Node<Text, Text>,
+  header: Branch<Text, Text>,
+  _first_revision: Node<Text, Text>?,
+) -> HeaderDecision<Text, Text> {
+  namespace = header.child("ns")?.value else return :after_branch(by_late_namespace)
+  if namespace != "0" { return :now(:drop) }
+  hidden = header.child("hide")?.value else return :now(:keep)
+  :now_with_rule(:keep, without(_, hidden))
+}
+
+// A page that has no namespace in its header has to be seen whole.
+fn by_late_namespace(_node: Node<Text, Text>, page: Branch<Text, Text>) -> Action<Text> {
+  if page.child("ns")?.value == "0" { :keep } else { :drop }
+}
+
+// This decides everything inside a page that names a field to hide.
+fn without(node: Node<Text, Text>, hidden: Str) -> Decision<Text, Text> {
+  :now(if node.name == hidden { :drop } else { :keep })
+}
+```
+
+**The header.**
+- The test is shown the container's direct children in order, each as it begins, so it sees a name, and a value if the child is a leaf. The first to pass is the *boundary*, and the children before it are the *header*, which reads like a `Branch` with just those.
+- If the container closes first, the header has all of its children, and the boundary is none. A leaf is decided at once, with no children and no boundary.
+- The action applies to the whole node. Unless it's a drop, the header's nodes, the boundary and the rest are then decided as usual, and the rest streams.
+- The header has to fit in the buffer limit, and the boundary doesn't count. If you go on to `:after_branch`, all of the contents count together.
+
+**The inside rule.**
+- It replaces the current rule for every node in the container, at any depth, the header included. It may use any wait, and give an inside rule of its own.
+- It sees nodes as they are in the input, with all of their ancestors.
+- When the container closes, the earlier rule applies again, and the inside rule is released. With a drop, or for a leaf, it goes unused.
+- `:after_branch` can't give one. Use a header whose test never passes.
+
 ## The rewriter
 | Call | What it does |
 |-|-|
-| `Rewriter.new(rule, buffer_limit)` | Starts a stream. A branch that a rule waits for may have `buffer_limit` events between its open and its close. |
+| `Rewriter.new(rule, buffer_limit)` | Starts a stream. A branch that a rule waits for may have `buffer_limit` events between its open and its close, and a header may have as many. |
 | …with `omit_empty: true` | Leaves out each container that has no leaf left anywhere inside it. |
 | …with `weigh: f` | Counts each buffered event as `f(event)`, but never as less than 1. Use it to limit bytes, if a single value can be large. |
 | `push(event, edit out)`, `push_all(chunk, edit out)` | Add the output that's now certain to `out`. Write that out and clear it, or it will grow. |
 | `finish()` | Checks that the input has closed all that it opened. |
 
-The errors are `:stray_close`, `:unclosed(count)` and `:too_large(TooLarge { path, limit })`, which prints as `the branch at /cart[0]/item[7] outgrew the buffer_limit of 1000`. When a push fails, `out` has the output up to that point, which may leave containers open, and every later call fails in the same way.
+The errors are `:stray_close`, `:unclosed(count)` and `:too_large(TooLarge { path, limit })`, which prints as `the branch at /cart[0]/item[7] outgrew the buffer_limit of 1000`, for a header too. When a push fails, `out` has the output up to that point, which may leave containers open, and every later call fails in the same way.
 
 Apart from your rule's own work, the time is linear in the input, even for waits inside waits. Depth has no limit, and costs no stack.
 
 ## What's proved
 These hold for every rule, `weigh`, limit and chunking, with or without `omit_empty`. The laws about whole streams are in proved.stet.
 - **Balance.** If the pushes and `finish` succeed, the output is balanced. Unbalanced input always fails, and balanced input can fail only with `:too_large`.
-- **Actions.** In a balanced document that isn't refused, each node gets the action that its rule chose, and nothing else is lost, added or moved, apart from the empty containers that `omit_empty` leaves out. src/trees.stet defines that. The rule chose from the node's real name, value, position and ancestors, and its real first child or branch.
+- **Actions.** In a balanced document that isn't refused, each node gets the action that its rule chose, and nothing else is lost, added or moved, apart from the empty containers that `omit_empty` leaves out. src/trees.stet defines that. The rule chose from the node's real name, value, position and ancestors, and its real first child, header and boundary, or branch.
+- **Inside rules.** In such a document, the rule that chooses is the inside rule of the node's nearest ancestor that gave one, or else the stream's own. Nothing that a container gives or holds changes what its later siblings become.
+- **Headers.** The boundary is the first direct child that passes the test. The deciding function's answer is settled as the boundary begins, and nothing later changes it. Unless that answer is to wait for the branch, the container is then decided, so only its header was buffered for it.
 - **Values.** In such a document, no value is made up, changed, repeated or reordered, whatever the rule. If the rule keeps every node at once and `omit_empty` is off, the output is the input.
 - **Chunks.** How the input is cut changes neither the output nor the error, even if it's unbalanced, or you go on pushing after a failure.
 - **What has come out so far.** After each push, the output covers all of the input up to the first container that's undecided or event that's refused. Only the opens that `omit_empty` may yet leave out are held back. src/meaning.stet defines that.
-- **The limit.** `:too_large` comes at just the event that takes an undecided branch's contents past the limit, counting each as `weigh` does or as 1 if that's more, and never otherwise. It has that branch's path. `:unclosed` has the right count.
+- **The limit.** `:too_large` comes at just the event that takes an undecided branch's contents or an undecided header past the limit, counting each as `weigh` does or as 1 if that's more, and never otherwise. It has that container's path. `:unclosed` has the right count.
 - **After a failure.** Each later call fails with the same error, and writes nothing.
-- **What's held.** Events are buffered only while a rule waits for their branch, and neither their weight nor their number ever passes the limit. Apart from an error's path, a rewriter's lists have at most four entries for each open container, and two for each event of an undecided branch. It has no other lists, and a field that's added later fails the proof until it's listed.
+- **What's held.** Events are buffered only while a rule waits for their branch or header, and neither their weight nor their number ever passes the limit. Apart from an error's path, a rewriter's lists have at most four entries for each open container, one more if it gave an inside rule, and two for each event of an undecided branch or header. It has no other lists, and a field that's added later fails the proof until it's listed.
 - **Reading a branch.** A loop over `children()` gives each child whole, in order, and leaves none out.
 
 Where the proofs stop:
 - The laws are proved with Text for names and values. The code is the same for other types, but isn't proved for yours.
 - They cover the calls that return, so they say nothing if your rule or the package panics.
-- The two definitions share the part that says how a rule is asked (`Place`, in src/meaning.stet). The tests' model doesn't use it.
-- What's held is counted in entries, and not in bytes. A list may keep the room that it needed at the document's deepest point.
+- The two definitions share the part that says how a rule is asked and where a header ends (`Place` and `Header`, in src/meaning.stet). The tests' model doesn't use it.
+- What's held is counted in entries, and not in bytes, so a rule is one entry whatever its settings. A list may keep the room that it needed at the document's deepest point.
 
 ## What's only tested
-- That the definitions say what SPEC.md does, and that no event could have come out sooner. Generated rules, weights and documents are compared, push by push, with a model that holds the whole tree. That includes input that's cut short or has a stray close.
-- That memory doesn't grow with a document's length. test/memory.stet measures the process's peak over a million rounds of every action and wait.
-- `child(name)` and `inner_events()`, which the generated rules read too. `parent()`, the errors' messages, that each event weighs 1 by default, and that the rule isn't asked about anything in a dropped container.
-- That nothing panics, and that the time is linear, even if you go on pushing after a failure. Indexes into the buffer are checked at run time. test/large.stet runs 40 million events, and branches that are a million deep or wide.
+- That the definitions say what SPEC.md and NOTES.md do, and that no event could have come out sooner. Generated rules, weights and documents are compared, push by push, with a model that holds the whole tree. That includes input that's cut short or has a stray close.
+- That memory doesn't grow with a document's length. test/memory.stet measures the process's peak over a million rounds of every action and wait, with inside rules that carry settings.
+- `child(name)` and `inner_events()`, which the generated rules read too. `parent()`, the errors' messages, that each event weighs 1 by default, and that the rule isn't asked about anything in a dropped container, nor a boundary test about a deeper or later node.
+- That nothing panics, and that the time is linear, even if you go on pushing after a failure. Indexes into the buffer are checked at run time. test/large.stet runs 40 million events, and branches that are a million deep or wide. test/large_headers.stet runs pages of a million revisions, and headers and inside rules that are nested a million deep.
 - That a program with its own types can import the package and be released, without having to prove any of the above again (test/importer.sh).
