@@ -137,14 +137,10 @@ pub proof fn an_inside_rule_stays_inside(
     == rewritten(container, place, omit_empty) + rewritten(later, place.next(), omit_empty)
 
   following = inner + [:close]
-  prove identical(following[..inner.size], inner)
   prove matching_close(following) == inner.size
   balance.match_is_final(following, later)
   prove identical(container[1..], following)
   prove identical((container + later)[1..], following + later)
-  prove identical((following + later)[..inner.size + 1], following)
-  prove identical((following + later)[..inner.size], inner)
-  prove identical((following + later)[inner.size + 1..], later)
 }
 
 // A wait for the header is over once a direct child passes the test, and nothing that comes later
@@ -172,9 +168,7 @@ pub proof fn a_boundary_ends_the_wait(
   if place.decision(name, none) is some(:after_header(is_boundary, _)) {
     header = Header { start: place.inside(name), is_boundary }
     seen = children + [boundary]
-    prove identical(seen[..children.size], children)
     header.size_is_final(seen, later)
-    if header.size(seen) is some(size) { prove identical((seen + later)[..size], seen[..size]) }
   }
 }
 

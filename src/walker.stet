@@ -57,7 +57,6 @@ pub fn Walker.preview(edit self, event: Event<Name, Value>, edit out: List<Event
     if was_sound and (old self).is_in_step(old out, start) { @is_in_step(out, start) }
   }
 
-  proof @keeps_waiting([], [event])
   :awaiting_first_child(decide) = @state else return
   answer = decide(@innermost(), @child(event, 0))
   prove if was_sound and @waits_as_told([]) { @was_told(answer, [event]) }
@@ -315,6 +314,8 @@ fn Walker.decide_branch(
   node = @innermost()
   action = decide(node, branch.container(node.name, contents))
   proof if was_sound { branch.sizes_are_unique(contents) }
+
+  // The function was shown just what the definition shows it, so it gave the same answer.
   prove if was_sound and @waits_as_told(following) {
     identical(@place().outside().verdict(node.name, following), Verdict<Name, Value> { action })
   }
@@ -624,10 +625,6 @@ spec fn Walker.place(self) -> Place<Name, Value> {
 // A wait for a header or a branch is still the one that the rule asked for when more has arrived.
 pub proof fn Walker.keeps_waiting(self, seen: [Event<Name, Value>], more: [Event<Name, Value>]) {
   claim if @needs_buffer() and @waits_as_told(seen) { @waits_as_told(seen + more) }
-
-  if @path.last() is some(step) {
-    meaning.decision_is_final(@place().outside(), step.name, seen, more)
-  }
 }
 
 // Nothing more can be read until the header or the branch that a rule is waiting for has ended.
@@ -638,6 +635,7 @@ pub proof fn Walker.still_waits(self, out: [Event<Name, Value>], following: [Eve
     identical(@progress(out).given(following), @progress(out).queued(following))
   }
 
+  // The rule has no verdict yet, so the container's open stays unread.
   if @waits_as_told(following) and @header_goes_on(following) and @path.last() is some(step) {
     place = @place().outside()
     prove identical(place.inside(step.name), @place())

@@ -103,16 +103,7 @@ pub proof fn child_at<Name: Owned, Value: Owned>(
   claim start < end <= events.size and net_opens(events[..end]) == 0
   claim every n in start + 1..end { net_opens(events[..n]) > 0 }
 
-  prove net_opens(events[..start + 1]) >= 0
-  if events[start] is :open(_) {
-    inner_branch(events, inner_sizes, start)
-    inner = events[start + 1..end - 1]
-    prove is_balanced(inner)
-    prove every n in start + 1..end { net_opens(events[..n]) > 0 } by {
-      prove net_opens(inner[..n - start - 1]) >= 0
-      prove identical(events[..n], events[..start + 1] + inner[..n - start - 1])
-    }
-  }
+  if events[start] is :open(_) { inner_branch(events, inner_sizes, start) }
 }
 
 // The sizes of the first few children are the same without the others.
@@ -129,11 +120,7 @@ pub proof fn first_children<Name: Owned, Value: Owned>(
 
   first = events[..end]
   prove every at in 0..end { inner_size(first, at) == inner_size(events, at) } by {
-    if first[at] is :open(_) {
-      every_open_closes(first, at)
-      balance.match_is_final(first[at + 1..], events[end..])
-      prove identical(first[at + 1..] + events[end..], events[at + 1..])
-    }
+    if first[at] is :open(_) { balance.match_is_final(first[at + 1..], events[end..]) }
   }
 }
 

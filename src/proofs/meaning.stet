@@ -52,7 +52,6 @@ proof fn step_is_final<Name: Owned + Copy, Value: Owned>(
 
   if progress.unread.first() is some(:open(name)) {
     verdict_is_final(progress.place, name, progress.unread[1..], more)
-    prove identical((progress.unread + more)[1..], progress.unread[1..] + more)
   }
 
   if progress.unread.first() is some(:close) and progress.owed.last() is some(owed) {
@@ -62,7 +61,6 @@ proof fn step_is_final<Name: Owned + Copy, Value: Owned>(
       rest.queued(more).after_close(owed).place.rule,
       rest.after_close(owed).place.rule,
     )
-    prove identical(rest.queued(more).after_close(owed), rest.after_close(owed).queued(more))
   }
 }
 
@@ -127,11 +125,6 @@ pub proof fn Header.ends_at(self, following: [Event<Name, Value>], at: Int, coun
     and @is_ended_by(following[at], count)
 
   claim @size(following) == at
-
-  prove @size(following[..at + 1]) == at
-
-  @size_is_final(following[..at + 1], following[at + 1..])
-  prove identical(following[..at + 1] + following[at + 1..], following)
 }
 
 // Nothing inside a child can end the header, or counts as another child.
@@ -148,8 +141,6 @@ pub proof fn Header.passes_over(
   decreases end
 
   claim @size(following[..end]) is none and child_count(following[..end]) == count + 1
-
-  prove identical(following[..end][..end - 1], following[..end - 1])
 
   if end > at + 1 { @passes_over(following, at, end - 1, count) }
 }

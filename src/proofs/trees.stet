@@ -219,8 +219,6 @@ proof fn closes_around<Name: Owned + Copy, Value: Owned>(
     encloses(output.open(wrapper), name, children)
     encloses(output, wrapper, enclosed(name, children, output.omit_empty))
   }
-
-  prove identical(inside.output.closes(0), inside.output)
 }
 
 proof fn encloses<Name: Owned + Copy, Value: Owned>(
