@@ -50,7 +50,8 @@ pub fn outcome_of(setup: Setup, chunks: [List<TextEvent>]) -> Outcome {
   claim result.is_right_for(setup, chunks.flat_map(chunk => chunk))
 
   Setup { rule, limit, omit_empty } = setup
-  var rewriter = Rewriter.new(rule, limit.most, omit_empty, limit.weigh), output = List<TextEvent>()
+  var rewriter = Rewriter.new(rule, limit.most, omit_empty, limit.weigh, limit.skips)
+  var output = List<TextEvent>()
   for at, chunk in chunks {
     spec done = chunks[..at].flat_map(each => each)
 

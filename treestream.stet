@@ -69,17 +69,20 @@ pub type Rewriter<Name: Owned + Copy, Value: Owned> {
 // might for a large value.
 //
 // With `omit_empty`, a container is written only once a leaf is written somewhere inside it.
+//
+// With `skip_too_large`, a container that outgrows the limit is dropped, and the stream goes on.
 pub fn Rewriter.new(
   take rule: Rule<Name, Value>,
   buffer_limit: Size,
   omit_empty: Bool = false,
   take weigh: fn(Event<Name, Value>) -> Size = count_as_one,
+  skip_too_large: Bool = false,
 ) -> Rewriter<Name, Value> {
   claim result.failure is none and result.depth() == 0 and result.is_in_step([], 0)
   claim result.has_reached(meaning.start(Place { rule }, omit_empty), [])
-  claim identical(result.limit, Limit { most: buffer_limit, weigh })
+  claim identical(result.limit, Limit { most: buffer_limit, weigh, skips: skip_too_large })
 
-  limit = Limit { most: buffer_limit, weigh }
+  limit = Limit { most: buffer_limit, weigh, skips: skip_too_large }
   Rewriter { walker: Walker.new(rule, omit_empty), limit, buffer: Buffer.new() }
 }
 
@@ -136,7 +139,7 @@ pub fn Rewriter.push(edit self, take event: Event<Name, Value>, edit out: List<E
           and identical(goal.unread[1..], arrived)
       }
 
-      return @hold(event)
+      return @hold(event, edit out)
     }
 
     proof meaning.in_two_parts(@walker.progress(out), @buffer.events, [event])
@@ -200,16 +203,25 @@ pub fn Rewriter.finish(self) fails Error<Name> {
 // Returns the number of containers that are open in the input.
 internal fn Rewriter.depth(self) -> Int { @walker.depth() + @buffer.depth() }
 
-fn Rewriter.hold(edit self, take event: Event<Name, Value>) fails Error<Name> {
+fn Rewriter.hold(edit self, take event: Event<Name, Value>, edit out: List<Event<Name, Value>>)
+    fails Error<Name> {
   proved require @walker.needs_buffer() and (event is not :close or @buffer.depth() > 0)
 
   // Every event takes up room, even if it has none of the bytes that `weigh` counts.
   weight: Size = max(@limit.weigh(event), 1)
   if @buffer.weight + weight > @limit.most {
+    if @limit.skips { return @skip(event, edit out) }
     fail @stop(:too_large(Frozen.of(TooLarge { path: @walker.path, limit: @limit.most })))
   }
 
   @buffer.push(event, weight)
+}
+
+// Drops the container that's waiting, with what's buffered of it and the event that didn't fit.
+fn Rewriter.skip(edit self, take event: Event<Name, Value>, edit out: List<Event<Name, Value>>) {
+  @walker.drop_waiting(@buffer.depth(), edit out)
+  @buffer = Buffer.new()
+  @walker.consume(event, edit out)
 }
 
 // Going on after a failure would leave a hole in the output, so it's remembered.

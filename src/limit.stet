@@ -1,7 +1,11 @@
-// How much a buffered branch may hold.
+// How much a buffered branch may hold, and what happens to one that outgrows that.
 import ./events { Event }
 
-pub data Limit<Name: Owned, Value: Owned> { most: Size, weigh: fn(Event<Name, Value>) -> Size }
+pub data Limit<Name: Owned, Value: Owned> {
+  most: Size,
+  weigh: fn(Event<Name, Value>) -> Size,
+  skips: Bool,  // A container that's too large is dropped, and doesn't stop the stream.
+}
 
 // What these events weigh together. None weighs less than 1.
 pub spec fn Limit.weight_of(self, events: [Event<Name, Value>]) -> Int {

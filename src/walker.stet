@@ -110,6 +110,13 @@ pub inline fn Walker.review(
   }
 }
 
+// Drops the innermost container, without asking the function that waits for it. `open_inside`
+// counts the containers that were opened in its buffer, and have yet to close.
+pub fn Walker.drop_waiting(edit self, open_inside: Size, edit out: List<Event<Name, Value>>) {
+  @apply(:drop, none, edit out)
+  @state = :dropping(open_inside)
+}
+
 // Handles the children that were buffered until their container was decided. A header or a
 // branch among them is read where it lies, so no event is buffered twice.
 pub fn Walker.replay(

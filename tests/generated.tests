@@ -1,7 +1,7 @@
 // Runs arbitrary rules on arbitrary documents.
 import random
 import sim
-import treestream { Action, FirstChildDecision, HeaderDecision, Rewriter }
+import treestream { Action, FirstChildDecision, HeaderDecision, Rewriter, Rule }
 import ./model {
   Expected, Setup, choose, choose_action, choose_boundary, choose_inside, choose_weight,
 }
@@ -90,12 +90,13 @@ fn describe(branch: TextBranch) -> Text {
 }
 
 fn rewriter_for(setup: Setup) -> Rewriter<Text, Text> {
-  Setup { seed, buffer_limit, omit_empty, is_weighed } = setup
+  Setup { seed, buffer_limit, omit_empty, is_weighed, skip_too_large } = setup
+  rule: Rule<Text, Text> = arbitrary_rule(_, seed)
   if not is_weighed {
-    return Rewriter.new(arbitrary_rule(_, seed), buffer_limit, omit_empty)
+    return Rewriter.new(rule, buffer_limit, omit_empty, skip_too_large: skip_too_large)
   }
 
-  Rewriter.new(arbitrary_rule(_, seed), buffer_limit, omit_empty, choose_weight(_, seed))
+  Rewriter.new(rule, buffer_limit, omit_empty, choose_weight(_, seed), skip_too_large)
 }
 
 // Checks what comes out, and also which call it comes out of. It goes on pushing after a failure.
@@ -139,6 +140,12 @@ fn long_document(seed: u32) -> List<TextEvent> {
 
 test "a long document is rewritten as in the model" (seed: u32, setup: Setup) {
   expect_as_modeled(long_document(seed), setup)
+}
+
+// Under a small limit, one document has many skips, at any depth.
+test "a long document with many skips is rewritten as in the model" (seed: u32, setup: Setup) {
+  skipping = Setup { ..setup, buffer_limit: Sim.below(8), skip_too_large: true }
+  expect_as_modeled(long_document(seed), skipping)
 }
 
 // Arbitrary events seldom get far before a stray close, so these two damage a long document.

@@ -14,10 +14,19 @@ pub data Timed { event: TextEvent, time: Int }
 // size, which stands for the call of `finish`.
 pub data Failure { error: TextError, time: Int }
 
+// A container that's too large, and the index of the event that takes it past the limit.
+data Overflow { refusal: TooLarge<Text>, time: Int }
+
 pub data Expected { output: List<Timed>, failure: Failure? }
 
 // The seed picks a rule, and the weights if there are any.
-pub data Setup { seed: Int, buffer_limit: Limit, omit_empty: Bool, is_weighed: Bool }
+pub data Setup {
+  seed: Int,
+  buffer_limit: Limit,
+  omit_empty: Bool,
+  is_weighed: Bool,
+  skip_too_large: Bool,
+}
 
 pub type Limit = Int where 0 <= it <= 200
 
@@ -52,10 +61,16 @@ pub fn choose_weight(event: TextEvent, seed: Int) -> Size { choose(seed, "{event
 // Returns what should come of any input, whether or not it's balanced.
 pub fn expected(input: [TextEvent], setup: Setup) -> Expected {
   trees = trees_from(input, 0)
-  failure = overflow_among(trees, [], setup.seed, input, setup) else imbalance(trees, input)
+  overflows = overflows_among(trees, [], setup.seed, input, setup)
+  failure = if not setup.skip_too_large and overflows.first() is some(first) {
+    Failure { error: :too_large(Frozen.of(first.refusal)), time: first.time }
+  } else {
+    imbalance(trees, input)
+  }
+
   end = failure?.time else input.size
   Expected {
-    output: rewrite_all(trees, "", setup.seed, setup).filter(timed => timed.time < end),
+    output: rewrite_all(trees, "", setup.seed, input, setup).filter(timed => timed.time < end),
     failure,
   }
 }
@@ -71,35 +86,34 @@ fn imbalance(trees: [Tree], input: [TextEvent]) -> Failure? {
   none
 }
 
-// Finds the first branch or header that a rule has to see whole, and that doesn't fit.
-fn overflow_among(
+// Finds each branch or header that a rule has to see whole, and that doesn't fit. It doesn't look
+// inside those.
+fn overflows_among(
   siblings: [Tree],
   ancestors: List<Step<Text>>,
   rule: Int,
   input: [TextEvent],
   setup: Setup,
-) -> Failure? {
+) -> List<Overflow> {
+  var found = List<Overflow>()
   for position, tree in siblings {
     path = ancestors + [Step { name: tree.name, position }]
     verdict = decide(tree, path.map(step => "/{step.name}[{step.position}]").join(""), rule)
-    if verdict.is_buffered and first_misfit(tree.start, verdict.time, input, setup) is some(time) {
-      refusal = Frozen.of(TooLarge { path, limit: setup.buffer_limit })
-      return Failure { error: :too_large(refusal), time }
-    }
-
-    if verdict.action is :drop { continue }
-    if overflow_among(tree.children, path, verdict.inside, input, setup) is some(found) {
-      return found
+    if first_misfit(tree, verdict, input, setup) is some(time) {
+      found.push(Overflow { refusal: TooLarge { path, limit: setup.buffer_limit }, time })
+    } else if verdict.action is not :drop {
+      found.append(overflows_among(tree.children, path, verdict.inside, input, setup))
     }
   }
 
-  none
+  found
 }
 
-// Returns the index of the event that takes those between `start` and `end` past the limit.
-fn first_misfit(start: Int, end: Int, input: [TextEvent], setup: Setup) -> Int? {
+// Returns the index of the event that takes what's buffered for this verdict past the limit.
+fn first_misfit(tree: Tree, verdict: Verdict, input: [TextEvent], setup: Setup) -> Int? {
+  if not verdict.is_buffered { return none }
   var total = 0
-  for time in start + 1..min(end, input.size) {
+  for time in tree.start + 1..min(verdict.time, input.size) {
     total += if setup.is_weighed { max(choose_weight(input[time], setup.seed), 1) } else { 1 }
     if total > setup.buffer_limit { return time }
   }
@@ -127,20 +141,28 @@ fn trees_from(input: [TextEvent], start: Int) -> List<Tree> {
   trees
 }
 
-fn rewrite_all(siblings: [Tree], parent_path: Str, rule: Int, setup: Setup) -> List<Timed> {
+fn rewrite_all(
+  siblings: [Tree],
+  parent_path: Str,
+  rule: Int,
+  input: [TextEvent],
+  setup: Setup,
+) -> List<Timed> {
   var output = List<Timed>()
   for position, tree in siblings {
-    output.append(rewrite(tree, "{parent_path}/{tree.name}[{position}]", rule, setup))
+    output.append(rewrite(tree, "{parent_path}/{tree.name}[{position}]", rule, input, setup))
   }
 
   output
 }
 
-fn rewrite(tree: Tree, path: Str, rule: Int, setup: Setup) -> List<Timed> {
-  Verdict { action, inside, time: decided, .. } = decide(tree, path, rule)
-  if action is :drop { return [] }
+fn rewrite(tree: Tree, path: Str, rule: Int, input: [TextEvent], setup: Setup) -> List<Timed> {
+  verdict = decide(tree, path, rule)
+  Verdict { action, inside, time: decided, .. } = verdict
+  is_skipped = setup.skip_too_large and first_misfit(tree, verdict, input, setup) is not none
+  if action is :drop or is_skipped { return [] }
   name = if action is :rename(new_name) { new_name } else { tree.name }
-  children = rewrite_all(tree.children, path, inside, setup)
+  children = rewrite_all(tree.children, path, inside, input, setup)
   output: List<Timed> = match tree.value {
     some(value) => [Timed { event: :leaf(name, value), time: tree.start }]
     none => if action is :unwrap { children } else { container(name, children, tree, setup) }

@@ -1,0 +1,133 @@
+// Skipping a container that's too large.
+import treestream { Action, Rewriter, Rule }
+import ./notation {
+  TextBranch, TextDecision, TextEvent, TextHeaderDecision, TextNode, feed, parse, show,
+}
+
+fn records(node: TextNode) -> TextDecision {
+  match node.name {
+    "item" => :after_branch(keep_branch)
+    "page" => :after_header(is_revision, keep_page)
+    else => :now(:keep)
+  }
+}
+
+fn keep_branch(_node: TextNode, _branch: TextBranch) -> Action<Text> { :keep }
+
+fn is_revision(child: TextNode) -> Bool { child.name == "rev" }
+
+fn keep_page(_page: TextNode, _header: TextBranch, _rev: TextNode?) -> TextHeaderDecision {
+  :now(:keep)
+}
+
+// Pushes one event at a time and ends the input. Returns the output, and then any error.
+fn outcome(
+  text: Str,
+  buffer_limit: Size,
+  take rule: Rule<Text, Text> = records,
+  omit_empty: Bool = false,
+) -> Text {
+  var rewriter = Rewriter.new(rule, buffer_limit, omit_empty, skip_too_large: true)
+  var out = List<TextEvent>()
+  for event in parse(text) {
+    rewriter.push(event, edit out) catch error { return "{show(out)}; push: {error}" }
+  }
+
+  rewriter.finish() catch error { return "{show(out)}; finish: {error}" }
+  show(out)
+}
+
+const runaway_feed = "feed( item( a=1 ) item( a=2 b=3 c=4 d=5 ) item( a=6 b=7 ) )"
+
+test "a record that's too large is left out, and the stream goes on" {
+  expect outcome(runaway_feed, 2) == "feed( item( a=1 ) item( a=6 b=7 ) )"
+}
+
+test "by default, a record that's too large stops the stream" {
+  var rewriter = Rewriter<Text, Text>.new(records, buffer_limit: 2), out = List<TextEvent>()
+  rewriter.push_all(parse("feed( item( a=1 ) item( a=2 b=3"), edit out)
+  expect rewriter.push(:leaf("c", "4"), edit out) fails :too_large(_)
+  expect show(out) == "feed( item( a=1 )"
+}
+
+test "the event that doesn't fit may be a close" {
+  expect outcome("item( a( x=1 ) y=2 ) z=3", 2) == "z=3"
+  expect outcome("item( a( x=1 ) y=2 ) z=3", 4) == "item( a( x=1 ) y=2 ) z=3"
+}
+
+test "of two records that wait, the outer is skipped" {
+  expect outcome("item( n=1 item( a=1 b=2 ) ) item( n=2 )", 3) == "item( n=2 )"
+}
+
+test "a page is skipped for its header, and not for what follows that" {
+  fitting = "page( t=D u=E rev( x=1 y=2 z=3 ) )"
+  expect outcome("wiki( page( t=A u=B v=C rev( ) ) {fitting} )", 2) == "wiki( {fitting} )"
+}
+
+fn whole_pages(node: TextNode) -> TextDecision {
+  if node.name == "page" { :after_header(is_revision, wait_for_branch) } else { :now(:keep) }
+}
+
+fn wait_for_branch(_page: TextNode, _header: TextBranch, _rev: TextNode?) -> TextHeaderDecision {
+  :after_branch(keep_branch)
+}
+
+test "a boundary counts once the wait goes on to the whole branch" {
+  expect outcome("page( t=A rev( ) ) x=1", 1, whole_pages) == "x=1"
+}
+
+const grouped_feed = "feed( group( item( a=1 b=2 ) ) item( c=3 d=4 ) x=5 )"
+
+test "a parent that's left empty is treated as after any drop" {
+  expect outcome(grouped_feed, 1) == "feed( group( ) x=5 )"
+  expect outcome(grouped_feed, 1, omit_empty: true) == "feed( x=5 )"
+}
+
+fn number_x(node: TextNode) -> TextDecision {
+  if node.name == "x" { :now(:rename("x{node.position}")) } else { records(node) }
+}
+
+test "later siblings keep their positions" {
+  expect outcome(grouped_feed, 1, number_x) == "feed( group( ) x2=5 )"
+}
+
+test "input that's cut short, and a stray close, are still errors" {
+  expect outcome("feed( item( a=1 b( c=2", 1)
+    == "feed(; finish: the input ended with 3 containers open"
+  expect outcome("item( a=1 b=2 ) )", 1) == "; push: a close came when no container was open"
+}
+
+fn never_decided(node: TextNode) -> TextDecision {
+  match node.name {
+    "item" => :after_branch(unasked_branch)
+    "page" => :after_header(is_unasked_boundary, unasked_header)
+    "x" => :now(:keep)
+    else => panic("the rule was asked about a node inside a skipped one")
+  }
+}
+
+fn unasked_branch(_node: TextNode, _branch: TextBranch) -> Action<Text> {
+  panic("a skipped branch was shown to its function")
+}
+
+fn is_unasked_boundary(child: TextNode) -> Bool {
+  if child.name == "rev" { panic("the test was shown a child that came after the skip") }
+  false
+}
+
+fn unasked_header(_page: TextNode, _header: TextBranch, _rev: TextNode?) -> TextHeaderDecision {
+  panic("a skipped header was shown to its function")
+}
+
+test "nothing is asked about a skipped container, or about what's in it" {
+  expect outcome("{each("item", "page")}( a b( c ) rev( ) ) x", 1, never_decided) == "x"
+}
+
+fn value_bytes(event: TextEvent) -> Size {
+  if event is :leaf(_, value) { value.size } else { 0 }
+}
+
+test "after a skip, the next record has the whole limit" {
+  var rewriter = Rewriter<Text, Text>.new(records, 4, weigh: value_bytes, skip_too_large: true)
+  expect feed(edit rewriter, "item( a=123 b=12345 ) item( a=1234 )") == "item( a=1234 )"
+}
