@@ -19,6 +19,7 @@ None.
 - With `omit_empty`, no container in the output is empty, even one that was empty in the input.
 - Unless it skips what's too large, a stream can't go on after a branch or a header outgrows the limit. The output stops just before that container, with its ancestors still open.
 - A container is skipped and reported as soon as it outgrows the limit, even if the input is then cut short before it closes.
+- A skip that a plain `push` or `push_all` made is never reported, even by a later call that asks for reports.
 - An event counts as 1 if `weigh` returns 0, so a limit in bytes needs a little room for such events.
 - A boundary doesn't count toward the limit, unless the decision goes on to wait for the whole branch, or an enclosing branch or header is being buffered.
 - A wait for the first child can't go on to wait for the header. A header's function can read the first child itself.

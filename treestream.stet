@@ -38,12 +38,23 @@ Error<Name: Owned + Shown> is Shown {
     match self {
       :stray_close => "a close came when no container was open"
       :unclosed(count) => "the input ended with {count.with_noun("container", "containers")} open"
-      :too_large(TooLarge { path, limit }) => {
-        steps = path.map(step => "/{step.name}[{step.position}]")
-        "the branch at {steps.join("")} outgrew the buffer_limit of {limit}"
-      }
+      :too_large(TooLarge { path, limit }) =>
+        "the branch at {path_text(path)} outgrew the buffer_limit of {limit}"
     }
   }
+}
+
+// A container that was skipped, with the path and the limit that its error would have had.
+pub data Skip<Name: Owned> { path: List<Step<Name>>, limit: Size }
+
+Skip<Name: Owned + Shown> is Shown {
+  fn text(self) -> Text {
+    "skipped the branch at {path_text(@path)}, which outgrew the buffer_limit of {@limit}"
+  }
+}
+
+fn path_text<Name: Owned + Shown>(path: [Step<Name>]) -> Text {
+  path.map(step => "/{step.name}[{step.position}]").join("")
 }
 
 // Rewrites one stream. Once a push has failed, every later call fails in the same way.
@@ -52,6 +63,7 @@ pub type Rewriter<Name: Owned + Copy, Value: Owned> {
   internal readonly limit: Limit<Name, Value>,
   buffer: Buffer<Name, Value>,
   internal readonly failure: Error<Name>? = none,
+  skip_count: Size = 0,
 }
   claim @walker.is_sound()
   claim has_no_stray_close(@buffer.events, 0) and @buffer.depth() == net_opens(@buffer.events)
@@ -71,6 +83,7 @@ pub type Rewriter<Name: Owned + Copy, Value: Owned> {
 // With `omit_empty`, a container is written only once a leaf is written somewhere inside it.
 //
 // With `skip_too_large`, a container that outgrows the limit is dropped, and the stream goes on.
+// To learn which, push with `push_reporting` or `push_all_reporting`.
 pub fn Rewriter.new(
   take rule: Rule<Name, Value>,
   buffer_limit: Size,
@@ -190,6 +203,36 @@ pub fn Rewriter.push_all(
   }
 }
 
+// Like `push`, but if this event gets a container skipped, adds a report of that to `skipped`. The
+// caller may empty that between calls too.
+//
+// A plain `push` makes no report, since copying a path takes time in proportion to its depth.
+pub fn Rewriter.push_reporting(
+  edit self,
+  take event: Event<Name, Value>,
+  edit out: List<Event<Name, Value>>,
+  edit skipped: List<Skip<Name>>,
+) fails Error<Name> {
+  earlier_skips = @skip_count
+  @push(event, edit out)
+
+  // The skipped container is still open, so the path ends at it.
+  if @skip_count > earlier_skips {
+    skipped.push(Skip { path: @walker.path, limit: @limit.most })
+  }
+}
+
+// Like `push_all`, but reports each skip. If an event fails, `skipped` still has the earlier ones.
+pub fn Rewriter.push_all_reporting(
+  edit self,
+  take chunk: List<Event<Name, Value>>,
+  edit out: List<Event<Name, Value>>,
+  edit skipped: List<Skip<Name>>,
+) fails Error<Name> {
+  if @failure is some(failure) { fail failure }
+  for event in take chunk { @push_reporting(event, edit out, edit skipped) }
+}
+
 // Call this at the end of the input, to find out whether it was cut short. There's nothing left
 // to flush, since the last close released everything.
 pub fn Rewriter.finish(self) fails Error<Name> {
@@ -222,6 +265,7 @@ fn Rewriter.skip(edit self, take event: Event<Name, Value>, edit out: List<Event
   @walker.drop_waiting(@buffer.depth(), edit out)
   @buffer = Buffer.new()
   @walker.consume(event, edit out)
+  @skip_count += 1
 }
 
 // Going on after a failure would leave a hole in the output, so it's remembered.
@@ -253,6 +297,7 @@ internal spec fn Rewriter.holds_nothing_else(self) -> Bool {
     limit: @limit,
     buffer: @buffer,
     failure: @failure,
+    skip_count: @skip_count,
   })
 }
 

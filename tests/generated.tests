@@ -5,7 +5,7 @@ import treestream { Action, FirstChildDecision, HeaderDecision, Rewriter, Rule }
 import ./model {
   Expected, Setup, choose, choose_action, choose_boundary, choose_inside, choose_weight,
 }
-import ./notation { TextBranch, TextDecision, TextError, TextEvent, TextNode, show }
+import ./notation { TextBranch, TextDecision, TextError, TextEvent, TextNode, TextSkip, show }
 
 type Tag = a | b | c
 type Token = open(Tag) | leaf(Tag, u8) | close
@@ -101,16 +101,22 @@ fn rewriter_for(setup: Setup) -> Rewriter<Text, Text> {
 
 // Checks what comes out, and also which call it comes out of. It goes on pushing after a failure.
 fn expect_as_modeled(input: [TextEvent], setup: Setup) {
-  Expected { output, failure } = model.expected(input, setup)
-  var rewriter = rewriter_for(setup)
+  Expected { output, skipped, failure } = model.expected(input, setup)
+  var rewriter = rewriter_for(setup), reporter = rewriter_for(setup)
   for time, event in input {
-    var out = List<TextEvent>()
+    var out = List<TextEvent>(), reporter_out = List<TextEvent>(), reports = List<TextSkip>()
     error = error_of(() => rewriter.push(event, edit out))
     expect error == if failure is some(first) and first.time <= time { first.error } else { none }
     expect out == output.filter(timed => timed.time == time).map(timed => timed.event)
+
+    // Asking for reports changes nothing else.
+    expect error_of(() => reporter.push_reporting(event, edit reporter_out, edit reports)) == error
+    expect reporter_out == out
+    expect reports == skipped.filter(skip => skip.time == time).map(skip => skip.report)
   }
 
   expect error_of(() => rewriter.finish()) == failure?.error
+  expect error_of(() => reporter.finish()) == failure?.error
 }
 
 fn error_of(call: fn() fails TextError) -> TextError? {
@@ -177,9 +183,25 @@ test "chunks don't change the output or the error" (pieces: List<List<Token>>, s
   whole = chunks.flat_map(chunk => chunk)
   expect outcome_of(chunks, setup) == outcome_of([whole], setup)
 
-  Expected { output, failure } = model.expected(whole, setup)
+  Expected { output, failure, .. } = model.expected(whole, setup)
   expect outcome_of(chunks, setup)
     == Outcome { output: output.map(timed => timed.event), error: failure?.error }
+}
+
+test "chunks don't change the reports" (seed: u32, setup: Setup) {
+  skipping = Setup { ..setup, buffer_limit: Sim.below(8), skip_too_large: true }
+  var document = long_document(seed)
+  if Sim.below(2) == 0 { document.insert(Sim.below(document.size + 1), :close) }
+
+  var rewriter = rewriter_for(skipping), out = List<TextEvent>(), reports = List<TextSkip>()
+  for chunk in document.chunks(1 + Sim.below(document.size)) {
+    rewriter.push_all_reporting(chunk, edit out, edit reports) catch _ {}
+  }
+
+  Expected { output, skipped, failure } = model.expected(document, skipping)
+  expect reports == skipped.map(skip => skip.report)
+  expect out == output.map(timed => timed.event)
+  expect error_of(() => rewriter.finish()) == failure?.error
 }
 
 test "a document is refused just if it's unbalanced or a branch doesn't fit" (

@@ -1,7 +1,7 @@
 // A slow model, written from SPEC.md and NOTES.md. It holds the whole tree, and uses none of the
 // package's code.
-import treestream { Action, Step, TooLarge }
-import ./notation { TextError, TextEvent, show }
+import treestream { Action, Skip, Step, TooLarge }
+import ./notation { TextError, TextEvent, TextSkip, show }
 
 // `start` and `end` are the indexes of the node's first and last events. A container that never
 // closes ends past the end of the input, so what has to wait for its close never comes out.
@@ -15,9 +15,9 @@ pub data Timed { event: TextEvent, time: Int }
 pub data Failure { error: TextError, time: Int }
 
 // A container that's too large, and the index of the event that takes it past the limit.
-data Overflow { refusal: TooLarge<Text>, time: Int }
+pub data Overflow { report: TextSkip, time: Int }
 
-pub data Expected { output: List<Timed>, failure: Failure? }
+pub data Expected { output: List<Timed>, skipped: List<Overflow>, failure: Failure? }
 
 // The seed picks a rule, and the weights if there are any.
 pub data Setup {
@@ -63,7 +63,8 @@ pub fn expected(input: [TextEvent], setup: Setup) -> Expected {
   trees = trees_from(input, 0)
   overflows = overflows_among(trees, [], setup.seed, input, setup)
   failure = if not setup.skip_too_large and overflows.first() is some(first) {
-    Failure { error: :too_large(Frozen.of(first.refusal)), time: first.time }
+    refusal = TooLarge { path: first.report.path, limit: first.report.limit }
+    Failure { error: :too_large(Frozen.of(refusal)), time: first.time }
   } else {
     imbalance(trees, input)
   }
@@ -71,6 +72,7 @@ pub fn expected(input: [TextEvent], setup: Setup) -> Expected {
   end = failure?.time else input.size
   Expected {
     output: rewrite_all(trees, "", setup.seed, input, setup).filter(timed => timed.time < end),
+    skipped: if setup.skip_too_large { overflows } else { [] },
     failure,
   }
 }
@@ -100,7 +102,7 @@ fn overflows_among(
     path = ancestors + [Step { name: tree.name, position }]
     verdict = decide(tree, path.map(step => "/{step.name}[{step.position}]").join(""), rule)
     if first_misfit(tree, verdict, input, setup) is some(time) {
-      found.push(Overflow { refusal: TooLarge { path, limit: setup.buffer_limit }, time })
+      found.push(Overflow { report: Skip { path, limit: setup.buffer_limit }, time })
     } else if verdict.action is not :drop {
       found.append(overflows_among(tree.children, path, verdict.inside, input, setup))
     }

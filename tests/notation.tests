@@ -6,6 +6,7 @@ pub type TextEvent = Event<Text, Text>
 pub type TextNode = treestream.Node<Text, Text>
 pub type TextBranch = treestream.Branch<Text, Text>
 pub type TextError = treestream.Error<Text>
+pub type TextSkip = treestream.Skip<Text>
 pub type TextDecision = treestream.Decision<Text, Text>
 pub type TextHeaderDecision = treestream.HeaderDecision<Text, Text>
 

@@ -1,7 +1,7 @@
 // Skipping a container that's too large.
 import treestream { Action, Rewriter, Rule }
 import ./notation {
-  TextBranch, TextDecision, TextEvent, TextHeaderDecision, TextNode, feed, parse, show,
+  TextBranch, TextDecision, TextEvent, TextHeaderDecision, TextNode, TextSkip, feed, parse, show,
 }
 
 fn records(node: TextNode) -> TextDecision {
@@ -37,10 +37,31 @@ fn outcome(
   show(out)
 }
 
+// Pushes one event at a time, and returns each report with the event whose push gave it.
+fn reports(text: Str, buffer_limit: Size, take rule: Rule<Text, Text> = records) -> List<Text> {
+  var rewriter = Rewriter.new(rule, buffer_limit, skip_too_large: true)
+  var out = List<TextEvent>(), lines = List<Text>()
+  for event in parse(text) {
+    var skipped = List<TextSkip>()
+    rewriter.push_reporting(event, edit out, edit skipped) catch :stray_close {}
+    for skip in skipped {
+      expect skip.limit == buffer_limit
+      lines.push("{show([event])} {path_of(skip)}")
+    }
+  }
+
+  lines
+}
+
+fn path_of(skip: TextSkip) -> Text {
+  skip.path.map(step => "/{step.name}[{step.position}]").join("")
+}
+
 const runaway_feed = "feed( item( a=1 ) item( a=2 b=3 c=4 d=5 ) item( a=6 b=7 ) )"
 
 test "a record that's too large is left out, and the stream goes on" {
   expect outcome(runaway_feed, 2) == "feed( item( a=1 ) item( a=6 b=7 ) )"
+  expect reports(runaway_feed, 2) == ["c=4 /feed[0]/item[1]"]
 }
 
 test "by default, a record that's too large stops the stream" {
@@ -52,16 +73,20 @@ test "by default, a record that's too large stops the stream" {
 
 test "the event that doesn't fit may be a close" {
   expect outcome("item( a( x=1 ) y=2 ) z=3", 2) == "z=3"
+  expect reports("item( a( x=1 ) y=2 ) z=3", 2) == [") /item[0]"]
   expect outcome("item( a( x=1 ) y=2 ) z=3", 4) == "item( a( x=1 ) y=2 ) z=3"
+  expect reports("item( a( x=1 ) y=2 ) z=3", 4) == []
 }
 
 test "of two records that wait, the outer is skipped" {
   expect outcome("item( n=1 item( a=1 b=2 ) ) item( n=2 )", 3) == "item( n=2 )"
+  expect reports("item( n=1 item( a=1 b=2 ) ) item( n=2 )", 3) == ["b=2 /item[0]"]
 }
 
 test "a page is skipped for its header, and not for what follows that" {
   fitting = "page( t=D u=E rev( x=1 y=2 z=3 ) )"
   expect outcome("wiki( page( t=A u=B v=C rev( ) ) {fitting} )", 2) == "wiki( {fitting} )"
+  expect reports("wiki( page( t=A u=B v=C rev( ) ) {fitting} )", 2) == ["v=C /wiki[0]/page[0]"]
 }
 
 fn whole_pages(node: TextNode) -> TextDecision {
@@ -74,6 +99,7 @@ fn wait_for_branch(_page: TextNode, _header: TextBranch, _rev: TextNode?) -> Tex
 
 test "a boundary counts once the wait goes on to the whole branch" {
   expect outcome("page( t=A rev( ) ) x=1", 1, whole_pages) == "x=1"
+  expect reports("page( t=A rev( ) ) x=1", 1, whole_pages) == ["rev( /page[0]"]
 }
 
 const grouped_feed = "feed( group( item( a=1 b=2 ) ) item( c=3 d=4 ) x=5 )"
@@ -89,12 +115,35 @@ fn number_x(node: TextNode) -> TextDecision {
 
 test "later siblings keep their positions" {
   expect outcome(grouped_feed, 1, number_x) == "feed( group( ) x2=5 )"
+  expect reports(grouped_feed, 1) == ["b=2 /feed[0]/group[0]/item[0]", "d=4 /feed[0]/item[1]"]
 }
 
 test "input that's cut short, and a stray close, are still errors" {
   expect outcome("feed( item( a=1 b( c=2", 1)
     == "feed(; finish: the input ended with 3 containers open"
+  expect reports("feed( item( a=1 b( c=2", 1) == ["b( /feed[0]/item[0]"]
   expect outcome("item( a=1 b=2 ) )", 1) == "; push: a close came when no container was open"
+  expect reports("item( a=1 b=2 ) )", 1) == ["b=2 /item[0]"]
+}
+
+test "a chunk's reports are all kept, even if it then fails" {
+  var rewriter = Rewriter<Text, Text>.new(records, buffer_limit: 1, skip_too_large: true)
+  var out = List<TextEvent>(), skipped = List<TextSkip>()
+  chunk = parse("{grouped_feed} ) item( a b )")
+  expect rewriter.push_all_reporting(chunk, edit out, edit skipped) fails :stray_close
+  expect rewriter.push_all_reporting([], edit out, edit skipped) fails :stray_close
+  expect skipped.map(skip => "{skip}") == [
+    "skipped the branch at /feed[0]/group[0]/item[0], which outgrew the buffer_limit of 1",
+    "skipped the branch at /feed[0]/item[1], which outgrew the buffer_limit of 1",
+  ]
+}
+
+test "a skip that a plain push made isn't reported later" {
+  var rewriter = Rewriter<Text, Text>.new(records, buffer_limit: 0, skip_too_large: true)
+  var out = List<TextEvent>(), skipped = List<TextSkip>()
+  rewriter.push_all(parse("item( a"), edit out)
+  rewriter.push_all_reporting(parse("b ) item( c )"), edit out, edit skipped)
+  expect skipped.map(path_of) == ["/item[1]"]
 }
 
 fn never_decided(node: TextNode) -> TextDecision {
