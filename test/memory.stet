@@ -67,16 +67,28 @@ fn one_round() -> List<TextEvent> {
   events + [:open("peek"), :open("whole"), :leaf("drop", "value"), :close, :close]
 }
 
+// A branch and a header that outgrow the limit.
+fn oversize_round() -> List<TextEvent> {
+  var events = List<TextEvent>()
+  for name in ["whole", "head"] {
+    events.append([:open(name), :open("keep")])
+    events.grow_by(3, :leaf("keep", "value"))
+    events.append([:close, :close])
+  }
+
+  events
+}
+
 fn peak_memory() -> Int {
   :ok(_, _, peak) = Process.resource_usage() else panic("the peak memory can't be read")
   peak
 }
 
 // Repeats a round inside a container that stays open, and measures after the first thousand.
-fn measure(root: Str, omit_empty: Bool) {
-  var rewriter = Rewriter<Text, Text>.new(rule, buffer_limit: 3, omit_empty)
+fn measure(root: Str, omit_empty: Bool, skips: Bool = false) {
+  var rewriter = Rewriter<Text, Text>.new(rule, buffer_limit: 3, omit_empty, skip_too_large: skips)
   var out = List<TextEvent>(), warm_peak = 0
-  round = one_round()
+  round = if skips { one_round() + oversize_round() } else { one_round() }
   rewriter.push_all([:open(root), :leaf("body", "value")], edit out)
   for done in 0..rounds {
     if done == 1000 { warm_peak = peak_memory() }
@@ -88,7 +100,9 @@ fn measure(root: Str, omit_empty: Bool) {
   rewriter.push(:close, edit out)
   rewriter.finish()
   if growth > allowed_growth {
-    panic("inside {root}, with omit_empty {omit_empty}, memory grew by {growth} bytes")
+    panic(
+      "inside {root}, with omit_empty {omit_empty} and skips {skips}, memory grew by {growth} bytes"
+    )
   }
 }
 
@@ -108,5 +122,6 @@ fn main() {
   measure("keep", omit_empty: true)
   measure("head", omit_empty: false)
   measure("drop", omit_empty: false)
+  measure("keep", omit_empty: false, skips: true)
   check_that_growth_shows()
 }
