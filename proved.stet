@@ -1,10 +1,10 @@
 // Laws about whole streams. This file is only here for its proofs, and users can't import it.
 import ./src/balance { child_count, has_no_stray_close, is_balanced, matching_close, net_opens }
 import ./src/limit { Limit }
-import ./src/meaning { Header, Place, Progress, Verdict }
+import ./src/meaning { Header, Place, Progress, Report, Verdict }
 import ./src/trees { rewritten }
 import ./src/values { is_subsequence, values_of }
-import ./treestream { Decision, Error, Event, Node, Rewriter, Rule }
+import ./treestream { Decision, Error, Event, Node, Rewriter, Rule, Skip, as_reports }
 
 pub type TextEvent = Event<Text, Text>
 
@@ -14,16 +14,22 @@ pub fn rewrite_chunks(
   buffer_limit: Size,
   omit_empty: Bool,
   take weigh: fn(TextEvent) -> Size,
+  skip_too_large: Bool,
   chunks: [List<TextEvent>],
 ) -> List<TextEvent> {
   spec input = chunks.flat_map(chunk => chunk)
 
   claim if succeeds { is_balanced(result) }
-  claim if is_balanced(input) { succeeds or fails :too_large(_) } else { fails }
+  claim if is_balanced(input) {
+    succeeds or (fails :too_large(_) and not skip_too_large)
+  } else {
+    fails
+  }
 
-  var rewriter = Rewriter.new(rule, buffer_limit, omit_empty, weigh), output = List<TextEvent>()
+  var rewriter = Rewriter.new(rule, buffer_limit, omit_empty, weigh, skip_too_large)
+  var output = List<TextEvent>()
   for at, chunk in chunks {
-    invariant rewriter.failure is none
+    invariant rewriter.failure is none and rewriter.limit.skips == skip_too_large
     invariant has_no_stray_close(output, 0) and rewriter.is_in_step([], net_opens(output))
     invariant has_no_stray_close(chunks[..at].flat_map(each => each), 0)
     invariant rewriter.depth() == net_opens(chunks[..at].flat_map(each => each))
@@ -41,37 +47,50 @@ pub fn rewrite_chunks(
   output
 }
 
-pub data Setup { rule: Rule<Text, Text>, limit: Limit<Text, Text>, omit_empty: Bool }
-pub data Outcome { output: List<TextEvent>, error: Error<Text>? }
+pub data Setup {
+  rule: Rule<Text, Text>,
+  limit: Limit<Text, Text>,
+  omit_empty: Bool,
+  keeps_log: Bool = false,  // The caller asks for reports.
+}
+
+pub data Outcome { output: List<TextEvent>, skipped: List<Skip<Text>>, error: Error<Text>? }
 
 // Like `rewrite_chunks`, but returns the output that came before an error too. It goes on pushing
 // after a failure, as a careless caller would.
 pub fn outcome_of(setup: Setup, chunks: [List<TextEvent>]) -> Outcome {
   claim result.is_right_for(setup, chunks.flat_map(chunk => chunk))
 
-  Setup { rule, limit, omit_empty } = setup
+  Setup { rule, limit, omit_empty, keeps_log } = setup
   var rewriter = Rewriter.new(rule, limit.most, omit_empty, limit.weigh, limit.skips)
-  var output = List<TextEvent>()
+  var output = List<TextEvent>(), skipped = List<Skip<Text>>()
   for at, chunk in chunks {
     spec done = chunks[..at].flat_map(each => each)
 
     invariant identical(rewriter.limit, limit)
     invariant rewriter.has_reached(setup.meaning_of(done), output)
+    invariant identical(as_reports(skipped), setup.reports_of(done))
     invariant if rewriter.failure is none { rewriter.depth() == net_opens(done) }
 
-    var out = List<TextEvent>()
+    var out = List<TextEvent>(), reports = List<Skip<Text>>()
     prove identical(chunks[..at + 1].flat_map(each => each), done + chunk)
     proof balance.joined(done, chunk)
     proof meaning.within_two_parts(setup.start(), limit, done, chunk)
     proof meaning.output_is_not_read(rewriter.progress([]), output, limit, chunk)
     prove identical(rewriter.progress([]).following(output), rewriter.progress(output))
-    rewriter.push_all(chunk, edit out) catch _ {}
+    if keeps_log {
+      rewriter.push_all_reporting(chunk, edit out, edit reports) catch _ {}
+    } else {
+      rewriter.push_all(chunk, edit out) catch _ {}
+    }
+
     prove identical(rewriter.progress(out).following(output), rewriter.progress(output + out))
     output.append(out)
+    skipped.append(reports)
   }
 
-  rewriter.finish() catch error { return Outcome { output, error } }
-  Outcome { output, error: none }
+  rewriter.finish() catch error { return Outcome { output, skipped, error } }
+  Outcome { output, skipped, error: none }
 }
 
 pub spec fn Setup.start(self) -> Progress<Text, Text> {
@@ -82,9 +101,14 @@ pub spec fn Setup.meaning_of(self, input: [TextEvent]) -> Progress<Text, Text> {
   @start().given_within(@limit, input)
 }
 
-// The output and the error are those that src/meaning.stet defines for this input.
+pub spec fn Setup.reports_of(self, input: [TextEvent]) -> [Report<Text>] {
+  if @keeps_log { @start().reports_within(@limit, input) } else { [] }
+}
+
+// The output, the reports and the error are those that src/meaning.stet defines for this input.
 pub spec fn Outcome.is_right_for(self, setup: Setup, input: [TextEvent]) -> Bool {
   progress = setup.meaning_of(input)
+  if not identical(as_reports(@skipped), setup.reports_of(input)) { return false }
   @output == progress.output.written and match progress.refusal(setup.limit) {
     some(:stray_close) => @error is some(:stray_close)
     some(:too_large(path)) =>
@@ -94,7 +118,7 @@ pub spec fn Outcome.is_right_for(self, setup: Setup, input: [TextEvent]) -> Bool
   }
 }
 
-// Neither the output nor the error depends on where the input is cut.
+// The output, the reports and the error don't depend on where the input is cut.
 pub proof fn chunking_changes_nothing(
   setup: Setup,
   one_way: [List<TextEvent>],
@@ -111,7 +135,7 @@ pub proof fn chunking_changes_nothing(
 pub proof fn each_node_gets_its_action(setup: Setup, chunks: [List<TextEvent>]) {
   spec input = chunks.flat_map(chunk => chunk)
 
-  require is_balanced(input)
+  require is_balanced(input) and not setup.limit.skips
 
   claim if outcome_of(setup, chunks) returns outcome and outcome.error is none {
     outcome.output == rewritten(input, Place { rule: setup.rule }, setup.omit_empty)
@@ -177,7 +201,7 @@ pub proof fn a_boundary_ends_the_wait(
 pub proof fn values_keep_their_order(setup: Setup, chunks: [List<TextEvent>]) {
   spec input = chunks.flat_map(chunk => chunk)
 
-  require is_balanced(input)
+  require is_balanced(input) and not setup.limit.skips
 
   claim if outcome_of(setup, chunks) returns outcome and outcome.error is none {
     is_subsequence(values_of(outcome.output), values_of(input))
@@ -192,7 +216,7 @@ pub proof fn keeping_loses_nothing(limit: Limit<Text, Text>, chunks: [List<TextE
   spec input = chunks.flat_map(chunk => chunk)
   spec setup = Setup { rule: keep_all(), limit, omit_empty: false }
 
-  require is_balanced(input)
+  require is_balanced(input) and not limit.skips
 
   claim if outcome_of(setup, chunks) returns outcome and outcome.error is none {
     outcome.output == input

@@ -6,7 +6,7 @@ import ./src/balance { child_count, depth_change, has_no_stray_close, net_opens 
 import ./src/branch { Buffer }
 import ./src/events
 import ./src/limit { Limit }
-import ./src/meaning { Place, Progress }
+import ./src/meaning { Place, Progress, Report }
 import ./src/rules
 import ./src/walker { Walker }
 
@@ -63,7 +63,7 @@ pub type Rewriter<Name: Owned + Copy, Value: Owned> {
   internal readonly limit: Limit<Name, Value>,
   buffer: Buffer<Name, Value>,
   internal readonly failure: Error<Name>? = none,
-  skip_count: Size = 0,
+  internal readonly skip_count: Size = 0,
 }
   claim @walker.is_sound()
   claim has_no_stray_close(@buffer.events, 0) and @buffer.depth() == net_opens(@buffer.events)
@@ -105,9 +105,16 @@ fn count_as_one<Name: Owned, Value: Owned>(_event: Event<Name, Value>) -> Size {
 // may empty `out` between calls.
 pub fn Rewriter.push(edit self, take event: Event<Name, Value>, edit out: List<Event<Name, Value>>)
     fails Error<Name> {
+  spec goal = (old self).progress(old out).given([old event])
+
+  claim if (old self).is_running() { @has_reached(goal.after_skip(@limit), out) }
+
+  // A skip is counted, and leaves the path at its container.
   claim if (old self).is_running() {
-    @has_reached((old self).progress(old out).given([event]), out)
+    identical(goal.reports_due(@limit), @reports_since(old @skip_count))
   }
+
+  claim if fails { @skip_count == old @skip_count }
 
   claim if old @failure is not none { identical(self, old self) and identical(out, old out) }
   claim identical(@limit, old @limit)
@@ -117,7 +124,7 @@ pub fn Rewriter.push(edit self, take event: Event<Name, Value>, edit out: List<E
     if old event is :close and (old self).depth() == 0 {
       fails :stray_close
     } else {
-      succeeds or fails :too_large(_)
+      succeeds or (fails :too_large(_) and not @limit.skips)
     }
   }
 
@@ -136,7 +143,6 @@ pub fn Rewriter.push(edit self, take event: Event<Name, Value>, edit out: List<E
   if @failure is some(failure) { fail failure }
   if event is :close and @depth() == 0 { fail @stop(:stray_close) }
   spec arrived = @buffer.events + [event]
-  spec goal = @progress(out).given([event])
   @walker.preview(event, edit out)
 
   // What's left to do is to read the buffered events and this one.
@@ -177,7 +183,7 @@ pub fn Rewriter.push_all(
   claim fails == (@failure is not none)
   claim if fails error { identical(@failure, error) }
   claim if old @failure is none and has_no_stray_close(old chunk, (old self).depth()) {
-    succeeds or fails :too_large(_)
+    succeeds or (fails :too_large(_) and not @limit.skips)
   }
 
   claim if succeeds {
@@ -213,6 +219,23 @@ pub fn Rewriter.push_reporting(
   edit out: List<Event<Name, Value>>,
   edit skipped: List<Skip<Name>>,
 ) fails Error<Name> {
+  spec goal = (old self).progress(old out).given([old event])
+
+  claim if (old self).is_running() {
+    @has_reached(goal.after_skip(@limit), out)
+      and identical(as_reports(skipped), as_reports(old skipped) + goal.reports_due(@limit))
+  }
+
+  claim if old @failure is not none { identical(self, old self) and identical(out, old out) }
+  claim if fails { identical(skipped, old skipped) }
+  claim identical(@limit, old @limit)
+  claim fails == (@failure is not none)
+  claim if fails error { identical(@failure, error) }
+  claim if succeeds { @depth() == (old self).depth() + depth_change(old event) }
+  claim every start: Int {
+    if (old self).is_in_step(old out, start) { @is_in_step(out, start) }
+  }
+
   earlier_skips = @skip_count
   @push(event, edit out)
 
@@ -229,8 +252,47 @@ pub fn Rewriter.push_all_reporting(
   edit out: List<Event<Name, Value>>,
   edit skipped: List<Skip<Name>>,
 ) fails Error<Name> {
+  spec before = (old self).progress(old out)
+  spec was_running = (old self).is_running()
+
+  claim if was_running {
+    @has_reached(before.given_within(@limit, chunk), out)
+      and identical(
+        as_reports(skipped),
+        as_reports(old skipped) + before.reports_within(@limit, chunk),
+      )
+  }
+
+  claim if old @failure is not none {
+    identical(self, old self) and identical(out, old out) and identical(skipped, old skipped)
+  }
+
+  claim identical(@limit, old @limit)
+  claim fails == (@failure is not none)
+  claim if fails error { identical(@failure, error) }
+  claim if succeeds { @depth() == (old self).depth() + net_opens(old chunk) }
+  claim every start: Int {
+    if (old self).is_in_step(old out, start) { @is_in_step(out, start) }
+  }
+
   if @failure is some(failure) { fail failure }
-  for event in take chunk { @push_reporting(event, edit out, edit skipped) }
+  for at, event in take chunk {
+    spec done = (old chunk)[..at]
+
+    invariant @failure is none and identical(@limit, old @limit)
+    invariant if was_running {
+      @has_reached(before.given_within(@limit, done), out)
+        and identical(
+          as_reports(skipped),
+          as_reports(old skipped) + before.reports_within(@limit, done),
+        )
+    }
+
+    invariant @depth() == (old self).depth() + net_opens(done)
+
+    proof meaning.within_two_parts(before, @limit, (old chunk)[..at + 1], (old chunk)[at + 1..])
+    @push_reporting(event, edit out, edit skipped)
+  }
 }
 
 // Call this at the end of the input, to find out whether it was cut short. There's nothing left
@@ -262,6 +324,8 @@ fn Rewriter.hold(edit self, take event: Event<Name, Value>, edit out: List<Event
 
 // Drops the container that's waiting, with what's buffered of it and the event that didn't fit.
 fn Rewriter.skip(edit self, take event: Event<Name, Value>, edit out: List<Event<Name, Value>>) {
+  proved require @walker.needs_buffer()
+
   @walker.drop_waiting(@buffer.depth(), edit out)
   @buffer = Buffer.new()
   @walker.consume(event, edit out)
@@ -299,6 +363,15 @@ internal spec fn Rewriter.holds_nothing_else(self) -> Bool {
     failure: @failure,
     skip_count: @skip_count,
   })
+}
+
+// The report for the latest push, if it took the count of skips past `earlier`.
+internal spec fn Rewriter.reports_since(self, earlier: Int) -> [Report<Name>] {
+  if @skip_count > earlier { [Report { path: @walker.path, limit: @limit.most }] } else { [] }
+}
+
+internal spec fn as_reports<Name: Owned>(skipped: [Skip<Name>]) -> [Report<Name>] {
+  skipped.map(skip => Report { path: skip.path, limit: skip.limit })
 }
 
 // How far the stream has got, if the output so far is `out`.

@@ -56,7 +56,8 @@ pub spec fn Progress.refusal(self, limit: Limit<Name, Value>) -> Refusal<Name>? 
   }
 }
 
-// Like `given`, but leaves out every event after one that's refused.
+// Like `given`, but makes each skip as it falls due, and leaves out every event after one that's
+// refused.
 pub spec fn Progress.given_within(
   self,
   limit: Limit<Name, Value>,
@@ -64,7 +65,40 @@ pub spec fn Progress.given_within(
 ) -> Progress<Name, Value> {
   last = events.last() else return self
   before = @given_within(limit, events[..events.size - 1])
-  if before.refusal(limit) is none { before.given([last]) } else { before }
+  if before.refusal(limit) is none { before.given([last]).after_skip(limit) } else { before }
+}
+
+// What the caller is told of a skip.
+pub spec data Report<Name: Owned> { path: List<Step<Name>>, limit: Int }
+
+// The skips that `given_within` makes, in order.
+pub spec fn Progress.reports_within(
+  self,
+  limit: Limit<Name, Value>,
+  events: [Event<Name, Value>],
+) -> [Report<Name>] {
+  last = events.last() else return []
+  earlier = events[..events.size - 1]
+  before = @given_within(limit, earlier)
+  @reports_within(limit, earlier)
+    + if before.refusal(limit) is none { before.given([last]).reports_due(limit) } else { [] }
+}
+
+// The name of the container that the stream has stopped at, if it has to be skipped now.
+pub spec fn Progress.skip_due(self, limit: Limit<Name, Value>) -> Name? {
+  :open(name) = try @unread.first() else return none
+  if limit.skips and @place.is_overflowing(name, @unread[1..], limit) { name } else { none }
+}
+
+// A skip is a drop, which takes with it all that has arrived of the container.
+pub spec fn Progress.after_skip(self, limit: Limit<Name, Value>) -> Progress<Name, Value> {
+  name = @skip_due(limit) else return self
+  dropped = 1 + net_opens(@unread[1..])
+  Progress { ..@after_open(name, Verdict { action: :drop }), dropped, unread: [] }
+}
+
+pub spec fn Progress.reports_due(self, limit: Limit<Name, Value>) -> [Report<Name>] {
+  if @skip_due(limit) is some(name) { [@place.report(name, limit)] } else { [] }
 }
 
 // Reads as far as it can.
@@ -225,6 +259,24 @@ pub spec fn Place.verdict(
       Verdict { action: try ask_about_branch(decide, try @node(name, none), whole) }
     }
   }
+}
+
+// Whether the container that opens here still waits for its header or its branch after these
+// events, which weigh more than the limit.
+pub spec fn Place.is_overflowing(
+  self,
+  name: Name,
+  following: [Event<Name, Value>],
+  limit: Limit<Name, Value>,
+) -> Bool {
+  @latest_decision(name, following) is some(:after_header(_, _) | :after_branch(_))
+    and has_no_stray_close(following, 0)
+    and limit.weight_of(following) > limit.most
+}
+
+// The report for the container that opens here.
+pub spec fn Place.report(self, name: Name, limit: Limit<Name, Value>) -> Report<Name> {
+  Report { path: @inside(name).ancestors, limit: limit.most }
 }
 
 // The rule's answer for the container that opens here, given all that has come after that.

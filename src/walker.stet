@@ -113,6 +113,26 @@ pub inline fn Walker.review(
 // Drops the innermost container, without asking the function that waits for it. `open_inside`
 // counts the containers that were opened in its buffer, and have yet to close.
 pub fn Walker.drop_waiting(edit self, open_inside: Size, edit out: List<Event<Name, Value>>) {
+  spec was_sound = (old self).is_sound() and (old self).needs_buffer()
+  spec waiting = (old self).progress(old out)
+
+  claim identical(@path, old @path)
+  claim if was_sound {
+    @is_sound() and @is_decided() and @depth() == (old self).depth() + open_inside
+  }
+
+  claim if was_sound and old @next_position == 0 and waiting.unread is [:open(name)] {
+    identical(@progress(out), Progress {
+      ..waiting.after_open(name, Verdict { action: :drop }),
+      dropped: 1 + open_inside,
+      unread: [],
+    })
+  }
+
+  claim every start: Int {
+    if was_sound and (old self).is_in_step(old out, start) { @is_in_step(out, start) }
+  }
+
   @apply(:drop, none, edit out)
   @state = :dropping(open_inside)
 }
@@ -640,6 +660,9 @@ pub proof fn Walker.still_waits(self, out: [Event<Name, Value>], following: [Eve
 
   claim if @waits_as_told(following) and @header_goes_on(following) {
     identical(@progress(out).given(following), @progress(out).queued(following))
+      and @path.last() is some(step)
+      and @place().outside().latest_decision(step.name, following)
+        is some(:after_header(_, _) | :after_branch(_))
   }
 
   // The rule has no verdict yet, so the container's open stays unread.

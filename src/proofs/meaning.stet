@@ -170,8 +170,14 @@ pub proof fn within_two_parts<Name: Owned + Copy, Value: Owned>(
   spec halfway = progress.given_within(limit, first)
 
   claim identical(halfway.given_within(limit, second), progress.given_within(limit, first + second))
+  claim identical(
+    progress.reports_within(limit, first + second),
+    progress.reports_within(limit, first) + halfway.reports_within(limit, second),
+  )
+
   claim if halfway.refusal(limit) is not none {
     identical(halfway.given_within(limit, second), halfway)
+      and halfway.reports_within(limit, second).is_empty()
   }
 
   if not second.is_empty() {
@@ -198,6 +204,11 @@ pub proof fn output_is_not_read<Name: Owned + Copy, Value: Owned>(
   claim identical(
     progress.following(earlier).given_within(limit, events),
     progress.given_within(limit, events).following(earlier),
+  )
+
+  claim identical(
+    progress.following(earlier).reports_within(limit, events),
+    progress.reports_within(limit, events),
   )
 
   if events.last() is some(last) {
@@ -250,7 +261,7 @@ pub proof fn within_is_given<Name: Owned + Copy, Value: Owned>(
   limit: Limit<Name, Value>,
   events: [Event<Name, Value>],
 ) {
-  require progress.unread.is_empty()
+  require progress.unread.is_empty() and not limit.skips
 
   spec end = progress.given_within(limit, events)
 
