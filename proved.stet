@@ -2,7 +2,7 @@
 import ./src/balance { child_count, has_no_stray_close, is_balanced, matching_close, net_opens }
 import ./src/limit { Limit }
 import ./src/meaning { Header, Place, Progress, Report, Verdict }
-import ./src/trees { rewritten }
+import ./src/trees { rewritten, skipped_among }
 import ./src/values { is_subsequence, values_of }
 import ./treestream { Decision, Error, Event, Node, Rewriter, Rule, Skip, as_reports }
 
@@ -131,18 +131,34 @@ pub proof fn chunking_changes_nothing(
   }
 }
 
-// Each node gets what the rule decided for it, and nothing else is lost, added or reordered.
+// Each node gets what the rule decided for it, or a drop if it's skipped, and nothing else is lost,
+// added or reordered.
 pub proof fn each_node_gets_its_action(setup: Setup, chunks: [List<TextEvent>]) {
   spec input = chunks.flat_map(chunk => chunk)
 
-  require is_balanced(input) and not setup.limit.skips
+  require is_balanced(input)
 
   claim if outcome_of(setup, chunks) returns outcome and outcome.error is none {
-    outcome.output == rewritten(input, Place { rule: setup.rule }, setup.omit_empty)
+    outcome.output == rewritten(input, Place { rule: setup.rule }, setup.limit, setup.omit_empty)
   }
 
-  meaning.within_is_given(setup.start(), setup.limit, input)
-  trees.streaming_agrees(input, Place { rule: setup.rule }, setup.omit_empty)
+  trees.streaming_agrees(input, Place { rule: setup.rule }, setup.limit, setup.omit_empty)
+}
+
+// Each skipped container is reported once, in order, and no other is.
+pub proof fn each_skip_is_reported(setup: Setup, chunks: [List<TextEvent>]) {
+  spec input = chunks.flat_map(chunk => chunk)
+
+  require is_balanced(input) and setup.keeps_log
+
+  claim if outcome_of(setup, chunks) returns outcome and outcome.error is none {
+    identical(
+      as_reports(outcome.skipped),
+      skipped_among(input, Place { rule: setup.rule }, setup.limit),
+    )
+  }
+
+  trees.streaming_agrees(input, Place { rule: setup.rule }, setup.limit, setup.omit_empty)
 }
 
 // Whatever rules a container or anything in it gives, the nodes after it become what they would
@@ -152,14 +168,16 @@ pub proof fn an_inside_rule_stays_inside(
   name: Text,
   inner: [TextEvent],
   later: [TextEvent],
+  limit: Limit<Text, Text>,
   omit_empty: Bool,
 ) {
   require is_balanced(inner)
 
   spec container = [:open(name)] + inner + [:close]
 
-  claim rewritten(container + later, place, omit_empty)
-    == rewritten(container, place, omit_empty) + rewritten(later, place.next(), omit_empty)
+  claim rewritten(container + later, place, limit, omit_empty)
+    == rewritten(container, place, limit, omit_empty)
+      + rewritten(later, place.next(), limit, omit_empty)
 
   following = inner + [:close]
   prove matching_close(following) == inner.size
@@ -201,14 +219,14 @@ pub proof fn a_boundary_ends_the_wait(
 pub proof fn values_keep_their_order(setup: Setup, chunks: [List<TextEvent>]) {
   spec input = chunks.flat_map(chunk => chunk)
 
-  require is_balanced(input) and not setup.limit.skips
+  require is_balanced(input)
 
   claim if outcome_of(setup, chunks) returns outcome and outcome.error is none {
     is_subsequence(values_of(outcome.output), values_of(input))
   }
 
   each_node_gets_its_action(setup, chunks)
-  values.only_left_out(input, Place { rule: setup.rule }, setup.omit_empty)
+  values.only_left_out(input, Place { rule: setup.rule }, setup.limit, setup.omit_empty)
 }
 
 // A document that's only kept comes out as it went in.
@@ -216,14 +234,14 @@ pub proof fn keeping_loses_nothing(limit: Limit<Text, Text>, chunks: [List<TextE
   spec input = chunks.flat_map(chunk => chunk)
   spec setup = Setup { rule: keep_all(), limit, omit_empty: false }
 
-  require is_balanced(input) and not limit.skips
+  require is_balanced(input)
 
   claim if outcome_of(setup, chunks) returns outcome and outcome.error is none {
     outcome.output == input
   }
 
   each_node_gets_its_action(setup, chunks)
-  keeping_changes_nothing(input, Place { rule: keep_all() })
+  keeping_changes_nothing(input, Place { rule: keep_all() }, limit)
 }
 
 // A claim can't make a stored function, so it calls this.
@@ -231,25 +249,45 @@ fn keep_all() -> Rule<Text, Text> { keep }
 
 fn keep(_node: Node<Text, Text>) -> Decision<Text, Text> { :now(:keep) }
 
-proof fn keeping_changes_nothing(siblings: [TextEvent], place: Place<Text, Text>) {
+proof fn keeping_changes_nothing(
+  siblings: [TextEvent],
+  place: Place<Text, Text>,
+  limit: Limit<Text, Text>,
+) {
   require is_balanced(siblings) and identical(place.rule, keep_all())
   decreases siblings.size
 
-  claim rewritten(siblings, place, false) == siblings
+  claim rewritten(siblings, place, limit, false) == siblings
 
   if siblings.first() is some(first) {
     following = siblings[1..]
     balance.first_node(siblings)
-    if first is :leaf(_, _) { keeping_changes_nothing(following, place.next()) }
+    if first is :leaf(_, _) { keeping_changes_nothing(following, place.next(), limit) }
 
     if first is :open(name) and matching_close(following) is some(close) {
+      keeping_skips_nothing(place, name, following[..close + 1], limit)
       prove identical(
         place.verdict(name, following[..close + 1]) else Verdict {},
         Verdict<Text, Text> {},
       )
-      keeping_changes_nothing(following[..close], place.inside(name))
-      keeping_changes_nothing(following[close + 1..], place.next())
+      keeping_changes_nothing(following[..close], place.inside(name), limit)
+      keeping_changes_nothing(following[close + 1..], place.next(), limit)
     }
+  }
+}
+
+proof fn keeping_skips_nothing(
+  place: Place<Text, Text>,
+  name: Text,
+  following: [TextEvent],
+  limit: Limit<Text, Text>,
+) {
+  require identical(place.rule, keep_all())
+
+  claim not trees.is_skipped(place, name, following, limit)
+
+  if not following.is_empty() {
+    keeping_skips_nothing(place, name, following[..following.size - 1], limit)
   }
 }
 

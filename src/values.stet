@@ -1,8 +1,9 @@
 // The terms that the claims use for the order of values. None of this is compiled.
 import ./balance { matching_close }
 import ./events { Event }
+import ./limit { Limit }
 import ./meaning { Place, Verdict }
-import ./trees { container_becomes, leaf_becomes, rewritten }
+import ./trees { container_becomes, leaf_becomes, rewritten, verdict_within }
 
 // The leaves' values, in order.
 pub spec fn values_of<Name: Owned, Value: Owned>(events: [Event<Name, Value>]) -> [Value] {
@@ -21,11 +22,15 @@ pub spec fn is_subsequence<Item: Exact>(part: [Item], whole: [Item]) -> Bool {
 pub proof fn only_left_out<Name: Owned + Copy, Value: Owned>(
   siblings: [Event<Name, Value>],
   place: Place<Name, Value>,
+  limit: Limit<Name, Value>,
   omit_empty: Bool,
 ) {
   decreases siblings.size
 
-  claim is_subsequence(values_of(rewritten(siblings, place, omit_empty)), values_of(siblings))
+  claim is_subsequence(
+    values_of(rewritten(siblings, place, limit, omit_empty)),
+    values_of(siblings),
+  )
 
   all_left_out(values_of(siblings))
   if siblings.first() is some(first) {
@@ -33,22 +38,22 @@ pub proof fn only_left_out<Name: Owned + Copy, Value: Owned>(
     if first is :leaf(name, value) {
       action = place.leaf_action(name, value) else :keep
       node = leaf_becomes(name, value, action)
-      only_left_out(following, place.next(), omit_empty)
+      only_left_out(following, place.next(), limit, omit_empty)
       prove identical(values_of([first]), [value])
       prove is_subsequence(values_of(node), [value]) by { cases action }
-      side_by_side(node, [first], rewritten(following, place.next(), omit_empty), following)
+      side_by_side(node, [first], rewritten(following, place.next(), limit, omit_empty), following)
       prove identical([first] + following, siblings)
     }
 
     if first is :open(name) and matching_close(following) is some(close) {
-      verdict = place.verdict(name, following[..close + 1]) else Verdict {}
+      verdict = verdict_within(place, name, following[..close + 1], limit) else Verdict {}
       action = verdict.action
       inner = following[..close]
       others = following[close + 1..]
-      children = rewritten(inner, place.within(name, verdict), omit_empty)
+      children = rewritten(inner, place.within(name, verdict), limit, omit_empty)
       node = container_becomes(name, children, action, omit_empty)
-      only_left_out(inner, place.within(name, verdict), omit_empty)
-      only_left_out(others, place.next(), omit_empty)
+      only_left_out(inner, place.within(name, verdict), limit, omit_empty)
+      only_left_out(others, place.next(), limit, omit_empty)
       all_left_out(values_of(inner))
       prove identical(values_of(node), if action is :drop { [] } else { values_of(children) }) by {
         cases action
@@ -58,7 +63,7 @@ pub proof fn only_left_out<Name: Owned + Copy, Value: Owned>(
       side_by_side(
         node,
         [first] + inner + [:close],
-        rewritten(others, place.next(), omit_empty),
+        rewritten(others, place.next(), limit, omit_empty),
         others,
       )
       prove identical([first] + inner + [:close] + others, siblings)

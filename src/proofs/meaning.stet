@@ -255,20 +255,99 @@ proof fn closes_read_no_output<Name: Owned + Copy, Value: Owned>(
   if count > 0 { closes_read_no_output(output, earlier, count - 1) }
 }
 
-// If nothing was refused, the limit made no difference.
+// Nothing that comes later can get the stream past its first unread event.
+pub spec fn Progress.is_stuck(self) -> Bool {
+  first = @unread.first() else return false
+  @step() is none and (first is not :open(_) or matching_close(@unread[1..]) is not none)
+}
+
+pub proof fn stays_stuck<Name: Owned + Copy, Value: Owned>(
+  progress: Progress<Name, Value>,
+  limit: Limit<Name, Value>,
+  events: [Event<Name, Value>],
+) {
+  claim if progress.is_stuck() { progress.given_within(limit, events).is_stuck() }
+
+  if progress.is_stuck() and events.last() is some(last) {
+    earlier = events[..events.size - 1]
+    stays_stuck(progress, limit, earlier)
+    only_queues(progress.given_within(limit, earlier), [last])
+  }
+}
+
+pub proof fn only_queues<Name: Owned + Copy, Value: Owned>(
+  progress: Progress<Name, Value>,
+  more: [Event<Name, Value>],
+) {
+  require progress.is_stuck()
+
+  claim identical(progress.given(more), progress.queued(more)) and progress.queued(more).is_stuck()
+
+  prove identical(progress.queued(more).unread[1..], progress.unread[1..] + more)
+
+  if progress.unread[0] is :open(name) {
+    verdict_is_final(progress.place, name, progress.unread[1..], more)
+    balance.match_is_final(progress.unread[1..], more)
+  }
+}
+
+// Reading stops only where it has to, and leaves no more unread than there was.
+pub proof fn settles<Name: Owned + Copy, Value: Owned>(
+  progress: Progress<Name, Value>,
+  limit: Limit<Name, Value>,
+) {
+  decreases progress.unread.size
+
+  claim progress.settled().step() is none
+  claim limit.weight_of(progress.settled().unread) <= limit.weight_of(progress.unread)
+
+  if progress.step() is some(next) {
+    prove identical(next.unread, progress.unread[1..])
+    settles(next, limit)
+  }
+}
+
+// A stray close stays one.
+pub proof fn stays_stray<Name: Owned + Copy, Value: Owned>(
+  progress: Progress<Name, Value>,
+  limit: Limit<Name, Value>,
+  events: [Event<Name, Value>],
+  last: Event<Name, Value>,
+) {
+  claim if progress.given(events).unread.first() is some(:close) {
+    progress.given(events + [last]).unread.first() is some(:close)
+  }
+
+  in_two_parts(progress, events, [last])
+  settles(progress.queued(events), limit)
+  if progress.given(events).unread.first() is some(:close) {
+    only_queues(progress.given(events), [last])
+  }
+}
+
+// The limit makes no difference to events that fit in it all together.
 pub proof fn within_is_given<Name: Owned + Copy, Value: Owned>(
   progress: Progress<Name, Value>,
   limit: Limit<Name, Value>,
   events: [Event<Name, Value>],
 ) {
-  require progress.unread.is_empty() and not limit.skips
+  require progress.unread.is_empty() and limit.weight_of(events) <= limit.most
 
-  spec end = progress.given_within(limit, events)
+  spec end = progress.given(events)
 
-  claim if end.refusal(limit) is none { identical(end, progress.given(events)) }
+  claim if end.unread.first() is not some(:close) {
+    identical(progress.given_within(limit, events), end)
+      and end.refusal(limit) is none
+      and progress.reports_within(limit, events).is_empty()
+  }
 
+  settles(progress.queued(events), limit)
   if events.last() is some(last) {
-    within_is_given(progress, limit, events[..events.size - 1])
-    in_two_parts(progress, events[..events.size - 1], [last])
+    earlier = events[..events.size - 1]
+    prove identical(earlier + [last], events)
+    within_is_given(progress, limit, earlier)
+    stays_stray(progress, limit, earlier, last)
+    in_two_parts(progress, earlier, [last])
+    prove end.skip_due(limit) is none
   }
 }

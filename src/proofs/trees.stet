@@ -39,19 +39,45 @@ spec fn sibling_count<Name: Owned + Copy, Value: Owned>(siblings: [Event<Name, V
   1 + sibling_count(siblings[span..])
 }
 
+// Reading `events` and then `rest` comes to the same as reading just `rest` from `reached`, but for
+// these reports.
+spec fn leads_to<Name: Owned + Copy, Value: Owned>(
+  progress: Progress<Name, Value>,
+  limit: Limit<Name, Value>,
+  events: [Event<Name, Value>],
+  reached: Progress<Name, Value>,
+  reports: [Report<Name>],
+  rest: [Event<Name, Value>],
+) -> Bool {
+  identical(progress.given_within(limit, events + rest), reached.given_within(limit, rest))
+    and identical(
+      progress.reports_within(limit, events + rest),
+      reports + reached.reports_within(limit, rest),
+    )
+}
+
 proof fn reads_siblings<Name: Owned + Copy, Value: Owned>(
   progress: Progress<Name, Value>,
+  limit: Limit<Name, Value>,
   siblings: [Event<Name, Value>],
   rest: [Event<Name, Value>],
 ) {
   require is_between(progress) and is_balanced(siblings)
   decreases (siblings.size, 1)
 
-  spec end = progress.given(siblings + rest)
-  spec nodes = rewritten(siblings, progress.place, progress.output.omit_empty)
+  spec end = progress.given_within(limit, siblings + rest)
+  spec nodes = rewritten(siblings, progress.place, limit, progress.output.omit_empty)
+  spec reports = skipped_among(siblings, progress.place, limit)
 
   claim if end.unread.is_empty() {
-    identical(end, past(progress, sibling_count(siblings), nodes).given(rest))
+    leads_to(
+      progress,
+      limit,
+      siblings,
+      past(progress, sibling_count(siblings), nodes),
+      reports,
+      rest,
+    )
   }
 
   if end.unread.is_empty() and siblings.first() is some(first) {
@@ -59,29 +85,38 @@ proof fn reads_siblings<Name: Owned + Copy, Value: Owned>(
     omit_empty = progress.output.omit_empty
     balance.first_node(siblings)
     if first is :leaf(name, value) {
-      reads_leaf(progress, name, value, following + rest)
+      prove identical(siblings + rest, [first] + (following + rest))
+      reads_leaf(progress, limit, name, value, following + rest)
       node = leaf_becomes(name, value, progress.place.leaf_action(name, value) else :keep)
-      reads_siblings(past(progress, 1, node), following, rest)
+      reads_siblings(past(progress, 1, node), limit, following, rest)
       past_twice(
         progress,
         node,
         sibling_count(following),
-        rewritten(following, progress.place.next(), omit_empty),
+        rewritten(following, progress.place.next(), limit, omit_empty),
       )
     }
 
     if first is :open(name) and matching_close(following) is some(close) {
       inner = following[..close]
       others = following[close + 1..]
-      reads_container(progress, name, inner, others + rest)
-      verdict = progress.place.verdict(name, inner + [:close]) else Verdict {}
+      prove identical(following[..close + 1], inner + [:close])
+      prove identical(siblings + rest, [first] + inner + [:close] + (others + rest))
+      reads_container(progress, limit, name, inner, others + rest)
+      verdict = verdict_within(progress.place, name, inner + [:close], limit) else Verdict {}
       node = container_becomes(
         name,
-        rewritten(inner, progress.place.within(name, verdict), omit_empty),
+        rewritten(inner, progress.place.within(name, verdict), limit, omit_empty),
         verdict.action,
         omit_empty,
       )
-      reads_siblings(past(progress, 1, node), others, rest)
+      reads_siblings(past(progress, 1, node), limit, others, rest)
+      past_twice(
+        progress,
+        node,
+        sibling_count(others),
+        rewritten(others, progress.place.next(), limit, omit_empty),
+      )
     }
   }
 }
@@ -98,101 +133,202 @@ proof fn past_twice<Name: Owned + Copy, Value: Owned>(
   )
 }
 
-// A stream that reads all of its input took a step for the first event.
+// An event that's read as soon as it comes has nothing to do with the limit.
 proof fn takes_a_step<Name: Owned + Copy, Value: Owned>(
   progress: Progress<Name, Value>,
+  limit: Limit<Name, Value>,
   event: Event<Name, Value>,
   rest: [Event<Name, Value>],
 ) {
-  require progress.unread.is_empty() and progress.given([event] + rest).unread.is_empty()
+  require progress.unread.is_empty()
 
-  claim progress.queued([event] + rest).step() is some(next)
-    and identical(progress.given([event] + rest), next.settled())
-  claim identical(([event] + rest)[1..], rest)
+  claim if progress.queued([event]).step() is some(next) {
+    leads_to(progress, limit, [event], next, [], rest)
+  } else {
+    event is :open(_) or not progress.given_within(limit, [event] + rest).unread.is_empty()
+  }
+
+  prove if progress.queued([event]).step() is some(next) {
+    next.unread.is_empty() and identical(progress.given([event]), next)
+  }
+
+  prove identical(progress.given_within(limit, [event]), progress.given([event]).after_skip(limit))
+  prove identical(
+    progress.reports_within(limit, [event]),
+    progress.given([event]).reports_due(limit),
+  )
+
+  meaning.within_two_parts(progress, limit, [event], rest)
+  meaning.stays_stuck(progress.queued([event]), limit, rest)
 }
 
 proof fn reads_leaf<Name: Owned + Copy, Value: Owned>(
   progress: Progress<Name, Value>,
+  limit: Limit<Name, Value>,
   name: Name,
   value: Value,
   rest: [Event<Name, Value>],
 ) {
-  spec end = progress.given([:leaf(name, value)] + rest)
+  spec end = progress.given_within(limit, [:leaf(name, value)] + rest)
   spec action = progress.place.leaf_action(name, value) else :keep
+  spec reached = past(progress, 1, leaf_becomes(name, value, action))
 
   require is_between(progress) and end.unread.is_empty()
 
-  claim identical(end, past(progress, 1, leaf_becomes(name, value, action)).given(rest))
+  claim leads_to(progress, limit, [:leaf(name, value)], reached, [], rest)
 
-  takes_a_step(progress, :leaf(name, value), rest)
-  prove identical(end, progress.after_leaf(name, value, action).queued(rest).settled())
+  takes_a_step(progress, limit, :leaf(name, value), rest)
   prove identical(
+    progress.queued([:leaf(name, value)]).step(),
     progress.after_leaf(name, value, action),
-    past(progress, 1, leaf_becomes(name, value, action)),
   )
+  prove identical(progress.after_leaf(name, value, action), reached)
 }
 
 proof fn reads_container<Name: Owned + Copy, Value: Owned>(
   progress: Progress<Name, Value>,
+  limit: Limit<Name, Value>,
   name: Name,
   inner: [Event<Name, Value>],
   rest: [Event<Name, Value>],
 ) {
-  spec end = progress.given([:open(name)] + (inner + ([:close] + rest)))
+  spec whole = [:open(name)] + inner + [:close]
   spec omit_empty = progress.output.omit_empty
-  spec verdict = progress.place.verdict(name, inner + [:close]) else Verdict {}
-  spec children = rewritten(inner, progress.place.within(name, verdict), omit_empty)
+  spec verdict = verdict_within(progress.place, name, inner + [:close], limit) else Verdict {}
+  spec inside = progress.place.within(name, verdict)
+  spec children = rewritten(inner, inside, limit, omit_empty)
+  spec reached = past(progress, 1, container_becomes(name, children, verdict.action, omit_empty))
+  spec reports = own_report(progress.place, name, inner + [:close], limit)
+    + if verdict.action is :drop { [] } else { skipped_among(inner, inside, limit) }
 
-  require is_between(progress) and is_balanced(inner) and end.unread.is_empty()
+  require is_between(progress) and is_balanced(inner)
+  require progress.given_within(limit, whole + rest).unread.is_empty()
   decreases (inner.size + 1, 0)
 
-  claim identical(
-    end,
-    past(progress, 1, container_becomes(name, children, verdict.action, omit_empty)).given(rest),
-  )
+  claim leads_to(progress, limit, whole, reached, reports, rest)
 
-  reads_open(progress, name, inner, rest)
+  prove identical(whole + rest, [:open(name)] + (inner + ([:close] + rest)))
+  reads_open(progress, limit, name, inner, rest)
   entered = progress.after_open(name, verdict)
   if verdict.action is :drop {
-    skips(entered, inner, [:close] + rest)
-    reads_close(entered, rest)
+    passes_dropped(entered, limit, inner, [:close] + rest)
+    reads_close(entered, limit, rest)
   } else {
-    reads_siblings(entered, inner, [:close] + rest)
-    reads_close(past(entered, sibling_count(inner), children), rest)
+    reads_siblings(entered, limit, inner, [:close] + rest)
+    reads_close(past(entered, sibling_count(inner), children), limit, rest)
     closes_around(progress, name, verdict, sibling_count(inner), children)
   }
 }
 
 proof fn reads_open<Name: Owned + Copy, Value: Owned>(
   progress: Progress<Name, Value>,
+  limit: Limit<Name, Value>,
   name: Name,
   inner: [Event<Name, Value>],
   rest: [Event<Name, Value>],
 ) {
   spec following = inner + ([:close] + rest)
-  spec end = progress.given([:open(name)] + following)
-  spec verdict = progress.place.verdict(name, inner + [:close]) else Verdict {}
+  spec end = progress.given_within(limit, [:open(name)] + following)
+  spec verdict = verdict_within(progress.place, name, inner + [:close], limit) else Verdict {}
+  spec reports = own_report(progress.place, name, inner + [:close], limit)
 
   require is_between(progress) and is_balanced(inner) and end.unread.is_empty()
 
-  claim identical(end, progress.after_open(name, verdict).given(following))
+  claim leads_to(
+    progress,
+    limit,
+    [:open(name)],
+    progress.after_open(name, verdict),
+    reports,
+    following,
+  )
   claim Size.of(progress.place.position) is not none
 
-  takes_a_step(progress, :open(name), following)
-  meaning.verdict_is_final(progress.place, name, inner + [:close], rest)
+  own = inner + [:close]
+  whole = [:open(name)] + own
+  prove identical(following, own + rest) and identical([:open(name)] + following, whole + rest)
+  prove matching_close(own) == inner.size
+  meaning.within_two_parts(progress, limit, whole, rest)
+  waits(progress, limit, name, own)
+  meaning.stays_stuck(progress.queued(whole), limit, rest)
+  prove identical(progress.queued(whole).unread[1..], own)
+  prove verdict_within(progress.place, name, own, limit) is not none
+  meaning.within_two_parts(progress.after_open(name, verdict), limit, own, rest)
+}
+
+// Until a container is decided or skipped, its events are queued. After that, it's as if that had
+// been known at its open.
+proof fn waits<Name: Owned + Copy, Value: Owned>(
+  progress: Progress<Name, Value>,
+  limit: Limit<Name, Value>,
+  name: Name,
+  following: [Event<Name, Value>],
+) {
+  require is_between(progress)
+  decreases following.size
+
+  spec arrived = [:open(name)] + following
+  spec end = progress.given_within(limit, arrived)
+  spec reports = progress.reports_within(limit, arrived)
+
+  claim if end.refusal(limit) is none {
+    match verdict_within(progress.place, name, following, limit) {
+      none => identical(end, progress.queued(arrived)) and reports.is_empty()
+      some(verdict) => Size.of(progress.place.position) is not none
+        and identical(end, progress.after_open(name, verdict).given_within(limit, following))
+        and identical(
+          reports,
+          own_report(progress.place, name, following, limit)
+            + progress.after_open(name, verdict).reports_within(limit, following),
+        )
+    }
+  }
+
+  prove identical(progress.queued(arrived).unread[1..], following)
+  if following.last() is some(last) {
+    earlier = following[..following.size - 1]
+    prove identical(arrived[..arrived.size - 1], [:open(name)] + earlier)
+    prove identical(earlier + [last], following)
+    waits(progress, limit, name, earlier)
+    meaning.verdict_is_final(progress.place, name, earlier, [last])
+    if end.refusal(limit) is none and verdict_within(progress.place, name, earlier, limit) is none {
+      waiting = progress.queued([:open(name)] + earlier)
+      prove identical(waiting.unread[1..], earlier)
+      prove limit.weight_of(earlier) <= limit.most
+      prove identical(waiting.queued([last]), progress.queued(arrived))
+      prove identical(end, progress.given(arrived).after_skip(limit))
+      prove identical(reports, progress.given(arrived).reports_due(limit))
+      if progress.place.verdict(name, following) is some(verdict) {
+        entered = progress.after_open(name, verdict)
+        prove not is_skipped(progress.place, name, following, limit)
+        prove identical(progress.given(arrived), entered.given(following))
+        meaning.stays_stray(entered, limit, earlier, last)
+        meaning.within_is_given(entered, limit, earlier)
+        meaning.in_two_parts(entered, earlier, [last])
+      } else {
+        prove identical(progress.given(arrived), progress.queued(arrived))
+        if is_skipped(progress.place, name, following, limit) {
+          passes_dropped(progress.after_open(name, Verdict { action: :drop }), limit, following, [])
+        }
+      }
+    }
+  } else {
+    takes_a_step(progress, limit, :open(name), [])
+  }
 }
 
 proof fn reads_close<Name: Owned + Copy, Value: Owned>(
   progress: Progress<Name, Value>,
+  limit: Limit<Name, Value>,
   rest: [Event<Name, Value>],
 ) {
   require progress.unread.is_empty() and progress.dropped <= 1
 
   claim if progress.owed.last() is some(owed) {
-    identical(progress.given([:close] + rest), progress.after_close(owed).given(rest))
+    leads_to(progress, limit, [:close], progress.after_close(owed), [], rest)
   }
 
-  prove identical(progress.queued([:close] + rest).unread[1..], rest)
+  takes_a_step(progress, limit, :close, rest)
 }
 
 proof fn closes_around<Name: Owned + Copy, Value: Owned>(
@@ -235,24 +371,25 @@ proof fn encloses<Name: Owned + Copy, Value: Owned>(
 }
 
 // Nothing comes of the events inside a dropped container.
-proof fn skips<Name: Owned + Copy, Value: Owned>(
+proof fn passes_dropped<Name: Owned + Copy, Value: Owned>(
   progress: Progress<Name, Value>,
+  limit: Limit<Name, Value>,
   inner: [Event<Name, Value>],
   rest: [Event<Name, Value>],
 ) {
   require progress.unread.is_empty() and progress.dropped == 1 and has_no_stray_close(inner, 0)
   decreases inner.size
 
-  spec skipped = Progress { ..progress, dropped: 1 + net_opens(inner) }
+  spec reached = Progress { ..progress, dropped: 1 + net_opens(inner) }
 
-  claim identical(progress.given(inner + rest), skipped.given(rest))
+  claim leads_to(progress, limit, inner, reached, [], rest)
 
   if inner.last() is some(last) {
     earlier = inner[..inner.size - 1]
-    skips(progress, earlier, [last] + rest)
-    prove identical(
-      Progress { ..progress, dropped: 1 + net_opens(earlier) }.queued([last] + rest).step(),
-      skipped.queued(rest),
-    )
+    before = Progress { ..progress, dropped: 1 + net_opens(earlier) }
+    passes_dropped(progress, limit, earlier, [last] + rest)
+    takes_a_step(before, limit, last, rest)
+    prove identical(before.queued([last]).step(), reached)
+    prove identical(inner + rest, earlier + ([last] + rest))
   }
 }
