@@ -2,7 +2,7 @@
 import ./src/balance { child_count, has_no_stray_close, is_balanced, matching_close, net_opens }
 import ./src/limit { Limit }
 import ./src/meaning { Header, Place, Progress, Report, Verdict }
-import ./src/trees { rewritten, skipped_among }
+import ./src/trees { is_skipped, rewritten, skipped_among }
 import ./src/values { is_subsequence, values_of }
 import ./treestream { Decision, Error, Event, Node, Rewriter, Rule, Skip, as_reports }
 
@@ -15,6 +15,7 @@ pub fn rewrite_chunks(
   omit_empty: Bool,
   take weigh: fn(TextEvent) -> Size,
   skip_too_large: Bool,
+  keeps_log: Bool,
   chunks: [List<TextEvent>],
 ) -> List<TextEvent> {
   spec input = chunks.flat_map(chunk => chunk)
@@ -34,11 +35,16 @@ pub fn rewrite_chunks(
     invariant has_no_stray_close(chunks[..at].flat_map(each => each), 0)
     invariant rewriter.depth() == net_opens(chunks[..at].flat_map(each => each))
 
-    var out = List<TextEvent>()
+    var out = List<TextEvent>(), reports = List<Skip<Text>>()
     spec done = chunks[..at].flat_map(each => each)
     proof balance.joined(done, chunk)
     proof balance.joined(done + chunk, chunks[at + 1..].flat_map(each => each))
-    rewriter.push_all(chunk, edit out)
+    if keeps_log {
+      rewriter.push_all_reporting(chunk, edit out, edit reports)
+    } else {
+      rewriter.push_all(chunk, edit out)
+    }
+
     proof balance.joined(output, out)
     output.append(out)
   }
@@ -159,6 +165,35 @@ pub proof fn each_skip_is_reported(setup: Setup, chunks: [List<TextEvent>]) {
   }
 
   trees.streaming_agrees(input, Place { rule: setup.rule }, setup.limit, setup.omit_empty)
+}
+
+// Whatever its rule waits for, a container whose contents fit in the limit is never lost to it.
+pub proof fn what_fits_is_never_skipped(
+  place: Place<Text, Text>,
+  name: Text,
+  inner: [TextEvent],
+  limit: Limit<Text, Text>,
+) {
+  require is_balanced(inner) and limit.weight_of(inner) <= limit.most
+
+  claim not is_skipped(place, name, inner + [:close], limit)
+
+  trees.no_skip_while_it_fits(place, name, inner, limit)
+}
+
+// The option costs no data in a stream that would have got through without it.
+pub proof fn skipping_changes_only_what_was_refused(setup: Setup, chunks: [List<TextEvent>]) {
+  spec skipping = Setup { ..setup, limit: Limit { ..setup.limit, skips: true } }
+
+  require not setup.limit.skips
+
+  claim if outcome_of(setup, chunks) returns before
+      and before.error is not some(:too_large(_))
+      and outcome_of(skipping, chunks) returns outcome {
+    outcome.output == before.output and outcome.error == before.error and outcome.skipped.is_empty()
+  }
+
+  meaning.skips_only_what_is_refused(setup.start(), setup.limit, chunks.flat_map(chunk => chunk))
 }
 
 // Whatever rules a container or anything in it gives, the nodes after it become what they would
@@ -284,7 +319,7 @@ proof fn keeping_skips_nothing(
 ) {
   require identical(place.rule, keep_all())
 
-  claim not trees.is_skipped(place, name, following, limit)
+  claim not is_skipped(place, name, following, limit)
 
   if not following.is_empty() {
     keeping_skips_nothing(place, name, following[..following.size - 1], limit)

@@ -231,6 +231,14 @@ pub fn Rewriter.push_reporting(
   claim identical(@limit, old @limit)
   claim fails == (@failure is not none)
   claim if fails error { identical(@failure, error) }
+  claim if old @failure is none {
+    if old event is :close and (old self).depth() == 0 {
+      fails :stray_close
+    } else {
+      succeeds or (fails :too_large(_) and not @limit.skips)
+    }
+  }
+
   claim if succeeds { @depth() == (old self).depth() + depth_change(old event) }
   claim every start: Int {
     if (old self).is_in_step(old out, start) { @is_in_step(out, start) }
@@ -270,7 +278,15 @@ pub fn Rewriter.push_all_reporting(
   claim identical(@limit, old @limit)
   claim fails == (@failure is not none)
   claim if fails error { identical(@failure, error) }
-  claim if succeeds { @depth() == (old self).depth() + net_opens(old chunk) }
+  claim if old @failure is none and has_no_stray_close(old chunk, (old self).depth()) {
+    succeeds or (fails :too_large(_) and not @limit.skips)
+  }
+
+  claim if succeeds {
+    has_no_stray_close(old chunk, (old self).depth())
+      and @depth() == (old self).depth() + net_opens(old chunk)
+  }
+
   claim every start: Int {
     if (old self).is_in_step(old out, start) { @is_in_step(out, start) }
   }

@@ -351,3 +351,26 @@ pub proof fn within_is_given<Name: Owned + Copy, Value: Owned>(
     prove end.skip_due(limit) is none
   }
 }
+
+// Until something is refused as too large, a stream that skips is the same as one that doesn't.
+pub proof fn skips_only_what_is_refused<Name: Owned + Copy, Value: Owned>(
+  progress: Progress<Name, Value>,
+  limit: Limit<Name, Value>,
+  events: [Event<Name, Value>],
+) {
+  require not limit.skips
+
+  spec end = progress.given_within(limit, events)
+  spec skipping = Limit { ..limit, skips: true }
+
+  claim if end.refusal(limit) is not some(:too_large(_)) {
+    identical(progress.given_within(skipping, events), end)
+      and identical(end.refusal(skipping), end.refusal(limit))
+      and progress.reports_within(skipping, events).is_empty()
+  }
+
+  if not end.unread.is_empty() { limit.weighs_the_same(end.unread[1..]) }
+  if not events.is_empty() {
+    skips_only_what_is_refused(progress, limit, events[..events.size - 1])
+  }
+}

@@ -393,3 +393,18 @@ proof fn passes_dropped<Name: Owned + Copy, Value: Owned>(
     prove identical(inner + rest, earlier + ([last] + rest))
   }
 }
+
+pub proof fn no_skip_while_it_fits<Name: Owned + Copy, Value: Owned>(
+  place: Place<Name, Value>,
+  name: Name,
+  following: [Event<Name, Value>],
+  limit: Limit<Name, Value>,
+) {
+  require limit.weight_of(following) <= limit.most
+
+  claim not is_skipped(place, name, following, limit)
+
+  if not following.is_empty() {
+    no_skip_while_it_fits(place, name, following[..following.size - 1], limit)
+  }
+}
