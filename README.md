@@ -110,29 +110,52 @@ fn without(node: Node<Text, Text>, hidden: Str) -> Decision<Text, Text> {
 - When the container closes, the earlier rule applies again, and the inside rule is released. With a drop, or for a leaf, it goes unused.
 - `:after_branch` can't give one. Use a header whose test never passes.
 
+## Skipping a record that's too large
+By default, a branch or a header that outgrows the buffer limit ends the stream with an error. With `skip_too_large`, you lose just that container. This logs each one, and demo/feed.stet runs it.
+
+```stet
+var rewriter = Rewriter<Text, Int>.new(items, buffer_limit: 2, skip_too_large: true)
+for chunk in chunks {
+  var out = List<Event<Text, Int>>(), skipped = List<Skip<Text>>()
+  rewriter.push_all_reporting(chunk, edit out, edit skipped)
+  for skip in skipped { Log.line("{skip}") }
+  for event in out { Console.print(shown(event)) }
+}
+
+rewriter.finish()
+```
+
+- The container that the error would have named is left out with everything in it, just as if its rule had dropped it. The function that waited for it isn't called. Later siblings keep their positions, and `omit_empty` applies as after any drop.
+- A `Skip` has the `path` and the `limit` that the error would have had, and prints as `skipped the branch at /feed[0]/item[1], which outgrew the buffer_limit of 2`. It comes with the event that took the container past the limit.
+- If you keep no log, just call `push` or `push_all`. They skip the same containers, and make no reports.
+- A stray close, and input that's cut short, are still errors.
+
 ## The rewriter
 | Call | What it does |
 |-|-|
 | `Rewriter.new(rule, buffer_limit)` | Starts a stream. A branch that a rule waits for may have `buffer_limit` events between its open and its close, and a header may have as many. |
 | …with `omit_empty: true` | Leaves out each container that has no leaf left anywhere inside it. |
 | …with `weigh: f` | Counts each buffered event as `f(event)`, but never as less than 1. Use it to limit bytes, if a single value can be large. |
+| …with `skip_too_large: true` | Drops a container that outgrows the limit, and goes on. |
 | `push(event, edit out)`, `push_all(chunk, edit out)` | Add the output that's now certain to `out`. Write that out and clear it, or it will grow. |
+| `push_reporting(event, edit out, edit skipped)`, `push_all_reporting(chunk, edit out, edit skipped)` | The same, and add a `Skip` to `skipped` for each container that's skipped. Clear that too. |
 | `finish()` | Checks that the input has closed all that it opened. |
 
-The errors are `:stray_close`, `:unclosed(count)` and `:too_large(TooLarge { path, limit })`, which prints as `the branch at /cart[0]/item[7] outgrew the buffer_limit of 1000`, for a header too. When a push fails, `out` has the output up to that point, which may leave containers open, and every later call fails in the same way.
+The errors are `:stray_close`, `:unclosed(count)` and `:too_large(TooLarge { path, limit })`, which prints as `the branch at /cart[0]/item[7] outgrew the buffer_limit of 1000`, for a header too. When a push fails, `out` has the output up to that point, which may leave containers open, and `skipped` has the reports up to it. Every later call fails in the same way.
 
-Apart from your rule's own work, the time is linear in the input, even for waits inside waits. Depth has no limit, and costs no stack.
+Apart from your rule's own work, and a copy of the path for each report that you ask for, the time is linear in the input, even for waits inside waits. Depth has no limit, and costs no stack.
 
 ## What's proved
-These hold for every rule, `weigh`, limit and chunking, with or without `omit_empty`. The laws about whole streams are in proved.stet.
-- **Balance.** If the pushes and `finish` succeed, the output is balanced. Unbalanced input always fails, and balanced input can fail only with `:too_large`.
-- **Actions.** In a balanced document that isn't refused, each node gets the action that its rule chose, and nothing else is lost, added or moved, apart from the empty containers that `omit_empty` leaves out. src/trees.stet defines that. The rule chose from the node's real name, value, position and ancestors, and its real first child, header and boundary, or branch.
+These hold for every rule, `weigh`, limit and chunking, with or without `omit_empty`, `skip_too_large` and reports. The laws about whole streams are in proved.stet.
+- **Balance.** If the pushes and `finish` succeed, the output is balanced. Unbalanced input always fails, and balanced input can fail only with `:too_large`. With `skip_too_large`, it never fails.
+- **Actions.** In a balanced document that isn't refused, each node gets the action that its rule chose, or a drop if it's skipped, and nothing else is lost, added or moved, apart from the empty containers that `omit_empty` leaves out. src/trees.stet defines that. The rule chose from the node's real name, value, position and ancestors, and its real first child, header and boundary, or branch.
 - **Inside rules.** In such a document, the rule that chooses is the inside rule of the node's nearest ancestor that gave one, or else the stream's own. Nothing that a container gives or holds changes what its later siblings become.
 - **Headers.** The boundary is the first direct child that passes the test. The deciding function's answer is settled as the boundary begins, and nothing later changes it. Unless that answer is to wait for the branch, the container is then decided, so only its header was buffered for it.
 - **Values.** In such a document, no value is made up, changed, repeated or reordered, whatever the rule. If the rule keeps every node at once and `omit_empty` is off, the output is the input.
-- **Chunks.** How the input is cut changes neither the output nor the error, even if it's unbalanced, or you go on pushing after a failure.
+- **Chunks.** How the input is cut doesn't change the output, the reports or the error, even if it's unbalanced, or you go on pushing after a failure.
 - **What has come out so far.** After each push, the output covers all of the input up to the first container that's undecided or event that's refused. Only the opens that `omit_empty` may yet leave out are held back. src/meaning.stet defines that.
-- **The limit.** `:too_large` comes at just the event that takes an undecided branch's contents or an undecided header past the limit, counting each as `weigh` does or as 1 if that's more, and never otherwise. It has that container's path. `:unclosed` has the right count.
+- **The limit.** `:too_large`, or with `skip_too_large` a skip and its report, comes at just the event that takes an undecided branch's contents or an undecided header past the limit, counting each as `weigh` does or as 1 if that's more, and never otherwise. It has that container's path. `:unclosed` has the right count.
+- **Skips.** In a balanced document, the reports are those of the skipped containers, once each and in order, with their paths and the limit. A container whose contents fit is never skipped. For input that gets no `:too_large` without the option, turning it on changes neither the output nor the error, and nothing is reported.
 - **After a failure.** Each later call fails with the same error, and writes nothing.
 - **What's held.** Events are buffered only while a rule waits for their branch or header, and neither their weight nor their number ever passes the limit. Apart from an error's path, a rewriter's lists have at most four entries for each open container, one more if it gave an inside rule, and two for each event of an undecided branch or header. It has no other lists, and a field that's added later fails the proof until it's listed.
 - **Reading a branch.** A loop over `children()` gives each child whole, in order, and leaves none out.
@@ -140,12 +163,12 @@ These hold for every rule, `weigh`, limit and chunking, with or without `omit_em
 Where the proofs stop:
 - The laws are proved with Text for names and values. The code is the same for other types, but isn't proved for yours.
 - They cover the calls that return, so they say nothing if your rule or the package panics.
-- The two definitions share the part that says how a rule is asked and where a header ends (`Place` and `Header`, in src/meaning.stet). The tests' model doesn't use it.
+- The two definitions share the part that says how a rule is asked, where a header ends and when a wait is past the limit (`Place` and `Header`, in src/meaning.stet). The tests' model doesn't use it.
 - What's held is counted in entries, and not in bytes, so a rule is one entry whatever its settings. A list may keep the room that it needed at the document's deepest point.
 
 ## What's only tested
 - That the definitions say what SPEC.md and NOTES.md do, and that no event could have come out sooner. Generated rules, weights and documents are compared, push by push, with a model that holds the whole tree. That includes input that's cut short or has a stray close.
-- That memory doesn't grow with a document's length. test/memory.stet measures the process's peak over a million rounds of every action and wait, with inside rules that carry settings.
-- `child(name)` and `inner_events()`, which the generated rules read too. `parent()`, the errors' messages, that each event weighs 1 by default, and that the rule isn't asked about anything in a dropped container, nor a boundary test about a deeper or later node.
-- That nothing panics, and that the time is linear, even if you go on pushing after a failure. Indexes into the buffer are checked at run time. test/large.stet runs 40 million events, and branches that are a million deep or wide. test/large_headers.stet runs pages of a million revisions, and headers and inside rules that are nested a million deep.
+- That memory doesn't grow with a document's length. test/memory.stet measures the process's peak over a million rounds of every action and wait, with inside rules that carry settings, and with skips that nobody logs.
+- `child(name)` and `inner_events()`, which the generated rules read too. `parent()`, the messages of errors and skips, that each event weighs 1 by default, and that the rule isn't asked about anything in a dropped container, nor a boundary test about a deeper or later node. That the function that waited for a skipped container isn't called.
+- That nothing panics, and that the time is linear, even if you go on pushing after a failure. Indexes into the buffer are checked at run time. test/large.stet runs 40 million events, and branches that are a million deep or wide. test/large_headers.stet runs pages of a million revisions, and headers and inside rules that are nested a million deep. test/large_skips.stet runs ten million items, and a million skips that are a million deep.
 - That a program with its own types can import the package and be released, without having to prove any of the above again (test/importer.sh).

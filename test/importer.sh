@@ -10,7 +10,7 @@ cd "$folder"
 stet new . tool empty
 stet add "$package" local/treestream
 cat > src/main.stet <<'END'
-import local/treestream { Action, Branch, Decision, Event, HeaderDecision, Node, Rewriter }
+import local/treestream { Action, Branch, Decision, Event, HeaderDecision, Node, Rewriter, Skip }
 
 // This can't be copied, and holds a float.
 unique type Reading { celsius: F64 }
@@ -34,12 +34,16 @@ fn main() {
   var out = List<Event<Int, Reading>>()
   rewriter.push_all([:open(1), :leaf(2, Reading { celsius: 1.5 }), :close], edit out)
   rewriter.finish()
-  Console.print("{out.size} events")
+
+  var skipping = Rewriter<Int, Reading>.new(rule, buffer_limit: 0, skip_too_large: true)
+  var skipped = List<Skip<Int>>()
+  skipping.push_all_reporting([:open(1), :leaf(2, Reading { celsius: 1.5 })], edit out, edit skipped)
+  Console.print("{out.size} events, {skipped.size} skipped")
 }
 END
 
 stet release > release.log 2>&1 || { cat release.log; exit 1; }
-test "$(out/main)" = "7 events"
+test "$(out/main)" = "7 events, 1 skipped"
 if grep '^Proved' release.log; then
   echo "an importer that claims nothing had to prove some of the package's claims"
   exit 1
