@@ -328,6 +328,26 @@ fn Rewriter.hold(edit self, take event: Event<Name, Value>, edit out: List<Event
     fails Error<Name> {
   proved require @walker.needs_buffer() and (event is not :close or @buffer.depth() > 0)
 
+  spec arrived = old @buffer.events + [old event]
+  spec waiting = (old @walker).progress(old out).queued(arrived)
+  spec was_waiting = old @failure is none
+    and (old @walker).waits_as_told(arrived)
+    and (old @walker).header_goes_on(arrived)
+
+  claim if was_waiting { @has_reached(waiting.after_skip(@limit), out) }
+  claim if was_waiting {
+    identical(waiting.reports_due(@limit), @reports_since(old @skip_count))
+  }
+
+  proof @walker.still_waits(out, arrived)
+  prove identical(waiting.unread[1..], arrived)
+
+  // The definition skips just when the code is about to.
+  prove if was_waiting {
+    (waiting.skip_due(@limit) is not none)
+      == (@limit.skips and @limit.weight_of(arrived) > @limit.most)
+  }
+
   // Every event takes up room, even if it has none of the bytes that `weigh` counts.
   weight: Size = max(@limit.weigh(event), 1)
   if @buffer.weight + weight > @limit.most {
