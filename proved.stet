@@ -243,6 +243,7 @@ pub proof fn a_boundary_ends_the_wait(
       and identical(place.latest_decision(name, children + [boundary] + later), answer)
   }
 
+  // The boundary fixes the header's size, and with it all that the function is shown.
   if place.decision(name, none) is some(:after_header(is_boundary, _)) {
     header = Header { start: place.inside(name), is_boundary }
     seen = children + [boundary]

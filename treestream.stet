@@ -295,7 +295,6 @@ pub fn Rewriter.push_all_reporting(
   for at, event in take chunk {
     spec done = (old chunk)[..at]
 
-    invariant @failure is none and identical(@limit, old @limit)
     invariant if was_running {
       @has_reached(before.given_within(@limit, done), out)
         and identical(

@@ -14,9 +14,3 @@ pub spec fn Limit.weight_of(self, events: [Event<Name, Value>]) -> Int {
 
 // A proof can't suppose that a caller's function returns. To it, this is none if `weigh` doesn't.
 fn Limit.known_weight(self, event: Event<Name, Value>) -> Size? { @weigh(event) }
-
-pub proof fn Limit.weighs_the_same(self, events: [Event<Name, Value>]) {
-  claim Limit { ..self, skips: true }.weight_of(events) == @weight_of(events)
-
-  if not events.is_empty() { @weighs_the_same(events[..events.size - 1]) }
-}

@@ -59,7 +59,6 @@ pub fn Walker.preview(edit self, event: Event<Name, Value>, edit out: List<Event
 
   :awaiting_first_child(decide) = @state else return
   answer = decide(@innermost(), @child(event, 0))
-  prove if was_sound and @waits_as_told([]) { @was_told(answer, [event]) }
   @obey(answer, proof_only([event]), edit out)
 }
 

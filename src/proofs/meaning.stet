@@ -283,8 +283,6 @@ pub proof fn only_queues<Name: Owned + Copy, Value: Owned>(
 
   claim identical(progress.given(more), progress.queued(more)) and progress.queued(more).is_stuck()
 
-  prove identical(progress.queued(more).unread[1..], progress.unread[1..] + more)
-
   if progress.unread[0] is :open(name) {
     verdict_is_final(progress.place, name, progress.unread[1..], more)
     balance.match_is_final(progress.unread[1..], more)
@@ -301,10 +299,7 @@ pub proof fn settles<Name: Owned + Copy, Value: Owned>(
   claim progress.settled().step() is none
   claim limit.weight_of(progress.settled().unread) <= limit.weight_of(progress.unread)
 
-  if progress.step() is some(next) {
-    prove identical(next.unread, progress.unread[1..])
-    settles(next, limit)
-  }
+  if progress.step() is some(next) { settles(next, limit) }
 }
 
 // A stray close stays one.
@@ -320,9 +315,6 @@ pub proof fn stays_stray<Name: Owned + Copy, Value: Owned>(
 
   in_two_parts(progress, events, [last])
   settles(progress.queued(events), limit)
-  if progress.given(events).unread.first() is some(:close) {
-    only_queues(progress.given(events), [last])
-  }
 }
 
 // The limit makes no difference to events that fit in it all together.
@@ -369,7 +361,6 @@ pub proof fn skips_only_what_is_refused<Name: Owned + Copy, Value: Owned>(
       and progress.reports_within(skipping, events).is_empty()
   }
 
-  if not end.unread.is_empty() { limit.weighs_the_same(end.unread[1..]) }
   if not events.is_empty() {
     skips_only_what_is_refused(progress, limit, events[..events.size - 1])
   }

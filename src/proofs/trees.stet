@@ -85,7 +85,6 @@ proof fn reads_siblings<Name: Owned + Copy, Value: Owned>(
     omit_empty = progress.output.omit_empty
     balance.first_node(siblings)
     if first is :leaf(name, value) {
-      prove identical(siblings + rest, [first] + (following + rest))
       reads_leaf(progress, limit, name, value, following + rest)
       node = leaf_becomes(name, value, progress.place.leaf_action(name, value) else :keep)
       reads_siblings(past(progress, 1, node), limit, following, rest)
@@ -100,8 +99,6 @@ proof fn reads_siblings<Name: Owned + Copy, Value: Owned>(
     if first is :open(name) and matching_close(following) is some(close) {
       inner = following[..close]
       others = following[close + 1..]
-      prove identical(following[..close + 1], inner + [:close])
-      prove identical(siblings + rest, [first] + inner + [:close] + (others + rest))
       reads_container(progress, limit, name, inner, others + rest)
       verdict = verdict_within(progress.place, name, inner + [:close], limit) else Verdict {}
       node = container_becomes(
@@ -152,12 +149,6 @@ proof fn takes_a_step<Name: Owned + Copy, Value: Owned>(
     next.unread.is_empty() and identical(progress.given([event]), next)
   }
 
-  prove identical(progress.given_within(limit, [event]), progress.given([event]).after_skip(limit))
-  prove identical(
-    progress.reports_within(limit, [event]),
-    progress.given([event]).reports_due(limit),
-  )
-
   meaning.within_two_parts(progress, limit, [event], rest)
   meaning.stays_stuck(progress.queued([event]), limit, rest)
 }
@@ -178,10 +169,6 @@ proof fn reads_leaf<Name: Owned + Copy, Value: Owned>(
   claim leads_to(progress, limit, [:leaf(name, value)], reached, [], rest)
 
   takes_a_step(progress, limit, :leaf(name, value), rest)
-  prove identical(
-    progress.queued([:leaf(name, value)]).step(),
-    progress.after_leaf(name, value, action),
-  )
   prove identical(progress.after_leaf(name, value, action), reached)
 }
 
@@ -349,6 +336,8 @@ proof fn closes_around<Name: Owned + Copy, Value: Owned>(
     and identical(inside.after_close(owed), past(progress, 1, nodes))
 
   output = progress.output
+
+  // Each action but an unwrap encloses the children, under one name or two.
   encloses(output, name, children)
   if verdict.action is :rename(new_name) { encloses(output, new_name, children) }
   if verdict.action is :wrap(wrapper) {
@@ -389,8 +378,6 @@ proof fn passes_dropped<Name: Owned + Copy, Value: Owned>(
     before = Progress { ..progress, dropped: 1 + net_opens(earlier) }
     passes_dropped(progress, limit, earlier, [last] + rest)
     takes_a_step(before, limit, last, rest)
-    prove identical(before.queued([last]).step(), reached)
-    prove identical(inner + rest, earlier + ([last] + rest))
   }
 }
 
