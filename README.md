@@ -146,25 +146,30 @@ The errors are `:stray_close`, `:unclosed(count)` and `:too_large(TooLarge { pat
 Apart from your rule's own work, and a copy of the path for each report that you ask for, the time is linear in the input, even for waits inside waits. Depth has no limit, and costs no stack.
 
 ## What's proved
-These hold for every rule, `weigh`, limit and chunking, with or without `omit_empty`, `skip_too_large` and reports. The laws about whole streams are in proved.stet.
-- **Balance.** If the pushes and `finish` succeed, the output is balanced. Unbalanced input always fails, and balanced input can fail only with `:too_large`. With `skip_too_large`, it never fails.
-- **Actions.** In a balanced document that isn't refused, each node gets the action that its rule chose, or a drop if it's skipped, and nothing else is lost, added or moved, apart from the empty containers that `omit_empty` leaves out. src/trees.stet defines that. The rule chose from the node's real name, value, position and ancestors, and its real first child, header and boundary, or branch.
-- **Inside rules.** In such a document, the rule that chooses is the inside rule of the node's nearest ancestor that gave one, or else the stream's own. Nothing that a container gives or holds changes what its later siblings become.
-- **Headers.** The boundary is the first direct child that passes the test. The deciding function's answer is settled as the boundary begins, and nothing later changes it. Unless that answer is to wait for the branch, the container is then decided, so only its header was buffered for it.
-- **Values.** In such a document, no value is made up, changed, repeated or reordered, whatever the rule. If the rule keeps every node at once and `omit_empty` is off, the output is the input.
-- **Chunks.** How the input is cut doesn't change the output, the reports or the error, even if it's unbalanced, or you go on pushing after a failure.
-- **What has come out so far.** After each push, the output covers all of the input up to the first container that's undecided or event that's refused. Only the opens that `omit_empty` may yet leave out are held back. src/meaning.stet defines that.
-- **The limit.** `:too_large`, or with `skip_too_large` a skip and its report, comes at just the event that takes an undecided branch's contents or an undecided header past the limit, counting each as `weigh` does or as 1 if that's more, and never otherwise. It has that container's path. `:unclosed` has the right count.
-- **Skips.** In a balanced document, the reports are those of the skipped containers, once each and in order, with their paths and the limit. A container whose contents fit is never skipped. For input that gets no `:too_large` without the option, turning it on changes neither the output nor the error, and nothing is reported.
-- **After a failure.** Each later call fails with the same error, and writes nothing.
-- **What's held.** Events are buffered only while a rule waits for their branch or header, and neither their weight nor their number ever passes the limit. Apart from an error's path, a rewriter's lists have at most four entries for each open container, one more if it gave an inside rule, and two for each event of an undecided branch or header. It has no other lists, and a field that's added later fails the proof until it's listed.
+These hold for every rule, `weigh`, limit and chunking, with or without `omit_empty` and `skip_too_large`. The laws about whole streams are in proved.stet.
+
+For any input:
+- **Balance.** If the pushes and `finish` succeed, the output is balanced. Unbalanced input always fails, and `:unclosed` has the right count. Balanced input can fail only with `:too_large`, and only without `skip_too_large`.
+- **Chunks.** How the input is cut doesn't change the output, the reports or the error, even if you go on pushing after a failure.
+- **What has come out so far.** After each push, the output covers all of the input up to the first undecided container or refused event. Only the opens that `omit_empty` may yet leave out are held back. src/meaning.stet defines that.
+- **Headers.** The boundary is the first direct child that passes the test. Your function's answer is settled as the boundary begins. Unless that answer is to wait for the branch, nothing more is buffered for that container.
+- **The limit.** A container is refused with `:too_large`, or skipped, at just the event that takes its undecided branch or header past the limit, and never otherwise. Each event counts as `weigh` says, but as at least 1. The error or the report comes with that event, and has that container's path.
+- **Turning skips on.** If an input gets no `:too_large` without `skip_too_large`, the option changes neither its output nor its error, and nothing is reported.
+- **After a failed push.** Each later call fails with the same error, and writes nothing. An `:unclosed` from `finish` doesn't end the stream, so you can still push the rest.
+- **What's held.** Events are buffered only while a rule waits for their branch or header, and neither their weight nor their number ever passes the limit. Apart from an error's path, a rewriter holds at most five list entries for each open container, and two for each event of an undecided branch or header.
 - **Reading a branch.** A loop over `children()` gives each child whole, in order, and leaves none out.
+
+For a balanced document that gets no error:
+- **Actions.** Each node gets the action that its rule chose, or a drop if it's skipped. Nothing else is lost, added or moved, apart from the empty containers that `omit_empty` leaves out. The rule is shown the node's real name, value, position and ancestors, and the real first child, header, boundary or branch that it waited for. src/trees.stet defines that.
+- **Inside rules.** Each node is decided by the inside rule of its nearest ancestor that gave one, or else by the stream's own rule. A container's contents and inside rule never change what its later siblings become.
+- **Values.** No value is made up, changed, repeated or reordered. If the rule keeps every node at once and `omit_empty` is off, the output is the input.
+- **Skips.** A container whose contents fit is never skipped, though it's lost if an ancestor is. If every push asks for reports, each skipped container is reported once, in order, with its path and the limit, and no other is. A skip that a plain `push` or `push_all` made is never reported.
 
 Where the proofs stop:
 - The laws are proved with Text for names and values. The code is the same for other types, but isn't proved for yours.
 - They cover the calls that return, so they say nothing if your rule or the package panics.
-- The two definitions share the part that says how a rule is asked, where a header ends and when a wait is past the limit (`Place` and `Header`, in src/meaning.stet). The tests' model doesn't use it.
-- What's held is counted in entries, and not in bytes, so a rule is one entry whatever its settings. A list may keep the room that it needed at the document's deepest point.
+- src/meaning.stet and src/trees.stet share the part that says how a rule is asked, where a header ends and when a wait is past the limit (`Place` and `Header`). The tests' model doesn't use it.
+- What's held isn't a bound in bytes. A rule is one entry whatever its settings, and the buffer limit doesn't cover open ancestors, so memory grows with depth. A list may keep the room that it needed at the document's deepest point.
 
 ## What's only tested
 - That the definitions say what SPEC.md and NOTES.md do, and that no event could have come out sooner. Generated rules, weights and documents are compared, push by push, with a model that holds the whole tree. That includes input that's cut short or has a stray close.
