@@ -30,20 +30,27 @@ fn write(edit out: List<Event<Text, Int>>) {
   out.clear()
 }
 
-fn main() {
+fn tidy_cart(chunks: [List<Event<Text, Int>>]) {
   var rewriter = Rewriter<Text, Int>.new(tidy, buffer_limit: 1000)
   var out = List<Event<Text, Int>>()
-
-  rewriter.push_all([:open("cart"), :open("item"), :leaf("count", 0)], edit out)
-  write(edit out)  // This prints "open order". The item is still undecided.
-
-  rewriter.push_all([:close, :open("item"), :leaf("count", 2), :close, :close], edit out)
-  write(edit out)  // This prints "count = 2" and "close".
+  for chunk in chunks {
+    rewriter.push_all(chunk, edit out)
+    write(edit out)
+  }
 
   rewriter.finish()  // This fails if the input was cut short.
 }
+
+fn main() {
+  tidy_cart([
+    // This prints "open order". The item is still undecided.
+    [:open("cart"), :open("item"), :leaf("count", 0)],
+    // This prints "count = 2" and "close".
+    [:close, :open("item"), :leaf("count", 2), :close, :close],
+  ])
+}
 ```
-demo/main.stet uses every action, and waits for a first child and for a branch. Build it with `stet build demo/main.stet -o tmp/demo`.
+That's demo/cart.stet. demo/main.stet uses every action, and waits for a first child and for a branch. Build it with `stet build demo/main.stet -o tmp/demo`.
 
 ## Rules
 A rule is a named function that's given a `Node`, with its `name`, its `value` (none for a container), its `position` among its siblings (from 0), its `ancestors` and its `parent()`. These describe the input, whatever has been renamed or dropped. To give a rule settings, pass it as `tidy(_, settings)`.
@@ -114,15 +121,17 @@ fn without(node: Node<Text, Text>, hidden: Str) -> Decision<Text, Text> {
 By default, a branch or a header that outgrows the buffer limit ends the stream with an error. With `skip_too_large`, you lose just that container. This logs each one, and demo/feed.stet runs it.
 
 ```stet
-var rewriter = Rewriter<Text, Int>.new(items, buffer_limit: 2, skip_too_large: true)
-for chunk in chunks {
-  var out = List<Event<Text, Int>>(), skipped = List<Skip<Text>>()
-  rewriter.push_all_reporting(chunk, edit out, edit skipped)
-  for skip in skipped { Log.line("{skip}") }
-  for event in out { Console.print(shown(event)) }
-}
+fn copy_feed(chunks: [List<Event<Text, Int>>]) {
+  var rewriter = Rewriter<Text, Int>.new(items, buffer_limit: 2, skip_too_large: true)
+  for chunk in chunks {
+    var out = List<Event<Text, Int>>(), skipped = List<Skip<Text>>()
+    rewriter.push_all_reporting(chunk, edit out, edit skipped)
+    for skip in skipped { Log.line("{skip}") }
+    for event in out { Console.print(shown(event)) }
+  }
 
-rewriter.finish()
+  rewriter.finish()
+}
 ```
 
 - The container that the error would have named is left out with everything in it, just as if its rule had dropped it. The function that waited for it isn't called. Later siblings keep their positions, and `omit_empty` applies as after any drop.

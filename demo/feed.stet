@@ -9,13 +9,13 @@ fn drop_if_free(_node: Node<Text, Int>, item: Branch<Text, Int>) -> Action<Text>
   if item.child("price")?.value == 0 { :drop } else { :keep }
 }
 
-const chunks: List<List<Event<Text, Int>>> = [
+const sample: List<List<Event<Text, Int>>> = [
   [:open("feed"), :open("item"), :leaf("price", 5), :close],
   [:open("item"), :leaf("price", 6), :leaf("tag", 1), :leaf("tag", 2), :close],
   [:open("item"), :leaf("price", 7), :close, :close],
 ]
 
-fn main() {
+fn copy_feed(chunks: [List<Event<Text, Int>>]) {
   var rewriter = Rewriter<Text, Int>.new(items, buffer_limit: 2, skip_too_large: true)
   for chunk in chunks {
     var out = List<Event<Text, Int>>(), skipped = List<Skip<Text>>()
@@ -26,6 +26,8 @@ fn main() {
 
   rewriter.finish()
 }
+
+fn main() { copy_feed(sample) }
 
 fn shown(event: Event<Text, Int>) -> Text {
   match event {

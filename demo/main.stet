@@ -2,7 +2,7 @@
 import treestream { Action, Branch, Decision, Event, FirstChildDecision, Node, Rewriter }
 
 // These stand for what a parser would return from each read. A chunk can end anywhere.
-const chunks: List<List<Event<Text, Text>>> = [
+const sample: List<List<Event<Text, Text>>> = [
   [:open("stock"), :open("shelf"), :leaf("genre", "poetry"), :open("book")],
   [:leaf("title", "Odes"), :open("details"), :leaf("cost", "4"), :leaf("price", "9"), :close],
   [:leaf("copies", "3"), :close, :open("book"), :leaf("title", "Elegies")],
@@ -49,7 +49,7 @@ fn print_event(event: Event<Text, Text>, edit depth: Size) {
   }
 }
 
-fn main() {
+fn print_catalog(chunks: [List<Event<Text, Text>>]) {
   var rewriter = Rewriter<Text, Text>.new(publish, buffer_limit: 1000, omit_empty: true)
   var out = List<Event<Text, Text>>(), depth: Size = 0
   for chunk in chunks {
@@ -60,3 +60,5 @@ fn main() {
 
   rewriter.finish()
 }
+
+fn main() { print_catalog(sample) }

@@ -28,22 +28,32 @@ fn without(node: Node<Text, Text>, hidden: Str) -> Decision<Text, Text> {
   :now(if node.name == hidden { :drop } else { :keep })
 }
 
-const pages: List<List<Event<Text, Text>>> = [
-  [:leaf("ns", "0"), :leaf("hide", "by"), :open("rev"), :leaf("by", "Ann"), :close],
-  [:leaf("ns", "1"), :open("rev"), :leaf("by", "Bo"), :close],
-  [:open("rev"), :leaf("by", "Cy"), :close, :leaf("ns", "0")],
+const sample: List<List<Event<Text, Text>>> = [
+  [
+    :open("page"),
+    :leaf("ns", "0"),
+    :leaf("hide", "by"),
+    :open("rev"),
+    :leaf("by", "Ann"),
+    :close,
+    :close,
+  ],
+  [:open("page"), :leaf("ns", "1"), :open("rev"), :leaf("by", "Bo"), :close, :close],
+  [:open("page"), :open("rev"), :leaf("by", "Cy"), :close, :leaf("ns", "0"), :close],
 ]
 
-fn main() {
-  var rewriter = Rewriter<Text, Text>.new(articles, buffer_limit: 4)
-  for page in pages {
+fn print_articles(chunks: [List<Event<Text, Text>>], buffer_limit: Size) {
+  var rewriter = Rewriter<Text, Text>.new(articles, buffer_limit)
+  for chunk in chunks {
     var out = List<Event<Text, Text>>()
-    rewriter.push_all([:open("page")] + page + [:close], edit out)
+    rewriter.push_all(chunk, edit out)
     if not out.is_empty() { Console.print(out.map(shown).join(" ")) }
   }
 
   rewriter.finish()
 }
+
+fn main() { print_articles(sample, buffer_limit: 4) }
 
 fn shown(event: Event<Text, Text>) -> Text {
   match event {
