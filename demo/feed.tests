@@ -1,4 +1,6 @@
 import system { FakeLog, FakeStdout }
+import /tests/examples { Transcript, cuttings, parse_numbers }
+import /tests/notation { error_of }
 
 test "the item that's too large is logged, and the one after it comes out" {
   var stdout = FakeStdout.new(), log = FakeLog.new()
@@ -7,4 +9,21 @@ test "the item that's too large is logged, and the one after it comes out" {
   expect stdout.out.utf8_lossy() == "feed(\nitem(\nprice=5\n)\nitem(\nprice=7\n)\n)\n"
   expect log.lines
     == [`"skipped the branch at /feed[0]/item[1], which outgrew the buffer_limit of 2"`]
+}
+
+fn transcript(chunks: [List<Event<Text, Int>>]) -> Transcript {
+  var stdout = FakeStdout.new(), log = FakeLog.new()
+  error = with Console = edit stdout, Log = edit log { error_of(() => copy_feed(chunks)) }
+  Transcript.of(stdout, log, error)
+}
+
+test "all that came before a stray close is logged and printed" {
+  input = "feed( item( price=5 ) item( price=6 tag=1 tag=2 ) item( price=9 ) ) )"
+  for chunks in cuttings(parse_numbers(input)) {
+    run = transcript(chunks)
+    expect run.words() == "feed( item( price=5 ) item( price=9 ) )"
+    expect run.logged
+      == [`"skipped the branch at /feed[0]/item[1], which outgrew the buffer_limit of 2"`]
+    expect run.error == :stray_close
+  }
 }

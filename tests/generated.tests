@@ -5,7 +5,9 @@ import treestream { Action, FirstChildDecision, HeaderDecision, Rewriter, Rule }
 import ./model {
   Expected, Setup, choose, choose_action, choose_boundary, choose_inside, choose_weight,
 }
-import ./notation { TextBranch, TextDecision, TextError, TextEvent, TextNode, TextSkip, show }
+import ./notation {
+  TextBranch, TextDecision, TextError, TextEvent, TextNode, TextSkip, error_of, show,
+}
 
 type Tag = a | b | c
 type Token = open(Tag) | leaf(Tag, u8) | close
@@ -117,11 +119,6 @@ fn expect_as_modeled(input: [TextEvent], setup: Setup) {
 
   expect error_of(() => rewriter.finish()) == failure?.error
   expect error_of(() => reporter.finish()) == failure?.error
-}
-
-fn error_of(call: fn() fails TextError) -> TextError? {
-  call() catch error { return error }
-  none
 }
 
 test "a document is rewritten as in the model" (tokens: List<Token>, setup: Setup) {

@@ -49,3 +49,8 @@ pub fn rewritten(
   rewriter.finish()
   output
 }
+
+pub fn error_of(call: fn() fails TextError) -> TextError? {
+  call() catch error { return error }
+  none
+}

@@ -1,0 +1,29 @@
+// Helpers for the tests of the demos.
+import system { FakeLog, FakeStdout }
+import treestream { Event }
+import ./notation { TextError, parse }
+
+// All that a run of an example shows.
+pub data Transcript { printed: Text, logged: List<Text>, error: TextError? }
+
+pub fn Transcript.of(stdout: FakeStdout, log: FakeLog, take error: TextError?) -> Transcript {
+  Transcript { printed: stdout.out.utf8_lossy(), logged: log.lines, error }
+}
+
+// Returns what was printed, on one line.
+pub fn Transcript.words(self) -> Text { @printed.words().list().join(" ") }
+
+pub fn parse_numbers(text: Str) -> List<Event<Text, Int>> {
+  parse(text).map(event => match event {
+    :open(name) => Event<Text, Int>.open(name)
+    :leaf(name, value) => :leaf(name, value.to_int() else panic("a test's value is a number"))
+    :close => :close
+  })
+}
+
+// Returns the input as one chunk, as a chunk for each event, and as two chunks cut at each place.
+pub fn cuttings<T: Owned + Copy>(input: [T]) -> List<List<List<T>>> {
+  var ways: List<List<List<T>>> = [[copy input], input.chunks(1).map(chunk => copy chunk)]
+  for at in 0..=input.size { ways.push([copy input[..at], copy input[at..]]) }
+  ways
+}
