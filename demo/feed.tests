@@ -1,5 +1,5 @@
 import system { FakeLog, FakeStdout }
-import /tests/examples { Transcript, cuttings, parse_numbers }
+import /tests/examples { Transcript, any_input, cuttings, expect_same_however_cut, parse_numbers }
 import /tests/notation { error_of }
 
 test "the item that's too large is logged, and the one after it comes out" {
@@ -26,4 +26,9 @@ test "all that came before a stray close is logged and printed" {
       == [`"skipped the branch at /feed[0]/item[1], which outgrew the buffer_limit of 2"`]
     expect run.error == :stray_close
   }
+}
+
+test "chunks don't change what's shown, even if the input is bad" (seed: u32) {
+  input = any_input(seed, "feed( item( item( price=0 price=5 tag=1 ) ) )")
+  expect_same_however_cut(parse_numbers(input), transcript)
 }

@@ -1,4 +1,5 @@
 // Helpers for the tests of the demos.
+import random
 import system { FakeLog, FakeStdout }
 import treestream { Event }
 import ./notation { TextError, parse }
@@ -26,4 +27,18 @@ pub fn cuttings<T: Owned + Copy>(input: [T]) -> List<List<List<T>>> {
   var ways: List<List<List<T>>> = [[copy input], input.chunks(1).map(chunk => copy chunk)]
   for at in 0..=input.size { ways.push([copy input[..at], copy input[at..]]) }
   ways
+}
+
+// Returns up to 40 events drawn from `words`. They may have a stray close, or be cut short.
+pub fn any_input(seed: u32, words: Str) -> Text {
+  var rng = random.new(seed)
+  choices = words.words().list()
+  List.filled_by(rng.below(41), _ => choices[rng.below(choices.size)]).join(" ")
+}
+
+// With a chunk for each event, no failure can take an earlier event's output with it. So that run
+// says what's right.
+pub fn expect_same_however_cut<T: Owned + Copy>(input: [T], run: fn([List<T>]) -> Transcript) {
+  expected = run(input.chunks(1).map(chunk => copy chunk))
+  for chunks in cuttings(input) { expect run(chunks) == expected }
 }
