@@ -13,6 +13,7 @@ None.
 7. A decision from the header holds only the header. It comes out as the boundary begins, and the rest streams, whatever its size.
 8. Each node is decided by the inside rule of its nearest ancestor that gave one, or else by the stream's own rule. An inside rule never reaches a node outside its container.
 9. If I ask for reports, each skipped container is reported once, with its path, by the push that took it past the limit, and no other container is. If I don't ask, nothing is held for them.
+10. What an example prints and logs doesn't depend on how its input is cut into chunks, even if the input is bad.
 
 ## Other rules
 - A rule sees only the first event of a first child or a boundary: its name, and its value if it's a leaf.

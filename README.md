@@ -34,7 +34,11 @@ fn tidy_cart(chunks: [List<Event<Text, Int>>]) {
   var rewriter = Rewriter<Text, Int>.new(tidy, buffer_limit: 1000)
   var out = List<Event<Text, Int>>()
   for chunk in chunks {
-    rewriter.push_all(chunk, edit out)
+    rewriter.push_all(chunk, edit out) catch error {
+      write(edit out)  // What came before the failure is still good.
+      fail error
+    }
+
     write(edit out)
   }
 
@@ -125,12 +129,20 @@ fn copy_feed(chunks: [List<Event<Text, Int>>]) {
   var rewriter = Rewriter<Text, Int>.new(items, buffer_limit: 2, skip_too_large: true)
   for chunk in chunks {
     var out = List<Event<Text, Int>>(), skipped = List<Skip<Text>>()
-    rewriter.push_all_reporting(chunk, edit out, edit skipped)
-    for skip in skipped { Log.line("{skip}") }
-    for event in out { Console.print(shown(event)) }
+    rewriter.push_all_reporting(chunk, edit out, edit skipped) catch error {
+      write(out, skipped)  // What came before the failure is still good.
+      fail error
+    }
+
+    write(out, skipped)
   }
 
   rewriter.finish()
+}
+
+fn write(out: [Event<Text, Int>], skipped: [Skip<Text>]) {
+  for skip in skipped { Log.line("{skip}") }
+  for event in out { Console.print(shown(event)) }
 }
 ```
 
@@ -150,7 +162,7 @@ fn copy_feed(chunks: [List<Event<Text, Int>>]) {
 | `push_reporting(event, edit out, edit skipped)`, `push_all_reporting(chunk, edit out, edit skipped)` | The same, and add a `Skip` to `skipped` for each container that's skipped. Clear that too. |
 | `finish()` | Checks that the input has closed all that it opened. |
 
-The errors are `:stray_close`, `:unclosed(count)` and `:too_large(TooLarge { path, limit })`, which prints as `the branch at /cart[0]/item[7] outgrew the buffer_limit of 1000`, for a header too. When a push fails, `out` has the output up to that point, which may leave containers open, and `skipped` has the reports up to it. Every later call fails in the same way.
+The errors are `:stray_close`, `:unclosed(count)` and `:too_large(TooLarge { path, limit })`, which prints as `the branch at /cart[0]/item[7] outgrew the buffer_limit of 1000`, for a header too. When a push fails, `out` has the output up to that point, which may leave containers open, and `skipped` has the reports up to it. So catch the error and write those before you pass it on, as the examples do. Every later call fails in the same way.
 
 Apart from your rule's own work, and a copy of the path for each report that you ask for, the time is linear in the input, even for waits inside waits. Depth has no limit, and costs no stack.
 

@@ -29,7 +29,11 @@ fn tidy_cart(chunks: [List<Event<Text, Int>>]) {
   var rewriter = Rewriter<Text, Int>.new(tidy, buffer_limit: 1000)
   var out = List<Event<Text, Int>>()
   for chunk in chunks {
-    rewriter.push_all(chunk, edit out)
+    rewriter.push_all(chunk, edit out) catch error {
+      write(edit out)  // What came before the failure is still good.
+      fail error
+    }
+
     write(edit out)
   }
 

@@ -19,12 +19,20 @@ fn copy_feed(chunks: [List<Event<Text, Int>>]) {
   var rewriter = Rewriter<Text, Int>.new(items, buffer_limit: 2, skip_too_large: true)
   for chunk in chunks {
     var out = List<Event<Text, Int>>(), skipped = List<Skip<Text>>()
-    rewriter.push_all_reporting(chunk, edit out, edit skipped)
-    for skip in skipped { Log.line("{skip}") }
-    for event in out { Console.print(shown(event)) }
+    rewriter.push_all_reporting(chunk, edit out, edit skipped) catch error {
+      write(out, skipped)  // What came before the failure is still good.
+      fail error
+    }
+
+    write(out, skipped)
   }
 
   rewriter.finish()
+}
+
+fn write(out: [Event<Text, Int>], skipped: [Skip<Text>]) {
+  for skip in skipped { Log.line("{skip}") }
+  for event in out { Console.print(shown(event)) }
 }
 
 fn main() { copy_feed(sample) }

@@ -49,13 +49,21 @@ fn print_event(event: Event<Text, Text>, edit depth: Size) {
   }
 }
 
+fn write(edit out: List<Event<Text, Text>>, edit depth: Size) {
+  for event in out { print_event(event, edit depth) }
+  out.clear()
+}
+
 fn print_catalog(chunks: [List<Event<Text, Text>>]) {
   var rewriter = Rewriter<Text, Text>.new(publish, buffer_limit: 1000, omit_empty: true)
   var out = List<Event<Text, Text>>(), depth: Size = 0
   for chunk in chunks {
-    rewriter.push_all(chunk, edit out)
-    for event in out { print_event(event, edit depth) }
-    out.clear()
+    rewriter.push_all(chunk, edit out) catch error {
+      write(edit out, edit depth)  // What came before the failure is still good.
+      fail error
+    }
+
+    write(edit out, edit depth)
   }
 
   rewriter.finish()

@@ -29,15 +29,8 @@ fn without(node: Node<Text, Text>, hidden: Str) -> Decision<Text, Text> {
 }
 
 const sample: List<List<Event<Text, Text>>> = [
-  [
-    :open("page"),
-    :leaf("ns", "0"),
-    :leaf("hide", "by"),
-    :open("rev"),
-    :leaf("by", "Ann"),
-    :close,
-    :close,
-  ],
+  [:open("page"), :leaf("ns", "0"), :leaf("hide", "by")],
+  [:open("rev"), :leaf("by", "Ann"), :close, :close],
   [:open("page"), :leaf("ns", "1"), :open("rev"), :leaf("by", "Bo"), :close, :close],
   [:open("page"), :open("rev"), :leaf("by", "Cy"), :close, :leaf("ns", "0"), :close],
 ]
@@ -46,11 +39,19 @@ fn print_articles(chunks: [List<Event<Text, Text>>], buffer_limit: Size) {
   var rewriter = Rewriter<Text, Text>.new(articles, buffer_limit)
   for chunk in chunks {
     var out = List<Event<Text, Text>>()
-    rewriter.push_all(chunk, edit out)
-    if not out.is_empty() { Console.print(out.map(shown).join(" ")) }
+    rewriter.push_all(chunk, edit out) catch error {
+      write(out)  // What came before the failure is still good.
+      fail error
+    }
+
+    write(out)
   }
 
   rewriter.finish()
+}
+
+fn write(out: [Event<Text, Text>]) {
+  for event in out { Console.print(shown(event)) }
 }
 
 fn main() { print_articles(sample, buffer_limit: 4) }

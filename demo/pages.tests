@@ -6,7 +6,8 @@ test "only articles are kept, and each hides just what its own header names" {
   var stdout = FakeStdout.new()
   code = with Console = edit stdout, Log = FakeLog.new() { main() }
   expect code == 0
-  expect stdout.out.utf8_lossy() == "page( ns=0 hide=by rev( ) )\npage( rev( by=Cy ) ns=0 )\n"
+  expect stdout.out.utf8_lossy()
+    == "page(\nns=0\nhide=by\nrev(\n)\n)\npage(\nrev(\nby=Cy\n)\nns=0\n)\n"
 }
 
 fn transcript(chunks: [List<Event<Text, Text>>], limit: Size = 10) -> Transcript {
