@@ -1,3 +1,4 @@
+import random
 import system { FakeLog, FakeStdout }
 import /tests/examples { Transcript, any_input, expect_same_however_cut }
 import /tests/notation { error_of, parse }
@@ -61,4 +62,62 @@ test "a page with a namespace in its header streams" {
   expect run.words() == "page( ns=0 hide=by rev(" and run.error == :unclosed(2)
   expect published("page( ns=0 hide=by {"rev( by=Ann t=x ) ".repeat(3)})", limit: 2)
     == "page( ns=0 hide=by {"rev( t=x ) ".repeat(3)})"
+}
+
+// A slow model, which holds the whole document and uses none of the example's code.
+data Tree { name: Text, value: Text?, children: List<Tree> }
+
+fn Tree.text(self) -> Text {
+  if @value is some(value) { return "{@name}={value}" }
+  (["{@name}("] + @children.map(child => child.text()) + [")"]).join(" ")
+}
+
+// What should be left of some nodes that aren't in a page.
+fn articles_among(trees: [Tree]) -> List<Tree> {
+  trees.filter_map(tree => {
+    if tree.name != "page" {
+      return Tree { ..tree, children: articles_among(tree.children) }
+    }
+
+    if tree.children.first_where(child => child.name == "ns")?.value != "0" { return none }
+    with_fields_hidden(tree, [])
+  })
+}
+
+fn with_fields_hidden(tree: Tree, hidden_outside: [Text]) -> Tree {
+  var hidden = copy hidden_outside
+  if tree.name == "page" {
+    for child in tree.children {
+      if child.name == "rev" { break }
+      if child.name == "hide" and child.value is some(name) { hidden.push(name) }
+    }
+  }
+
+  visible = tree.children.filter(child => not hidden.has(child.name))
+  Tree { ..tree, children: visible.map(child => with_fields_hidden(child, hidden)) }
+}
+
+const names: List<Text> = ["page", "ns", "hide", "rev", "by", "ip"]
+
+// Any name may be a leaf or a container, anywhere, and any name may be hidden.
+fn any_tree(edit rng: random.Rng, depth: Int) -> Tree {
+  name = names[rng.below(names.size)]
+  match rng.below(8) {
+    0 | 1 => Tree { name: "ns", value: "{rng.below(4) / 3}", children: [] }
+    2 | 3 => Tree { name: "hide", value: name, children: [] }
+    4 | 5 if depth > 0 => any_container(edit rng, ["page", "rev", name][rng.below(3)], depth - 1)
+    else => Tree { name, value: "x", children: [] }
+  }
+}
+
+fn any_container(edit rng: random.Rng, name: Str, depth: Int) -> Tree {
+  Tree { name, value: none, children: List.filled_by(rng.below(8), _ => any_tree(edit rng, depth)) }
+}
+
+test "an article loses all that its header hides, and nothing else" (seed: u32) {
+  var rng = random.new(seed)
+  trees = List.filled_by(8, _ => any_container(edit rng, ["page", "wiki"][rng.below(4) / 3], 3))
+  run = transcript([parse(trees.map(tree => tree.text()).join(" "))], limit: 10_000)
+  expect run.error is none
+  expect run.words() == articles_among(trees).map(tree => tree.text()).join(" ")
 }
