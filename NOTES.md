@@ -1,7 +1,7 @@
 # Notes
 
 ## Open questions
-None.
+1. Should the page example judge a `page` inside an article by its own `ns`? It doesn't, since rule 11 lets nothing but hidden fields go from an article. The inner page's header can hide more, so it has to fit in the limit.
 
 ## Rules that must always hold
 1. If my input is balanced, so is my output, unless I get an error because something outgrew the buffer limit. If my input isn't balanced, I'm told.
@@ -14,6 +14,7 @@ None.
 8. Each node is decided by the inside rule of its nearest ancestor that gave one, or else by the stream's own rule. An inside rule never reaches a node outside its container.
 9. If I ask for reports, each skipped container is reported once, with its path, by the push that took it past the limit, and no other container is. If I don't ask, nothing is held for them.
 10. What an example prints and logs doesn't depend on how its input is cut into chunks, even if the input is bad.
+11. The page example never writes a field that the page's header hides, and leaves out nothing else from a page that it keeps.
 
 ## Other rules
 - A rule sees only the first event of a first child or a boundary: its name, and its value if it's a leaf.

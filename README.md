@@ -78,24 +78,27 @@ A rule is a named function that's given a `Node`, with its `name`, its `value` (
 Unless a container is dropped, the rule is then asked about each of its children. It isn't asked about a wrapper. To do two things to one node, push one rewriter's output into another.
 
 ## Deciding a record from its header
-This filters a wiki's pages by namespace, and a page may have any number of revisions. demo/pages.stet runs it.
+This keeps a wiki's pages whose `ns` is 0, and leaves out of each one every field that a `hide` leaf in its header names. A page's header is all that comes before its first `rev`, and **a `hide` after the header doesn't count**. A page with `ns` in its header streams, so it may have any number of revisions. Any other page has to fit in the limit. demo/pages.stet runs it.
 
 ```stet
+// Inside a page, a node named "page" is just part of the contents.
 fn articles(node: Node<Text, Text>) -> Decision<Text, Text> {
-  if node.name == "page" { :after_header(is_revision, by_header) } else { :now(:keep) }
+  if node.name == "page" and not node.ancestors.any(step => step.name == "page") {
+    :after_header(is_revision, by_namespace)
+  } else {
+    :now(:keep)
+  }
 }
 
 fn is_revision(child: Node<Text, Text>) -> Bool { child.name == "rev" }
 
-fn by_header(
+fn by_namespace(
   _page: Node<Text, Text>,
   header: Branch<Text, Text>,
   _first_revision: Node<Text, Text>?,
 ) -> HeaderDecision<Text, Text> {
   namespace = header.child("ns")?.value else return :after_branch(by_late_namespace)
-  if namespace != "0" { return :now(:drop) }
-  hidden = header.child("hide")?.value else return :now(:keep)
-  :now_with_rule(:keep, without(_, hidden))
+  :now(if namespace == "0" { :keep } else { :drop })
 }
 
 // A page that has no namespace in its header has to be seen whole.
@@ -103,9 +106,56 @@ fn by_late_namespace(_node: Node<Text, Text>, page: Branch<Text, Text>) -> Actio
   if page.child("ns")?.value == "0" { :keep } else { :drop }
 }
 
-// This decides everything inside a page that names a field to hide.
-fn without(node: Node<Text, Text>, hidden: Str) -> Decision<Text, Text> {
-  :now(if node.name == hidden { :drop } else { :keep })
+// `hidden` has the fields that the pages around this node hide.
+fn without(node: Node<Text, Text>, hidden: Frozen<Set<Text>>) -> Decision<Text, Text> {
+  if hidden.has(node.name) { return :now(:drop) }
+  is_page = node.name == "page" and node.value is none
+  if is_page { :after_header(is_revision, hide_fields(_, _, _, hidden)) } else { :now(:keep) }
+}
+
+fn hide_fields(
+  _page: Node<Text, Text>,
+  header: Branch<Text, Text>,
+  _first_revision: Node<Text, Text>?,
+  hidden_outside: Frozen<Set<Text>>,
+) -> HeaderDecision<Text, Text> {
+  var hidden = hidden_outside
+  for child in header.children() {
+    if child.name == "hide" and child.value is some(name) {
+      _ = hidden.edit_value(names => names.add(name))
+    }
+  }
+
+  :now_with_rule(:keep, without(_, hidden))
+}
+
+// A wait for a branch can't give an inside rule, so hiding has a rewriter of its own. It comes
+// second, since a page may hide its "ns".
+pub type Publisher { filter: Rewriter<Text, Text>, hider: Rewriter<Text, Text> }
+
+pub fn Publisher.new(buffer_limit: Size) -> Publisher {
+  Publisher {
+    filter: Rewriter.new(articles, buffer_limit),
+    hider: Rewriter.new(without(_, Frozen.of(Set<Text>())), buffer_limit),
+  }
+}
+
+// Each event goes through both before the next, so a failure leaves no output between them.
+pub fn Publisher.push_all(
+  edit self,
+  chunk: [Event<Text, Text>],
+  edit out: List<Event<Text, Text>>,
+) {
+  for event in chunk {
+    var kept = List<Event<Text, Text>>()
+    @filter.push(event, edit kept)
+    @hider.push_all(kept, edit out)
+  }
+}
+
+pub fn Publisher.finish(self) {
+  @filter.finish()
+  @hider.finish()
 }
 ```
 
@@ -119,7 +169,7 @@ fn without(node: Node<Text, Text>, hidden: Str) -> Decision<Text, Text> {
 - It replaces the current rule for every node in the container, at any depth, the header included. It may use any wait, and give an inside rule of its own.
 - It sees nodes as they are in the input, with all of their ancestors.
 - When the container closes, the earlier rule applies again, and the inside rule is released. With a drop, or for a leaf, it goes unused.
-- `:after_branch` can't give one. Use a header whose test never passes.
+- `:after_branch` can't give one. Use a header whose test never passes, or a second rewriter as above. The second one's positions and paths are those of its own input.
 
 ## Skipping a record that's too large
 By default, a branch or a header that outgrows the buffer limit ends the stream with an error. With `skip_too_large`, you lose just that container. This logs each one, and demo/feed.stet runs it.

@@ -57,6 +57,13 @@ test "a hide after the header doesn't count" {
   expect published(page) == page
 }
 
+test "a page inside an article is kept with it, and hides its own fields too" {
+  expect published("page( ns=0 rev( page=12 page( ns=1 ) ) )")
+    == "page( ns=0 rev( page=12 page( ns=1 ) ) )"
+  expect published("page( ns=0 hide=by rev( page( hide=ip by=Ann ip=7 ) ip=8 ) )")
+    == "page( ns=0 hide=by rev( page( hide=ip ) ip=8 ) )"
+}
+
 test "a page with a namespace in its header streams" {
   run = transcript([parse("page( ns=0 hide=by rev(")], limit: 2)
   expect run.words() == "page( ns=0 hide=by rev(" and run.error == :unclosed(2)
