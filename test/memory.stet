@@ -4,6 +4,7 @@ import treestream {
   Action, Branch, Decision, Event, FirstChildDecision, HeaderDecision, Node, Rewriter,
 }
 import unix { Process }
+import /demo/pages { Publisher }
 
 // Holding on to one number or name in each round would use several times the allowance.
 const rounds = 1_000_000
@@ -106,6 +107,29 @@ fn measure(root: Str, omit_empty: Bool, skips: Bool = false) {
   }
 }
 
+// Runs the page example on one article that has a revision for each round.
+fn measure_page_example() {
+  var publisher = Publisher.new(buffer_limit: 2), out = List<TextEvent>(), warm_peak = 0
+  header: List<TextEvent> = [:open("page"), :leaf("ns", "0"), :leaf("hide", "by")]
+  shown: List<TextEvent> = [:open("rev"), :leaf("t", "x"), :close]
+  publisher.push_all(header, edit out)
+  for done in 0..rounds {
+    if done == 1000 { warm_peak = peak_memory() }
+    publisher.push_all([:open("rev"), :leaf("by", "Ann"), :leaf("t", "x"), :close], edit out)
+    start = if done == 0 { header.size } else { 0 }
+    if out[..start] != header[..start] or out[start..] != shown {
+      panic("revision {done} came out as {out}")
+    }
+
+    out.clear()
+  }
+
+  growth = peak_memory() - warm_peak
+  publisher.push_all([:close], edit out)
+  publisher.finish()
+  if growth > allowed_growth { panic("in the page example, memory grew by {growth} bytes") }
+}
+
 // A process can inherit a peak from the one that started it, and a leak could hide below that.
 fn check_that_growth_shows() {
   before = peak_memory()
@@ -123,5 +147,6 @@ fn main() {
   measure("head", omit_empty: false)
   measure("drop", omit_empty: false)
   measure("keep", omit_empty: false, skips: true)
+  measure_page_example()
   check_that_growth_shows()
 }
