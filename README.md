@@ -57,7 +57,7 @@ fn main() {
 That's demo/cart.stet. demo/main.stet uses every action, and waits for a first child and for a branch. Build it with `stet build demo/main.stet -o tmp/demo`.
 
 ## Rules
-A rule is a named function that's given a `Node`, with its `name`, its `value` (none for a container), its `position` among its siblings (from 0), its `ancestors` and its `parent()`. These describe the input, whatever has been renamed or dropped. To give a rule settings, pass it as `tidy(_, settings)`.
+A rule is a named function that's given a `Node`, with its `name`, its `value` (none for a container), its `position` among its siblings (from 0), its `ancestors` and its `parent()`. These describe the input, whatever has been renamed or dropped. To give a rule settings, pass it as `tidy(_, settings)`. That copies them, so [freeze large ones](#large-settings).
 
 | It answers | And then |
 |-|-|
@@ -170,6 +170,42 @@ pub fn Publisher.finish(self) {
 - It sees nodes as they are in the input, with all of their ancestors.
 - When the container closes, the earlier rule applies again, and the inside rule is released. With a drop, or for a leaf, it goes unused.
 - `:after_branch` can't give one. Use a header whose test never passes, or a second rewriter as above. The second one's positions and paths are those of its own input.
+
+## Large settings
+**Settings are copied each time that a rule hands them to a wait or an inside rule.** If `wanted` is a plain `Set`, then `:after_branch(keep_if_wanted(_, _, wanted))` copies all of it for every item, and with 100,000 ids a million items take many minutes. A `Frozen` is shared, at a cost that doesn't depend on its size. This takes under a second, and is demo/wanted.stet.
+
+```stet
+fn items(node: Node<Text, Int>, wanted: Frozen<Set<Int>>) -> Decision<Text, Int> {
+  if node.name == "item" { :after_branch(keep_if_wanted(_, _, wanted)) } else { :now(:keep) }
+}
+
+fn keep_if_wanted(
+  _node: Node<Text, Int>,
+  item: Branch<Text, Int>,
+  wanted: Frozen<Set<Int>>,
+) -> Action<Text> {
+  if item.child("id")?.value is some(id) and wanted.has(id) { :keep } else { :drop }
+}
+
+fn main() {
+  // The set is frozen once, and each wait then shares it.
+  wanted = Frozen.of(Set.of(List.filled_by(100_000, at => 2 * at)))
+  var rewriter = Rewriter<Text, Int>.new(items(_, wanted), buffer_limit: 1000)
+  var out = List<Event<Text, Int>>(), kept = 0
+  for id in 0..1_000_000 {
+    rewriter.push_all([:open("item"), :leaf("id", id), :close], edit out)
+    kept += out.count(event => event is :open("item"))
+    out.clear()
+  }
+
+  rewriter.finish()
+  Console.print("kept {kept} items")
+}
+```
+
+- Declare the parameter as `Frozen<…>` in every function that gets the settings. If `keep_if_wanted` asked for a plain `Set<Int>`, this would still compile, and would copy the set for each item again.
+- Call `Frozen.of` once, outside the rule.
+- The other waits, a boundary test and an inside rule work the same way, as in the page example's `:now_with_rule(:keep, without(_, hidden))`.
 
 ## Skipping a record that's too large
 By default, a branch or a header that outgrows the buffer limit ends the stream with an error. With `skip_too_large`, you lose just that container. This logs each one, and demo/feed.stet runs it.

@@ -1,20 +1,21 @@
 // Picks 100,000 wanted items out of a million.
 import treestream { Action, Branch, Decision, Event, Node, Rewriter }
 
-fn items(node: Node<Text, Int>, wanted: Set<Int>) -> Decision<Text, Int> {
+fn items(node: Node<Text, Int>, wanted: Frozen<Set<Int>>) -> Decision<Text, Int> {
   if node.name == "item" { :after_branch(keep_if_wanted(_, _, wanted)) } else { :now(:keep) }
 }
 
 fn keep_if_wanted(
   _node: Node<Text, Int>,
   item: Branch<Text, Int>,
-  wanted: Set<Int>,
+  wanted: Frozen<Set<Int>>,
 ) -> Action<Text> {
   if item.child("id")?.value is some(id) and wanted.has(id) { :keep } else { :drop }
 }
 
 fn main() {
-  wanted = Set.of(List.filled_by(100_000, at => 2 * at))
+  // The set is frozen once, and each wait then shares it.
+  wanted = Frozen.of(Set.of(List.filled_by(100_000, at => 2 * at)))
   var rewriter = Rewriter<Text, Int>.new(items(_, wanted), buffer_limit: 1000)
   var out = List<Event<Text, Int>>(), kept = 0
   for id in 0..1_000_000 {

@@ -1,6 +1,8 @@
 // Runs huge documents through waits for a header, and rules for the inside. It panics on a wrong
 // count, and work that's quadratic in any of them would never finish.
-import treestream { Action, Branch, Decision, Event, HeaderDecision, Node, Rewriter, Rule }
+import treestream {
+  Action, Branch, Decision, Event, FirstChildDecision, HeaderDecision, Node, Rewriter, Rule,
+}
 
 const n = 1_000_000
 
@@ -44,6 +46,44 @@ fn with_ballast(node: Node<Tag, Int>, ballast: [Int]) -> Decision<Tag, Int> {
 }
 
 fn is_in_ballast(child: Node<Tag, Int>, ballast: [Int]) -> Bool { ballast.get(child.position) == 1 }
+
+// These hand large frozen settings to each kind of wait, and to an inside rule.
+fn sharing(node: Node<Tag, Int>, ballast: Frozen<List<Int>>) -> Decision<Tag, Int> {
+  match node.name {
+    :page => :after_header(is_in_frozen(_, ballast), share_inside(_, _, _, ballast))
+    :rev => :after_first_child(share_with_branch(_, _, ballast))
+    :wiki | :ns | :text => :now(:keep)
+  }
+}
+
+fn is_in_frozen(child: Node<Tag, Int>, ballast: Frozen<List<Int>>) -> Bool {
+  is_in_ballast(child, ballast.value)
+}
+
+fn share_inside(
+  _page: Node<Tag, Int>,
+  _header: Branch<Tag, Int>,
+  _boundary: Node<Tag, Int>?,
+  ballast: Frozen<List<Int>>,
+) -> HeaderDecision<Tag, Int> {
+  :now_with_rule(:keep, sharing(_, ballast))
+}
+
+fn share_with_branch(
+  _revision: Node<Tag, Int>,
+  _child: Node<Tag, Int>?,
+  ballast: Frozen<List<Int>>,
+) -> FirstChildDecision<Tag, Int> {
+  :after_branch(by_ballast(_, _, ballast))
+}
+
+fn by_ballast(
+  node: Node<Tag, Int>,
+  _seen: Branch<Tag, Int>,
+  ballast: Frozen<List<Int>>,
+) -> Action<Tag> {
+  if is_in_frozen(node, ballast) { :drop } else { :keep }
+}
 
 // Counts the output, and doesn't keep it.
 type Run { rewriter: Rewriter<Tag, Int>, out: List<Event<Tag, Int>> = [], written: Int = 0 }
@@ -113,5 +153,9 @@ fn main() {
     run.send([:close])
     run.send([:open(:page), :close], n)
     run.send([:close])
+  })
+
+  measure("frozen settings for each node", sharing(_, Frozen.of(ballast)), 2, 4 * n, (edit run) => {
+    run.send([:open(:page), :open(:rev), :close, :close], n)
   })
 }
