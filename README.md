@@ -1,5 +1,5 @@
 # treestream
-Renames, drops, unwraps and wraps the nodes of a tree that's too large to hold. You push `:open(name)`, `:leaf(name, value)` and `:close` events from your own parser, a rule of yours decides each node, and the rewritten events come out as soon as they're certain. Names and values can be of any type that owns its data.
+Renames, drops, unwraps and wraps the nodes of a tree that's too large to hold. You push `:open(name)`, `:leaf(name, value)` and `:close` events from your own parser, a rule of yours decides each node, and the rewritten events come out as soon as they're certain. Names and values can be of [your own types](#names-and-values).
 
 Add it to a project with `stet add PATH/TO/THIS/FOLDER local/treestream`.
 
@@ -233,7 +233,7 @@ fn write(out: [Event<Text, Int>], skipped: [Skip<Text>]) {
 ```
 
 - The container that the error would have named is left out with everything in it, just as if its rule had dropped it. The function that waited for it isn't called. Later siblings keep their positions, and `omit_empty` applies as after any drop.
-- A `Skip` has the `path` and the `limit` that the error would have had, and prints as `skipped the branch at /feed[0]/item[1], which outgrew the buffer_limit of 2`. It comes with the event that took the container past the limit.
+- A `Skip` has the `path` and the `limit` that the error would have had, and prints as `skipped the branch at /feed[0]/item[1], which outgrew the buffer_limit of 2` if names [can be printed](#names-and-values). It comes with the event that took the container past the limit.
 - If you keep no log, just call `push` or `push_all`. They skip the same containers, and make no reports.
 - A stray close, and input that's cut short, are still errors.
 
@@ -248,9 +248,33 @@ fn write(out: [Event<Text, Int>], skipped: [Skip<Text>]) {
 | `push_reporting(event, edit out, edit skipped)`, `push_all_reporting(chunk, edit out, edit skipped)` | The same, and add a `Skip` to `skipped` for each container that's skipped. Clear that too. |
 | `finish()` | Checks that the input has closed all that it opened. |
 
-The errors are `:stray_close`, `:unclosed(count)` and `:too_large(TooLarge { path, limit })`, which prints as `the branch at /cart[0]/item[7] outgrew the buffer_limit of 1000`, for a header too. When a push fails, `out` has the output up to that point, which may leave containers open, and `skipped` has the reports up to it. So catch the error and write those before you pass it on, as the examples do. Every later call fails in the same way.
+The errors are `:stray_close`, `:unclosed(count)` and `:too_large(TooLarge { path, limit })`, which prints as `the branch at /cart[0]/item[7] outgrew the buffer_limit of 1000`, for a header too, if names [can be printed](#names-and-values). When a push fails, `out` has the output up to that point, which may leave containers open, and `skipped` has the reports up to it. So catch the error and write those before you pass it on, as the examples do. Every later call fails in the same way.
 
 Apart from your rule's own work, and a copy of the path for each report that you ask for, the time is linear in the input, even for waits inside waits. Depth has no limit, and costs no stack.
+
+## Names and values
+| | Has to | So it can be | But not |
+|-|-|-|-|
+| A name | Own its data and be copyable (`Owned + Copy`). `child(name)` also needs `==` (`Equal`). | `Text`, `Int`, `List<u8>`, or a record or variant of those | A borrow such as `Str`, or a `unique type` |
+| A value | Own its data (`Owned`). | Any of those, or a `unique type` | A borrow, or a `must finish` type |
+
+**Errors and skips have messages only if the name can be printed** (`Shown`). `Text` and `Int` can, but `List<u8>` can't, and nor can a `type` record unless it says `is Shown`. With such names `"{error}"` and `"{skip}"` don't compile, and any of the three errors that you don't catch ends the program with just `error: Error`.
+
+The path is still there, in `TooLarge` and as `skip.path`. It has a `Step` for each container, outermost first, with its `name` and `position`. demo/bytes.stet catches its errors and logs this:
+
+```stet
+fn message(error: Error<List<u8>>) -> Text {
+  match error {
+    :stray_close => "a stray close"
+    :unclosed(count) => "{count} left open"
+    :too_large(TooLarge { path, limit }) => "{path_text(path)} outgrew the limit of {limit}"
+  }
+}
+
+fn path_text(path: [Step<List<u8>>]) -> Text {
+  path.map(step => "/{step.name.utf8_lossy()}[{step.position}]").join("")
+}
+```
 
 ## What's proved
 These hold for every rule, `weigh`, limit and chunking, with or without `omit_empty` and `skip_too_large`. The laws about whole streams are in proved.stet.
