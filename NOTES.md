@@ -15,6 +15,7 @@
 9. If I ask for reports, each skipped container is reported once, with its path, by the push that took it past the limit, and no other container is. If I don't ask, nothing is held for them.
 10. What an example prints and logs doesn't depend on how its input is cut into chunks, even if the input is bad.
 11. The page example never writes a field that the page's header hides, and leaves out nothing else from a page that it keeps.
+12. The count of skips is the number of reports that I'd have had if every push had asked for them.
 
 ## Other rules
 - A rule sees only the first event of a first child or a boundary: its name, and its value if it's a leaf.

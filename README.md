@@ -235,6 +235,7 @@ fn write(out: [Event<Text, Int>], skipped: [Skip<Text>]) {
 - The container that the error would have named is left out with everything in it, just as if its rule had dropped it. The function that waited for it isn't called. Later siblings keep their positions, and `omit_empty` applies as after any drop.
 - A `Skip` has the `path` and the `limit` that the error would have had, and prints as `skipped the branch at /feed[0]/item[1], which outgrew the buffer_limit of 2` if names [can be printed](#names-and-values). It comes with the event that took the container past the limit.
 - If you keep no log, just call `push` or `push_all`. They skip the same containers, and make no reports.
+- `rewriter.skip_count` counts the skipped containers, reported or not. **With no log, check it at the end.** If the root is skipped, there's no output and `finish` succeeds, so only the count shows the loss.
 - A stray close, and input that's cut short, are still errors.
 
 ## The rewriter
@@ -247,6 +248,7 @@ fn write(out: [Event<Text, Int>], skipped: [Skip<Text>]) {
 | `push(event, edit out)`, `push_all(chunk, edit out)` | Add the output that's now certain to `out`. Write that out and clear it, or it will grow. |
 | `push_reporting(event, edit out, edit skipped)`, `push_all_reporting(chunk, edit out, edit skipped)` | The same, and add a `Skip` to `skipped` for each container that's skipped. Clear that too. |
 | `finish()` | Checks that the input has closed all that it opened. |
+| `skip_count` | The number of containers skipped so far. You can read it at any time, even after a failure. |
 
 The errors are `:stray_close`, `:unclosed(count)` and `:too_large(TooLarge { path, limit })`, which prints as `the branch at /cart[0]/item[7] outgrew the buffer_limit of 1000`, for a header too, if names [can be printed](#names-and-values). When a push fails, `out` has the output up to that point, which may leave containers open, and `skipped` has the reports up to it. So catch the error and write those before you pass it on, as the examples do. Every later call fails in the same way.
 

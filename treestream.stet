@@ -63,7 +63,7 @@ pub type Rewriter<Name: Owned + Copy, Value: Owned> {
   internal readonly limit: Limit<Name, Value>,
   buffer: Buffer<Name, Value>,
   internal readonly failure: Error<Name>? = none,
-  internal readonly skip_count: Size = 0,
+  pub readonly skip_count: Size = 0,  // The containers skipped so far, reported or not.
 }
   claim @walker.is_sound()
   claim has_no_stray_close(@buffer.events, 0) and @buffer.depth() == net_opens(@buffer.events)
@@ -83,7 +83,8 @@ pub type Rewriter<Name: Owned + Copy, Value: Owned> {
 // With `omit_empty`, a container is written only once a leaf is written somewhere inside it.
 //
 // With `skip_too_large`, a container that outgrows the limit is dropped, and the stream goes on.
-// To learn which, push with `push_reporting` or `push_all_reporting`.
+// `skip_count` says how many. To learn which, push with `push_reporting` or
+// `push_all_reporting`.
 pub fn Rewriter.new(
   take rule: Rule<Name, Value>,
   buffer_limit: Size,

@@ -40,6 +40,7 @@ fn measure(
   buffer_limit: Size,
   written: Int,
   reported: Int,
+  skipped: Int,
   send_all: fn(edit Run) fails treestream.Error<Tag>,
 ) {
   start = Clock.monotonic()
@@ -50,25 +51,29 @@ fn measure(
     panic("{title}: {run.written} events and {run.reported} reports, not {written} and {reported}")
   }
 
+  if run.rewriter.skip_count != skipped {
+    panic("{title}: counted {run.rewriter.skip_count} skips, and not {skipped}")
+  }
+
   Console.print("{title}: {Clock.monotonic() - start}")
 }
 
 fn main() {
-  measure("ten million items, of which half are skipped", 1, 2 + 15 * n, 5 * n, (edit run) => {
+  measure("ten million items, half of them skipped", 1, 2 + 15 * n, 5 * n, 5 * n, (edit run) => {
     run.send([:open(:feed)])
     run.send([:open(:item), :leaf(:field, 0), :close], 5 * n)
     run.send([:open(:item), :leaf(:field, 0), :leaf(:field, 0), :close], 5 * n)
     run.send([:close])
   })
 
-  measure("a runaway item, two million deep", n, 1, 1, (edit run) => {
+  measure("a runaway item, two million deep", n, 1, 1, 1, (edit run) => {
     run.send([:open(:item)], 2 * n)
     run.send([:close], 2 * n)
     run.send([:leaf(:field, 0)])
   })
 
   // Nobody asked for these paths, so they mustn't be copied.
-  measure("a million skips a million deep, with no log", 0, 2 * n, 0, (edit run) => {
+  measure("a million skips a million deep, with no log", 0, 2 * n, 0, n, (edit run) => {
     run.send([:open(:feed)], n)
     run.send([:open(:item), :leaf(:field, 0), :close], n, keeps_log: false)
     run.send([:close], n)

@@ -115,6 +115,7 @@ fn expect_as_modeled(input: [TextEvent], setup: Setup) {
     expect error_of(() => reporter.push_reporting(event, edit reporter_out, edit reports)) == error
     expect reporter_out == out
     expect reports == skipped.filter(skip => skip.time == time).map(skip => skip.report)
+    expect rewriter.skip_count == reporter.skip_count == skipped.count(skip => skip.time <= time)
   }
 
   expect error_of(() => rewriter.finish()) == failure?.error
@@ -197,6 +198,7 @@ test "chunks don't change the reports" (seed: u32, setup: Setup) {
 
   Expected { output, skipped, failure } = model.expected(document, skipping)
   expect reports == skipped.map(skip => skip.report)
+  expect rewriter.skip_count == skipped.size
   expect out == output.map(timed => timed.event)
   expect error_of(() => rewriter.finish()) == failure?.error
 }

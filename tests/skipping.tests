@@ -180,3 +180,40 @@ test "after a skip, the next record has the whole limit" {
   var rewriter = Rewriter<Text, Text>.new(records, 4, weigh: value_bytes, skip_too_large: true)
   expect feed(edit rewriter, "item( a=123 b=12345 ) item( a=1234 )") == "item( a=1234 )"
 }
+
+fn whole_feed(node: TextNode) -> TextDecision {
+  if node.name == "feed" { :after_branch(keep_branch) } else { :now(:keep) }
+}
+
+test "the count shows a skip that nobody logged" {
+  var rewriter = Rewriter<Text, Text>.new(whole_feed, buffer_limit: 2, skip_too_large: true)
+  var out = List<TextEvent>(), counts: List<Int> = [rewriter.skip_count]
+  for event in parse("feed( a=1 b=2 c=3 )") {
+    rewriter.push(event, edit out)
+    counts.push(rewriter.skip_count)
+  }
+
+  rewriter.finish()
+  expect counts == [0, 0, 0, 0, 1, 1] and rewriter.skip_count == 1
+  expect out == []
+}
+
+test "a container that's refused isn't counted" {
+  var rewriter = Rewriter<Text, Text>.new(whole_feed, buffer_limit: 2), out = List<TextEvent>()
+  for event in parse("feed( a=1 b=2") { rewriter.push(event, edit out) }
+  expect rewriter.push(:leaf("c", "3"), edit out) fails :too_large(_)
+  expect rewriter.skip_count == 0
+}
+
+test "the count has skips that were reported and that weren't, even after a failure" {
+  var rewriter = Rewriter<Text, Text>.new(records, buffer_limit: 1, skip_too_large: true)
+  var out = List<TextEvent>(), skipped = List<TextSkip>()
+  rewriter.push_all(parse("item( a=1 b=2 ) item( a=1 )"), edit out)
+  expect rewriter.skip_count == 1
+
+  chunk = parse("item( n=1 item( a=1 b=2 ) ) )")
+  expect rewriter.push_all_reporting(chunk, edit out, edit skipped) fails :stray_close
+  expect skipped.map(path_of) == ["/item[2]"]
+  expect show(out) == "item( a=1 )"
+  expect rewriter.skip_count == 2
+}
