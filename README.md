@@ -283,10 +283,11 @@ These hold for every rule, `weigh`, limit and chunking, with or without `omit_em
 
 For any input:
 - **Balance.** If the pushes and `finish` succeed, the output is balanced. Unbalanced input always fails, and `:unclosed` has the right count. Balanced input can fail only with `:too_large`, and only without `skip_too_large`.
-- **Chunks.** How the input is cut doesn't change the output, the reports or the error, even if you go on pushing after a failure.
+- **Chunks.** How the input is cut doesn't change the output, the reports, the count of skips or the error, even if you go on pushing after a failure.
 - **What has come out so far.** After each push, the output covers all of the input up to the first undecided container or refused event. Only the opens that `omit_empty` may yet leave out are held back. src/meaning.stet defines that.
 - **Headers.** The boundary is the first direct child that passes the test. Your function's answer is settled as the boundary begins. Unless that answer is to wait for the branch, nothing more is buffered for that container.
 - **The limit.** A container is refused with `:too_large`, or skipped, at just the event that takes its undecided branch or header past the limit, and never otherwise. Each event counts as `weigh` says, but as at least 1. The error or the report comes with that event, and has that container's path.
+- **The count of skips.** It starts at 0, and rises by 1 with each event that gets a container skipped, whichever call pushes it. So it's the number of reports that you'd have had if every push had asked, even after a failure.
 - **Turning skips on.** If an input gets no `:too_large` without `skip_too_large`, the option changes neither its output nor its error, and nothing is reported.
 - **After a failed push.** Each later call fails with the same error, and writes nothing. An `:unclosed` from `finish` doesn't end the stream, so you can still push the rest.
 - **What's held.** Events are buffered only while a rule waits for their branch or header, and neither their weight nor their number ever passes the limit. Apart from an error's path, a rewriter holds at most five list entries for each open container, and two for each event of an undecided branch or header.
@@ -309,4 +310,5 @@ Where the proofs stop:
 - That memory doesn't grow with a document's length. test/memory.stet measures the process's peak over a million rounds of every action and wait, with inside rules that carry settings, and with skips that nobody logs.
 - `child(name)` and `inner_events()`, which the generated rules read too. `parent()`, the messages of errors and skips, that each event weighs 1 by default, and that the rule isn't asked about anything in a dropped container, nor a boundary test about a deeper or later node. That the function that waited for a skipped container isn't called.
 - That nothing panics, and that the time is linear, even if you go on pushing after a failure. Indexes into the buffer are checked at run time. test/large.stet runs 40 million events, and branches that are a million deep or wide. test/large_headers.stet runs pages of a million revisions, and headers and inside rules that are nested a million deep. test/large_skips.stet runs ten million items, and a million skips that are a million deep.
-- That a program with its own types can import the package and be released, without having to prove any of the above again (test/importer.sh).
+- That a program with its own types can import the package and be released, without having to prove any of the above again (test/importer.sh). Which names, values and messages compile (test/types.sh).
+- The examples, which are all copied from demo/. Each that reads chunks is run on generated input, good and bad, and has to print, log and fail the same when that's cut in other ways. The page example is compared with a model on generated pages, and test/memory.stet gives it a million revisions. test/wanted.sh times the example with large settings.

@@ -60,7 +60,12 @@ pub data Setup {
   keeps_log: Bool = false,  // The caller asks for reports.
 }
 
-pub data Outcome { output: List<TextEvent>, skipped: List<Skip<Text>>, error: Error<Text>? }
+pub data Outcome {
+  output: List<TextEvent>,
+  skipped: List<Skip<Text>>,
+  skip_count: Size,
+  error: Error<Text>?,
+}
 
 // Like `rewrite_chunks`, but returns the output that came before an error too. It goes on pushing
 // after a failure, as a careless caller would.
@@ -76,6 +81,7 @@ pub fn outcome_of(setup: Setup, chunks: [List<TextEvent>]) -> Outcome {
     invariant identical(rewriter.limit, limit)
     invariant rewriter.has_reached(setup.meaning_of(done), output)
     invariant identical(as_reports(skipped), setup.reports_of(done))
+    invariant rewriter.skip_count == setup.start().reports_within(limit, done).size
     invariant if rewriter.failure is none { rewriter.depth() == net_opens(done) }
 
     var out = List<TextEvent>(), reports = List<Skip<Text>>()
@@ -95,8 +101,9 @@ pub fn outcome_of(setup: Setup, chunks: [List<TextEvent>]) -> Outcome {
     skipped.append(reports)
   }
 
-  rewriter.finish() catch error { return Outcome { output, skipped, error } }
-  Outcome { output, skipped, error: none }
+  skip_count = rewriter.skip_count
+  rewriter.finish() catch error { return Outcome { output, skipped, skip_count, error } }
+  Outcome { output, skipped, skip_count, error: none }
 }
 
 pub spec fn Setup.start(self) -> Progress<Text, Text> {
@@ -111,10 +118,12 @@ pub spec fn Setup.reports_of(self, input: [TextEvent]) -> [Report<Text>] {
   if @keeps_log { @start().reports_within(@limit, input) } else { [] }
 }
 
-// The output, the reports and the error are those that src/meaning.stet defines for this input.
+// The output, the reports, the count of skips and the error are those that src/meaning.stet defines
+// for this input.
 pub spec fn Outcome.is_right_for(self, setup: Setup, input: [TextEvent]) -> Bool {
   progress = setup.meaning_of(input)
   if not identical(as_reports(@skipped), setup.reports_of(input)) { return false }
+  if @skip_count != setup.start().reports_within(setup.limit, input).size { return false }
   @output == progress.output.written and match progress.refusal(setup.limit) {
     some(:stray_close) => @error is some(:stray_close)
     some(:too_large(path)) =>
@@ -124,7 +133,7 @@ pub spec fn Outcome.is_right_for(self, setup: Setup, input: [TextEvent]) -> Bool
   }
 }
 
-// The output, the reports and the error don't depend on where the input is cut.
+// The output, the reports, the count of skips and the error don't depend on where the input is cut.
 pub proof fn chunking_changes_nothing(
   setup: Setup,
   one_way: [List<TextEvent>],
@@ -165,6 +174,15 @@ pub proof fn each_skip_is_reported(setup: Setup, chunks: [List<TextEvent>]) {
   }
 
   trees.streaming_agrees(input, Place { rule: setup.rule }, setup.limit, setup.omit_empty)
+}
+
+// No skip goes unseen: with a log or without, the count is the number of reports that a log would
+// have had, even if the input is bad.
+pub proof fn each_skip_is_counted(setup: Setup, chunks: [List<TextEvent>]) {
+  claim if outcome_of(setup, chunks) returns outcome
+      and outcome_of(Setup { ..setup, keeps_log: true }, chunks) returns logged {
+    outcome.skip_count == logged.skipped.size
+  }
 }
 
 // Whatever its rule waits for, a container whose contents fit in the limit is never lost to it.

@@ -93,6 +93,7 @@ pub fn Rewriter.new(
   skip_too_large: Bool = false,
 ) -> Rewriter<Name, Value> {
   claim result.failure is none and result.depth() == 0 and result.is_in_step([], 0)
+  claim result.skip_count == 0
   claim result.has_reached(meaning.start(Place { rule }, omit_empty), [])
   claim identical(result.limit, Limit { most: buffer_limit, weigh, skips: skip_too_large })
 
@@ -116,6 +117,7 @@ pub fn Rewriter.push(edit self, take event: Event<Name, Value>, edit out: List<E
   }
 
   claim if fails { @skip_count == old @skip_count }
+  claim old @skip_count <= @skip_count <= old @skip_count + 1
 
   claim if old @failure is not none { identical(self, old self) and identical(out, old out) }
   claim identical(@limit, old @limit)
@@ -179,6 +181,10 @@ pub fn Rewriter.push_all(
   spec was_running = (old self).is_running()
 
   claim if was_running { @has_reached(before.given_within(@limit, chunk), out) }
+  claim if was_running {
+    @skip_count == old @skip_count + before.reports_within(@limit, chunk).size
+  }
+
   claim if old @failure is not none { identical(self, old self) and identical(out, old out) }
   claim identical(@limit, old @limit)
   claim fails == (@failure is not none)
@@ -201,6 +207,7 @@ pub fn Rewriter.push_all(
     invariant @failure is none and identical(@limit, old @limit)
     invariant if was_running {
       @has_reached(before.given_within(@limit, (old chunk)[..at]), out)
+        and @skip_count == old @skip_count + before.reports_within(@limit, (old chunk)[..at]).size
     }
 
     invariant @depth() == (old self).depth() + net_opens((old chunk)[..at])
@@ -229,6 +236,7 @@ pub fn Rewriter.push_reporting(
 
   claim if old @failure is not none { identical(self, old self) and identical(out, old out) }
   claim if fails { identical(skipped, old skipped) }
+  claim @skip_count - old @skip_count == skipped.size - (old skipped).size
   claim identical(@limit, old @limit)
   claim fails == (@failure is not none)
   claim if fails error { identical(@failure, error) }
@@ -276,6 +284,7 @@ pub fn Rewriter.push_all_reporting(
     identical(self, old self) and identical(out, old out) and identical(skipped, old skipped)
   }
 
+  claim @skip_count - old @skip_count == skipped.size - (old skipped).size
   claim identical(@limit, old @limit)
   claim fails == (@failure is not none)
   claim if fails error { identical(@failure, error) }
@@ -305,6 +314,7 @@ pub fn Rewriter.push_all_reporting(
     }
 
     invariant @depth() == (old self).depth() + net_opens(done)
+    invariant @skip_count - old @skip_count == skipped.size - (old skipped).size
 
     proof meaning.within_two_parts(before, @limit, (old chunk)[..at + 1], (old chunk)[at + 1..])
     @push_reporting(event, edit out, edit skipped)
