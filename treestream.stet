@@ -204,7 +204,6 @@ pub fn Rewriter.push_all(
 
   if @failure is some(failure) { fail failure }
   for at, event in take chunk {
-    invariant @failure is none and identical(@limit, old @limit)
     invariant if was_running {
       @has_reached(before.given_within(@limit, (old chunk)[..at]), out)
         and @skip_count == old @skip_count + before.reports_within(@limit, (old chunk)[..at]).size

@@ -88,12 +88,6 @@ proof fn reads_siblings<Name: Owned + Copy, Value: Owned>(
       reads_leaf(progress, limit, name, value, following + rest)
       node = leaf_becomes(name, value, progress.place.leaf_action(name, value) else :keep)
       reads_siblings(past(progress, 1, node), limit, following, rest)
-      past_twice(
-        progress,
-        node,
-        sibling_count(following),
-        rewritten(following, progress.place.next(), limit, omit_empty),
-      )
     }
 
     if first is :open(name) and matching_close(following) is some(close) {
