@@ -1,11 +1,8 @@
 import treestream { Action, Rewriter }
+import ./helpers { on }
 import ./notation { TextDecision, TextError, TextEvent, TextNode, feed, parse, rewritten, show }
 
-fn on_x(node: TextNode, action: Action<Text>) -> TextDecision {
-  :now(if node.name == "x" { action } else { :keep })
-}
-
-fn with_x(text: Str, action: Action<Text>) -> Text { rewritten(text, on_x(_, action)) }
+fn with_x(text: Str, action: Action<Text>) -> Text { rewritten(text, on(_, "x", action)) }
 
 test with_x {
   "a( x( b=1 ) c )", :keep        => "a( x( b=1 ) c )"
@@ -48,14 +45,14 @@ fn drop_in_b(node: TextNode) -> TextDecision {
 expect rewritten("v a( v b( v ) ) b( a( v ) )", drop_in_b) == "v a( v b( ) ) b( )"
 
 test "an event that needs no wait comes out of the push that took it" {
-  var rewriter = Rewriter<Text, Text>.new(on_x(_, :wrap("w")), buffer_limit: 0)
+  var rewriter = Rewriter<Text, Text>.new(on(_, "x", :wrap("w")), buffer_limit: 0)
   expect feed(edit rewriter, "x(") == "w( x("
   expect feed(edit rewriter, "a=1") == "a=1"
   expect feed(edit rewriter, ")") == ") )"
 }
 
 fn pruned(text: Str, action: Action<Text>) -> Text {
-  rewritten(text, on_x(_, action), omit_empty: true)
+  rewritten(text, on(_, "x", action), omit_empty: true)
 }
 
 test pruned {
@@ -67,14 +64,15 @@ test pruned {
 }
 
 test "a container that might end up empty comes out with its first leaf" {
-  var rewriter = Rewriter<Text, Text>.new(on_x(_, :drop), buffer_limit: 0, omit_empty: true)
+  var rewriter = Rewriter<Text, Text>.new(on(_, "x", :drop), buffer_limit: 0, omit_empty: true)
   expect feed(edit rewriter, "a( b( x ) c(") == ""
   expect feed(edit rewriter, "d") == "a( c( d"
   expect feed(edit rewriter, ")") == ")"
 }
 
 test "a stray close stops the stream, and the output before it is kept" {
-  var rewriter = Rewriter<Text, Text>.new(on_x(_, :keep), buffer_limit: 0), out = List<TextEvent>()
+  var rewriter = Rewriter<Text, Text>.new(on(_, "x", :keep), buffer_limit: 0)
+  var out = List<TextEvent>()
   expect rewriter.push_all(parse("a( ) ) b"), edit out) fails :stray_close
   expect rewriter.push(:leaf("c", ""), edit out) fails :stray_close
   expect rewriter.push_all([], edit out) fails :stray_close

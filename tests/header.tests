@@ -1,5 +1,6 @@
 // Waiting for a container's header.
 import treestream { Action, Rewriter }
+import ./helpers { is_revision, keep_branch, on }
 import ./notation {
   TextBranch, TextDecision, TextEvent, TextHeaderDecision, TextNode, feed, parse, rewritten, show,
 }
@@ -7,7 +8,7 @@ import ./notation {
 fn is_named(child: TextNode, name: Str) -> Bool { child.name == name }
 
 fn pages(node: TextNode) -> TextDecision {
-  if node.name == "page" { :after_header(is_named(_, "rev"), by_header) } else { :now(:keep) }
+  if node.name == "page" { :after_header(is_revision, by_header) } else { :now(:keep) }
 }
 
 fn by_header(page: TextNode, header: TextBranch, _rev: TextNode?) -> TextHeaderDecision {
@@ -53,11 +54,7 @@ test with_pages {
 }
 
 fn late_pages(node: TextNode) -> TextDecision {
-  if node.name == "page" {
-    :after_header(is_named(_, "rev"), by_header_or_branch)
-  } else {
-    :now(:keep)
-  }
+  if node.name == "page" { :after_header(is_revision, by_header_or_branch) } else { :now(:keep) }
 }
 
 fn by_header_or_branch(page: TextNode, header: TextBranch, rev: TextNode?) -> TextHeaderDecision {
@@ -83,8 +80,6 @@ fn whole_wiki(node: TextNode) -> TextDecision {
   if node.name == "wiki" { :after_branch(keep_branch) } else { pages(node) }
 }
 
-fn keep_branch(_node: TextNode, _branch: TextBranch) -> Action<Text> { :keep }
-
 test "a header is found inside a branch that's already buffered" {
   expect timeline(wiki, whole_wiki, 100)
     == "{"|".repeat(15)}wiki( page( title=A ns=0 rev( text=x ) ) )|"
@@ -96,14 +91,10 @@ fn users(node: TextNode) -> TextDecision {
 
 fn by_consent(_user: TextNode, header: TextBranch, _orders: TextNode?) -> TextHeaderDecision {
   if header.child("consent")?.value == "no" {
-    :now_with_rule(:keep, drop_emails)
+    :now_with_rule(:keep, on(_, "email", :drop))
   } else {
     :now(:keep)
   }
-}
-
-fn drop_emails(node: TextNode) -> TextDecision {
-  :now(if node.name == "email" { :drop } else { :keep })
 }
 
 test "an inside rule that comes from the header decides the header too" {

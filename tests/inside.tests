@@ -1,10 +1,7 @@
 // Rules for the inside of a container.
 import treestream { Action, FirstChildDecision }
+import ./helpers { on }
 import ./notation { TextBranch, TextDecision, TextNode, rewritten }
-
-fn on(node: TextNode, name: Str, action: Action<Text>) -> TextDecision {
-  :now(if node.name == name { action } else { :keep })
-}
 
 fn unwrap_a(node: TextNode) -> TextDecision {
   if node.name == "a" { :now_with_rule(:unwrap, inside_a) } else { :now(:keep) }

@@ -1,5 +1,6 @@
 // Skipping a container that's too large.
 import treestream { Action, Rewriter, Rule }
+import ./helpers { is_revision, keep_branch, value_bytes }
 import ./notation {
   TextBranch, TextDecision, TextEvent, TextHeaderDecision, TextNode, TextSkip, feed, parse, show,
 }
@@ -11,10 +12,6 @@ fn records(node: TextNode) -> TextDecision {
     else => :now(:keep)
   }
 }
-
-fn keep_branch(_node: TextNode, _branch: TextBranch) -> Action<Text> { :keep }
-
-fn is_revision(child: TextNode) -> Bool { child.name == "rev" }
 
 fn keep_page(_page: TextNode, _header: TextBranch, _rev: TextNode?) -> TextHeaderDecision {
   :now(:keep)
@@ -170,10 +167,6 @@ fn unasked_header(_page: TextNode, _header: TextBranch, _rev: TextNode?) -> Text
 
 test "nothing is asked about a skipped container, or about what's in it" {
   expect outcome("{each("item", "page")}( a b( c ) rev( ) ) x", 1, never_decided) == "x"
-}
-
-fn value_bytes(event: TextEvent) -> Size {
-  if event is :leaf(_, value) { value.size } else { 0 }
 }
 
 test "after a skip, the next record has the whole limit" {

@@ -1,5 +1,8 @@
 import treestream { Action, FirstChildDecision, Rewriter, Step, TooLarge }
-import ./notation { TextBranch, TextDecision, TextEvent, TextNode, feed, parse, rewritten, show }
+import ./helpers { value_bytes }
+import ./notation {
+  TextBranch, TextDecision, TextEvent, TextNode, error_of, feed, parse, rewritten, show,
+}
 
 fn x_by_first_child(node: TextNode) -> TextDecision {
   if node.name == "x" { :after_first_child(name_after_child) } else { :now(:keep) }
@@ -73,12 +76,8 @@ test "a branch that outgrows the limit stops the stream, and is named by its pat
   expect rewriter.push_all(parse(") ) )"), edit out) fails :too_large(_)
   expect show(out) == "a( x2( b c )"
 
-  rewriter.finish() catch error {
-    expect "{error}" == "the branch at /a[0]/x[1] outgrew the buffer_limit of 2"
-    return
-  }
-
-  expect false
+  expect error_of(() => rewriter.finish()) is some(error)
+    and "{error}" == "the branch at /a[0]/x[1] outgrew the buffer_limit of 2"
 }
 
 test "nothing in a dropped branch is buffered" {
@@ -97,10 +96,6 @@ fn drop_before_secrets(node: TextNode) -> TextDecision {
 test "the rule isn't asked about anything in a dropped branch, however it was dropped" {
   dropped = each("gone( secret( secret ) )", "peek( hidden secret )", "x( secret hidden )")
   expect rewritten("{dropped} x( {dropped} )", drop_before_secrets) == "x1( )"
-}
-
-fn value_bytes(event: TextEvent) -> Size {
-  if event is :leaf(_, value) { value.size } else { 0 }
 }
 
 test "the limit can be on bytes, and starts again for each branch" {
