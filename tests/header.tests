@@ -1,9 +1,7 @@
 // Waiting for a container's header.
-import treestream { Action, Rewriter }
+import treestream { Action }
 import ./helpers { is_revision, keep_branch, on }
-import ./notation {
-  TextBranch, TextDecision, TextEvent, TextHeaderDecision, TextNode, feed, parse, rewritten, show,
-}
+import ./notation { TextBranch, TextDecision, TextHeaderDecision, TextNode, rewritten, timeline }
 
 fn is_named(child: TextNode, name: Str) -> Bool { child.name == name }
 
@@ -19,38 +17,33 @@ fn by_namespace(_page: TextNode, seen: TextBranch) -> Action<Text> {
   if seen.child("ns")?.value == "0" { :keep } else { :drop }
 }
 
-// Pushes one event at a time. The output of each push ends with a bar, and an error ends it all.
-fn timeline(text: Str, take rule: treestream.Rule<Text, Text>, buffer_limit: Size) -> Text {
-  var rewriter = Rewriter.new(rule, buffer_limit), shown = ""
-  for event in parse(text) {
-    var out = List<TextEvent>()
-    rewriter.push(event, edit out) catch error { return "{shown}{show(out)}{error}" }
-    shown.add("{show(out)}|")
-  }
-
-  rewriter.finish()
-  shown
-}
-
 const wiki = "wiki( page( title=A ns=0 rev( text=x ) ) page( title=B ns=1 rev( text=y ) ) )"
 
 test "a decision from the header comes out as the boundary begins, and the rest streams" {
-  expect timeline(wiki, pages, 2) == "wiki(||||page( title=A ns=0 rev(|text=x|)|)||||||||)|"
+  expect timeline(wiki, pages, 2) == [
+    "wiki( => wiki(",
+    "page( title=A ns=0 rev( => page( title=A ns=0 rev(",
+    "text=x => text=x",
+    ") => )",
+    ") => )",
+    "page( title=B ns=1 rev( text=y ) ) ) => )",
+  ]
 }
 
 test "a header that outgrows the limit is named by its container's path" {
-  expect timeline(wiki, pages, 1)
-    == "wiki(|||the branch at /wiki[0]/page[0] outgrew the buffer_limit of 1"
+  expect timeline(wiki, pages, 1) == [
+    "wiki( => wiki(",
+    "page( title=A ns=0 => the branch at /wiki[0]/page[0] outgrew the buffer_limit of 1",
+  ]
 }
 
-fn with_pages(text: Str) -> Text { timeline(text, pages, 4) }
-
-// Only direct children are tested, and only those before the boundary are in the header.
-test with_pages {
-  "page( meta( rev=7 ) ns=0 )" => "|||||page( meta( rev=7 ) ns=0 )|"
-  "page( rev( ) ns=0 )"        => "|||||"
-  "page=1"                     => "|"
-  "page( ns=0 rev=1 rev=2 )"   => "||page( ns=0 rev=1|rev=2|)|"
+test "only direct children are tested, and only those before the boundary are in the header" {
+  expect timeline("page( meta( rev=7 ) ns=0 )", pages, 4)
+    == ["page( meta( rev=7 ) ns=0 ) => page( meta( rev=7 ) ns=0 )"]
+  expect timeline("page( rev( ) ns=0 )", pages, 4) == ["page( rev( ) ns=0 ) => nothing"]
+  expect timeline("page=1", pages, 4) == ["page=1 => nothing"]
+  expect timeline("page( ns=0 rev=1 rev=2 )", pages, 4)
+    == ["page( ns=0 rev=1 => page( ns=0 rev=1", "rev=2 => rev=2", ") => )"]
 }
 
 fn late_pages(node: TextNode) -> TextDecision {
@@ -65,15 +58,15 @@ fn by_header_or_branch(page: TextNode, header: TextBranch, rev: TextNode?) -> Te
   }
 }
 
-fn with_late_namespace(limit: Size) -> Text {
+fn with_late_namespace(limit: Size) -> List<Text> {
   timeline("page( title=A rev( ) ns=0 )", late_pages, limit)
 }
 
 // Once the wait goes on to the whole branch, the header, the boundary and the rest count together.
 test with_late_namespace {
-  4 => "|||||page( title=A rev( ) ns=0 )|"
-  3 => "||||the branch at /page[0] outgrew the buffer_limit of 3"
-  1 => "||the branch at /page[0] outgrew the buffer_limit of 1"
+  4 => ["page( title=A rev( ) ns=0 ) => page( title=A rev( ) ns=0 )"]
+  3 => ["page( title=A rev( ) ns=0 => the branch at /page[0] outgrew the buffer_limit of 3"]
+  1 => ["page( title=A rev( => the branch at /page[0] outgrew the buffer_limit of 1"]
 }
 
 fn whole_wiki(node: TextNode) -> TextDecision {
@@ -81,8 +74,7 @@ fn whole_wiki(node: TextNode) -> TextDecision {
 }
 
 test "a header is found inside a branch that's already buffered" {
-  expect timeline(wiki, whole_wiki, 100)
-    == "{"|".repeat(15)}wiki( page( title=A ns=0 rev( text=x ) ) )|"
+  expect timeline(wiki, whole_wiki, 100) == ["{wiki} => wiki( page( title=A ns=0 rev( text=x ) ) )"]
 }
 
 fn users(node: TextNode) -> TextDecision {

@@ -2,7 +2,8 @@
 import treestream { Action, Rewriter, Rule }
 import ./helpers { is_revision, keep_branch, value_bytes }
 import ./notation {
-  TextBranch, TextDecision, TextEvent, TextHeaderDecision, TextNode, TextSkip, feed, parse, show,
+  TextBranch, TextDecision, TextEvent, TextHeaderDecision, TextNode, TextSkip, feed, parse, path_of,
+  show, timeline,
 }
 
 fn records(node: TextNode) -> TextDecision {
@@ -17,48 +18,23 @@ fn keep_page(_page: TextNode, _header: TextBranch, _rev: TextNode?) -> TextHeade
   :now(:keep)
 }
 
-// Pushes one event at a time and ends the input. Returns the output, and then any error.
-fn outcome(
+fn skipping(
   text: Str,
   buffer_limit: Size,
   take rule: Rule<Text, Text> = records,
   omit_empty: Bool = false,
-) -> Text {
-  var rewriter = Rewriter.new(rule, buffer_limit, omit_empty, skip_too_large: true)
-  var out = List<TextEvent>()
-  for event in parse(text) {
-    rewriter.push(event, edit out) catch error { return "{show(out)}; push: {error}" }
-  }
-
-  rewriter.finish() catch error { return "{show(out)}; finish: {error}" }
-  show(out)
+) -> List<Text> {
+  timeline(text, rule, buffer_limit, omit_empty, skip_too_large: true)
 }
-
-// Pushes one event at a time, and returns each report with the event whose push gave it.
-fn reports(text: Str, buffer_limit: Size, take rule: Rule<Text, Text> = records) -> List<Text> {
-  var rewriter = Rewriter.new(rule, buffer_limit, skip_too_large: true)
-  var out = List<TextEvent>(), lines = List<Text>()
-  for event in parse(text) {
-    var skipped = List<TextSkip>()
-    rewriter.push_reporting(event, edit out, edit skipped) catch :stray_close {}
-    for skip in skipped {
-      expect skip.limit == buffer_limit
-      lines.push("{show([event])} {path_of(skip)}")
-    }
-  }
-
-  lines
-}
-
-fn path_of(skip: TextSkip) -> Text {
-  skip.path.map(step => "/{step.name}[{step.position}]").join("")
-}
-
-const runaway_feed = "feed( item( a=1 ) item( a=2 b=3 c=4 d=5 ) item( a=6 b=7 ) )"
 
 test "a record that's too large is left out, and the stream goes on" {
-  expect outcome(runaway_feed, 2) == "feed( item( a=1 ) item( a=6 b=7 ) )"
-  expect reports(runaway_feed, 2) == ["c=4 /feed[0]/item[1]"]
+  expect skipping("feed( item( a=1 ) item( a=2 b=3 c=4 d=5 ) item( a=6 b=7 ) )", 2) == [
+    "feed( => feed(",
+    "item( a=1 ) => item( a=1 )",
+    "item( a=2 b=3 c=4 => skipped /feed[0]/item[1]",
+    "d=5 ) item( a=6 b=7 ) => item( a=6 b=7 )",
+    ") => )",
+  ]
 }
 
 test "by default, a record that's too large stops the stream" {
@@ -69,21 +45,29 @@ test "by default, a record that's too large stops the stream" {
 }
 
 test "the event that doesn't fit may be a close" {
-  expect outcome("item( a( x=1 ) y=2 ) z=3", 2) == "z=3"
-  expect reports("item( a( x=1 ) y=2 ) z=3", 2) == [") /item[0]"]
-  expect outcome("item( a( x=1 ) y=2 ) z=3", 4) == "item( a( x=1 ) y=2 ) z=3"
-  expect reports("item( a( x=1 ) y=2 ) z=3", 4) == []
+  expect skipping("item( a( x=1 ) y=2 ) z=3", 2)
+    == ["item( a( x=1 ) => skipped /item[0]", "y=2 ) z=3 => z=3"]
+  expect skipping("item( a( x=1 ) y=2 ) z=3", 4)
+    == ["item( a( x=1 ) y=2 ) => item( a( x=1 ) y=2 )", "z=3 => z=3"]
 }
 
 test "of two records that wait, the outer is skipped" {
-  expect outcome("item( n=1 item( a=1 b=2 ) ) item( n=2 )", 3) == "item( n=2 )"
-  expect reports("item( n=1 item( a=1 b=2 ) ) item( n=2 )", 3) == ["b=2 /item[0]"]
+  expect skipping("item( n=1 item( a=1 b=2 ) ) item( n=2 )", 3)
+    == ["item( n=1 item( a=1 b=2 => skipped /item[0]", ") ) item( n=2 ) => item( n=2 )"]
 }
 
 test "a page is skipped for its header, and not for what follows that" {
-  fitting = "page( t=D u=E rev( x=1 y=2 z=3 ) )"
-  expect outcome("wiki( page( t=A u=B v=C rev( ) ) {fitting} )", 2) == "wiki( {fitting} )"
-  expect reports("wiki( page( t=A u=B v=C rev( ) ) {fitting} )", 2) == ["v=C /wiki[0]/page[0]"]
+  expect skipping("wiki( page( t=A u=B v=C rev( ) ) page( t=D u=E rev( x=1 y=2 z=3 ) ) )", 2) == [
+    "wiki( => wiki(",
+    "page( t=A u=B v=C => skipped /wiki[0]/page[0]",
+    "rev( ) ) page( t=D u=E rev( => page( t=D u=E rev(",
+    "x=1 => x=1",
+    "y=2 => y=2",
+    "z=3 => z=3",
+    ") => )",
+    ") => )",
+    ") => )",
+  ]
 }
 
 fn whole_pages(node: TextNode) -> TextDecision {
@@ -95,15 +79,29 @@ fn wait_for_branch(_page: TextNode, _header: TextBranch, _rev: TextNode?) -> Tex
 }
 
 test "a boundary counts once the wait goes on to the whole branch" {
-  expect outcome("page( t=A rev( ) ) x=1", 1, whole_pages) == "x=1"
-  expect reports("page( t=A rev( ) ) x=1", 1, whole_pages) == ["rev( /page[0]"]
+  expect skipping("page( t=A rev( ) ) x=1", 1, whole_pages)
+    == ["page( t=A rev( => skipped /page[0]", ") ) x=1 => x=1"]
 }
 
 const grouped_feed = "feed( group( item( a=1 b=2 ) ) item( c=3 d=4 ) x=5 )"
 
 test "a parent that's left empty is treated as after any drop" {
-  expect outcome(grouped_feed, 1) == "feed( group( ) x=5 )"
-  expect outcome(grouped_feed, 1, omit_empty: true) == "feed( x=5 )"
+  expect skipping(grouped_feed, 1) == [
+    "feed( => feed(",
+    "group( => group(",
+    "item( a=1 b=2 => skipped /feed[0]/group[0]/item[0]",
+    ") ) => )",
+    "item( c=3 d=4 => skipped /feed[0]/item[1]",
+    ") x=5 => x=5",
+    ") => )",
+  ]
+
+  expect skipping(grouped_feed, 1, omit_empty: true) == [
+    "feed( group( item( a=1 b=2 => skipped /feed[0]/group[0]/item[0]",
+    ") ) item( c=3 d=4 => skipped /feed[0]/item[1]",
+    ") x=5 => feed( x=5",
+    ") => )",
+  ]
 }
 
 fn number_x(node: TextNode) -> TextDecision {
@@ -111,16 +109,27 @@ fn number_x(node: TextNode) -> TextDecision {
 }
 
 test "later siblings keep their positions" {
-  expect outcome(grouped_feed, 1, number_x) == "feed( group( ) x2=5 )"
-  expect reports(grouped_feed, 1) == ["b=2 /feed[0]/group[0]/item[0]", "d=4 /feed[0]/item[1]"]
+  expect skipping(grouped_feed, 1, number_x) == [
+    "feed( => feed(",
+    "group( => group(",
+    "item( a=1 b=2 => skipped /feed[0]/group[0]/item[0]",
+    ") ) => )",
+    "item( c=3 d=4 => skipped /feed[0]/item[1]",
+    ") x=5 => x2=5",
+    ") => )",
+  ]
 }
 
 test "input that's cut short, and a stray close, are still errors" {
-  expect outcome("feed( item( a=1 b( c=2", 1)
-    == "feed(; finish: the input ended with 3 containers open"
-  expect reports("feed( item( a=1 b( c=2", 1) == ["b( /feed[0]/item[0]"]
-  expect outcome("item( a=1 b=2 ) )", 1) == "; push: a close came when no container was open"
-  expect reports("item( a=1 b=2 ) )", 1) == ["b=2 /item[0]"]
+  expect skipping("feed( item( a=1 b( c=2", 1) == [
+    "feed( => feed(",
+    "item( a=1 b( => skipped /feed[0]/item[0]",
+    "c=2 => nothing",
+    "finish => the input ended with 3 containers open",
+  ]
+
+  expect skipping("item( a=1 b=2 ) )", 1)
+    == ["item( a=1 b=2 => skipped /item[0]", ") ) => a close came when no container was open"]
 }
 
 test "a chunk's reports are all kept, even if it then fails" {
@@ -166,7 +175,9 @@ fn unasked_header(_page: TextNode, _header: TextBranch, _rev: TextNode?) -> Text
 }
 
 test "nothing is asked about a skipped container, or about what's in it" {
-  expect outcome("{each("item", "page")}( a b( c ) rev( ) ) x", 1, never_decided) == "x"
+  name = each("item", "page")
+  expect skipping("{name}( a b( c ) rev( ) ) x", 1, never_decided)
+    == ["{name}( a b( => skipped /{name}[0]", "c ) rev( ) ) x => x"]
 }
 
 test "after a skip, the next record has the whole limit" {
