@@ -1,21 +1,14 @@
 import system { FakeLog, FakeStdout }
-import /tests/examples { Transcript, any_input, expect_same_however_cut, parse_numbers }
-import /tests/notation { error_of }
+import /tests/examples { any_input, expect_same_however_cut, parse_numbers }
+
+with Console = FakeStdout.new(), Log = FakeLog.new()
 
 test "the order has just the item that's wanted" {
-  var stdout = FakeStdout.new()
-  code = with Console = edit stdout, Log = FakeLog.new() { main() }
-  expect code == 0
-  expect stdout.out.utf8_lossy() == "open order\ncount = 2\nclose\n"
-}
-
-fn transcript(chunks: [List<Event<Text, Int>>]) -> Transcript {
-  var stdout = FakeStdout.new(), log = FakeLog.new()
-  error = with Console = edit stdout, Log = edit log { error_of(() => tidy_cart(chunks)) }
-  Transcript.of(stdout, log, error)
+  expect main() == 0
+  expect Console.out.utf8_lossy() == "open order\ncount = 2\nclose\n"
 }
 
 test "chunks don't change what's shown, even if the input is bad" (seed: u32) {
   input = any_input(seed, "cart( item( count=0 count=2 ) )")
-  expect_same_however_cut(parse_numbers(input), transcript)
+  expect_same_however_cut(parse_numbers(input), tidy_cart)
 }

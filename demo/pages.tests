@@ -1,36 +1,27 @@
 import random
 import system { FakeLog, FakeStdout }
-import /tests/examples { Transcript, any_input, expect_same_however_cut }
-import /tests/notation { error_of, parse }
+import /tests/examples { any_input, expect_same_however_cut, transcript }
+import /tests/notation { parse }
+
+with Console = FakeStdout.new(), Log = FakeLog.new()
 
 test "only articles are kept, and each hides just what its own header names" {
-  var stdout = FakeStdout.new()
-  code = with Console = edit stdout, Log = FakeLog.new() { main() }
-  expect code == 0
-  expect stdout.out.utf8_lossy()
+  expect main() == 0
+  expect Console.out.utf8_lossy()
     == "page(\nns=0\nhide=by\nrev(\n)\n)\npage(\nrev(\nby=Cy\n)\nns=0\n)\n"
-}
-
-fn transcript(chunks: [List<Event<Text, Text>>], limit: Size = 10) -> Transcript {
-  var stdout = FakeStdout.new(), log = FakeLog.new()
-  error = with Console = edit stdout, Log = edit log {
-    error_of(() => print_articles(chunks, limit))
-  }
-
-  Transcript.of(stdout, log, error)
 }
 
 type SmallLimit = Int where 0 <= it <= 10
 
 test "chunks don't change what's shown, even if the input is bad" (seed: u32, limit: SmallLimit) {
   input = any_input(seed, "page( page( rev( ns=0 ns=0 hide=by by=Ann ) ) )")
-  expect_same_however_cut(parse(input), chunks => transcript(chunks, limit))
+  expect_same_however_cut(parse(input), chunks => print_articles(chunks, limit))
 }
 
 // Returns what's printed for a good document, which is the same however that's cut.
 fn published(text: Str, limit: Size = 10) -> Text {
-  expect_same_however_cut(parse(text), chunks => transcript(chunks, limit))
-  run = transcript([parse(text)], limit)
+  expect_same_however_cut(parse(text), chunks => print_articles(chunks, limit))
+  run = transcript(() => print_articles([parse(text)], limit))
   expect run.error is none
   run.words()
 }
@@ -65,7 +56,7 @@ test "a page inside an article is kept with it, and hides its own fields too" {
 }
 
 test "a page with a namespace in its header streams" {
-  run = transcript([parse("page( ns=0 hide=by rev(")], limit: 2)
+  run = transcript(() => print_articles([parse("page( ns=0 hide=by rev(")], buffer_limit: 2))
   expect run.words() == "page( ns=0 hide=by rev(" and run.error == :unclosed(2)
   expect published("page( ns=0 hide=by {"rev( by=Ann t=x ) ".repeat(3)})", limit: 2)
     == "page( ns=0 hide=by {"rev( t=x ) ".repeat(3)})"
@@ -124,7 +115,8 @@ fn any_container(edit rng: random.Rng, name: Str, depth: Int) -> Tree {
 test "an article loses all that its header hides, and nothing else" (seed: u32) {
   var rng = random.new(seed)
   trees = List.filled_by(8, _ => any_container(edit rng, ["page", "wiki"][rng.below(4) / 3], 3))
-  run = transcript([parse(trees.map(tree => tree.text()).join(" "))], limit: 10_000)
+  input = parse(trees.map(tree => tree.text()).join(" "))
+  run = transcript(() => print_articles([input], buffer_limit: 10_000))
   expect run.error is none
   expect run.words() == articles_among(trees).map(tree => tree.text()).join(" ")
 }

@@ -2,13 +2,19 @@
 import random
 import system { FakeLog, FakeStdout }
 import treestream { Event }
-import ./notation { TextError, parse }
+import ./notation { TextError, error_of, parse }
 
 // All that a run of an example shows.
 pub data Transcript { printed: Text, logged: List<Text>, error: TextError? }
 
-pub fn Transcript.of(stdout: FakeStdout, log: FakeLog, take error: TextError?) -> Transcript {
-  Transcript { printed: stdout.out.utf8_lossy(), logged: log.lines, error }
+// A `with` in a helper wouldn't reach the closure that it's given, so each demo's tests have this
+// line too. Here it just says which fakes `transcript` reads.
+with Console = FakeStdout.new(), Log = FakeLog.new()
+
+// Runs an example, and takes what it printed and logged out of the fakes.
+pub fn transcript(run: fn() fails TextError) -> Transcript {
+  error = error_of(run)
+  Transcript { printed: Console.out.take().utf8_lossy(), logged: Log.lines.take(), error }
 }
 
 // Returns what was printed, on one line.
@@ -38,7 +44,7 @@ pub fn any_input(seed: u32, words: Str) -> Text {
 
 // With a chunk for each event, no failure can take an earlier event's output with it. So that run
 // says what's right.
-pub fn expect_same_however_cut<T: Owned + Copy>(input: [T], run: fn([List<T>]) -> Transcript) {
-  expected = run(input.chunks(1).map(chunk => copy chunk))
-  for chunks in cuttings(input) { expect run(chunks) == expected }
+pub fn expect_same_however_cut<T: Owned + Copy>(input: [T], run: fn([List<T>]) fails TextError) {
+  expected = transcript(() => run(input.chunks(1).map(chunk => copy chunk)))
+  for chunks in cuttings(input) { expect transcript(() => run(chunks)) == expected }
 }
