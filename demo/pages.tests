@@ -43,6 +43,11 @@ test "each field that the header names is hidden, in all of that page and in no 
     == "page( hide=by hide=ip rev( t=x ) ns=0 )"
 }
 
+test "a header can hide the revisions, or its own hides" {
+  expect published("page( ns=0 hide=rev rev( t=x ) t=y )") == "page( ns=0 hide=rev t=y )"
+  expect published("page( ns=0 hide=hide hide=by rev( by=Ann ) )") == "page( ns=0 rev( ) )"
+}
+
 test "a hide after the header doesn't count" {
   page = each("page( ns=0 rev( by=Ann ) hide=by )", "page( rev( by=Ann ) hide=by ns=0 )")
   expect published(page) == page
@@ -53,6 +58,16 @@ test "a page inside an article is kept with it, and hides its own fields too" {
     == "page( ns=0 rev( page=12 page( ns=1 ) ) )"
   expect published("page( ns=0 hide=by rev( page( hide=ip by=Ann ip=7 ) ip=8 ) )")
     == "page( ns=0 hide=by rev( page( hide=ip ) ip=8 ) )"
+}
+
+test "an inner page's header has to fit, and its path doesn't count the pages that were dropped" {
+  input = "page( ns=1 ) page( ns=0 rev( page( a=1 b=2 c=3 ) ) )"
+  expect published(input, limit: 3) == "page( ns=0 rev( page( a=1 b=2 c=3 ) ) )"
+
+  run = transcript(() => print_articles([parse(input)], buffer_limit: 2))
+  expect run.words() == "page( ns=0 rev("
+  expect run.error is some(error)
+    and "{error}" == "the branch at /page[0]/rev[1]/page[0] outgrew the buffer_limit of 2"
 }
 
 test "a page with a namespace in its header streams" {

@@ -1,6 +1,6 @@
 // Skipping a container that's too large.
 import treestream { Action, Rewriter, Rule }
-import ./helpers { is_revision, keep_branch, value_bytes }
+import ./helpers { is_revision, keep_branch, keep_header, value_bytes }
 import ./notation {
   TextBranch, TextDecision, TextEvent, TextHeaderDecision, TextNode, TextSkip, feed, parse, path_of,
   show, timeline,
@@ -9,13 +9,9 @@ import ./notation {
 fn records(node: TextNode) -> TextDecision {
   match node.name {
     "item" => :after_branch(keep_branch)
-    "page" => :after_header(is_revision, keep_page)
+    "page" => :after_header(is_revision, keep_header)
     else => :now(:keep)
   }
-}
-
-fn keep_page(_page: TextNode, _header: TextBranch, _rev: TextNode?) -> TextHeaderDecision {
-  :now(:keep)
 }
 
 fn skipping(
