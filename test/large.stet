@@ -1,6 +1,7 @@
 // Runs documents that are far longer, deeper or wider than the tests' through the built package.
 // It panics on a wrong count, and work that's quadratic in any of them would never finish.
 import treestream { Action, Branch, Decision, Event, FirstChildDecision, Node, Rewriter }
+import ./harness { Counts, Run, measure }
 
 const n = 1_000_000
 
@@ -26,43 +27,19 @@ fn wrap_unless_odd(_node: Node<Tag, Int>, entry: Branch<Tag, Int>) -> Action<Tag
   if entry.child(:id)?.value is some(id) and id % 2 == 1 { :drop } else { :wrap(:wrapper) }
 }
 
-// Counts the output, and doesn't keep it.
-type Run { rewriter: Rewriter<Tag, Int>, out: List<Event<Tag, Int>> = [], written: Int = 0 }
-
-fn Run.send(edit self, take event: Event<Tag, Int>, times: Size = 1) {
-  for _ in 0..times {
-    @rewriter.push(event, edit @out)
-    @written += @out.size
-    @out.clear()
-  }
-}
-
-fn measure(
-  title: Str,
-  buffer_limit: Size,
-  expected: Int,
-  send_all: fn(edit Run) fails treestream.Error<Tag>,
-) {
-  start = Clock.monotonic()
-  var run = Run { rewriter: Rewriter.new(rule, buffer_limit, omit_empty: true) }
-  send_all(edit run)
-  run.rewriter.finish()
-  if run.written != expected {
-    panic("{title}: wrote {run.written} events, and not {expected}")
-  }
-
-  Console.print("{title}: {Clock.monotonic() - start}")
+fn rewriter(buffer_limit: Size) -> Rewriter<Tag, Int> {
+  Rewriter.new(rule, buffer_limit, omit_empty: true)
 }
 
 // A caller may go on pushing after a failure, and only look at what `finish` says.
 fn measure_pushes_after_a_failure() {
   start = Clock.monotonic()
-  var run = Run { rewriter: Rewriter.new(rule, buffer_limit: 0) }, refused = 0
-  run.send(:open(:feed), n)
-  run.send(:open(:entry))
+  var run = Run.new(Rewriter<Tag, Int>.new(rule, buffer_limit: 0)), refused = 0
+  run.push(:open(:feed), n)
+  run.push(:open(:entry))
   for _ in 0..n / 2 {
-    run.send(:leaf(:link, 0)) catch :too_large(_) { refused += 1 }
-    run.rewriter.push_all([:close], edit run.out) catch :too_large(_) { refused += 1 }
+    run.push(:leaf(:link, 0)) catch :too_large(_) { refused += 1 }
+    run.push_all([:close]) catch :too_large(_) { refused += 1 }
     if Clock.monotonic() - start > 30s { panic("only {refused} pushes were refused in 30 s") }
   }
 
@@ -71,44 +48,68 @@ fn measure_pushes_after_a_failure() {
 }
 
 fn main() {
-  measure("ten million small branches", 2, 2 + 5 * n * 6, (edit run) => {
-    run.send(:open(:feed))
-    for id in 0..10 * n {
-      run.send(:open(:entry))
-      run.send(:leaf(:id, id))
-      run.send(:leaf(:link, 0))
-      run.send(:close)
-    }
+  measure(
+    "ten million small branches",
+    rewriter(buffer_limit: 2),
+    Counts { written: 2 + 5 * n * 6 },
+    (edit run) => {
+      run.push(:open(:feed))
+      for id in 0..10 * n {
+        run.push(:open(:entry))
+        run.push(:leaf(:id, id))
+        run.push(:leaf(:link, 0))
+        run.push(:close)
+      }
 
-    run.send(:close)
-  })
+      run.push(:close)
+    },
+  )
 
-  measure("a million waits, one inside another", 2 * n - 1, 4 * n + 1, (edit run) => {
-    run.send(:open(:entry), n)
-    run.send(:leaf(:link, 0))
-    run.send(:close, n)
-  })
+  measure(
+    "a million waits, one inside another",
+    rewriter(buffer_limit: 2 * n - 1),
+    Counts { written: 4 * n + 1 },
+    (edit run) => {
+      run.push(:open(:entry), n)
+      run.push(:leaf(:link, 0))
+      run.push(:close, n)
+    },
+  )
 
-  measure("a million waits for a first child, in one chunk", 0, 2 * n + 1, (edit run) => {
-    var chunk = List.filled(n, Event<Tag, Int>.open(:section))
-    chunk.push(:leaf(:link, 0))
-    chunk.grow_by(n, :close)
-    run.rewriter.push_all(chunk, edit run.out)
-    run.written = run.out.size
-  })
+  measure(
+    "a million waits for a first child, in one chunk",
+    rewriter(buffer_limit: 0),
+    Counts { written: 2 * n + 1 },
+    (edit run) => {
+      var chunk = List.filled(n, Event<Tag, Int>.open(:section))
+      chunk.push(:leaf(:link, 0))
+      chunk.grow_by(n, :close)
+      run.push_all(chunk)
+    },
+  )
 
-  measure("a million leaves in one branch", n, n + 4, (edit run) => {
-    run.send(:open(:entry))
-    run.send(:leaf(:link, 0), n)
-    run.send(:close)
-  })
+  measure(
+    "a million leaves in one branch",
+    rewriter(buffer_limit: n),
+    Counts { written: n + 4 },
+    (edit run) => {
+      run.push(:open(:entry))
+      run.push(:leaf(:link, 0), n)
+      run.push(:close)
+    },
+  )
 
-  measure("a million levels that end up empty", 0, 0, (edit run) => {
-    run.send(:open(:feed), n)
-    run.send(:open(:junk), n)
-    run.send(:leaf(:link, 0))
-    run.send(:close, 2 * n)
-  })
+  measure(
+    "a million levels that end up empty",
+    rewriter(buffer_limit: 0),
+    Counts { written: 0 },
+    (edit run) => {
+      run.push(:open(:feed), n)
+      run.push(:open(:junk), n)
+      run.push(:leaf(:link, 0))
+      run.push(:close, 2 * n)
+    },
+  )
 
   measure_pushes_after_a_failure()
 }

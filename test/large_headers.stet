@@ -1,8 +1,9 @@
 // Runs huge documents through waits for a header, and rules for the inside. It panics on a wrong
 // count, and work that's quadratic in any of them would never finish.
 import treestream {
-  Action, Branch, Decision, Event, FirstChildDecision, HeaderDecision, Node, Rewriter, Rule,
+  Action, Branch, Decision, Event, FirstChildDecision, HeaderDecision, Node, Rewriter,
 }
+import ./harness { Counts, measure }
 
 const n = 1_000_000
 
@@ -85,77 +86,81 @@ fn by_ballast(
   if is_in_frozen(node, ballast) { :drop } else { :keep }
 }
 
-// Counts the output, and doesn't keep it.
-type Run { rewriter: Rewriter<Tag, Int>, out: List<Event<Tag, Int>> = [], written: Int = 0 }
-
-fn Run.send(edit self, events: [Event<Tag, Int>], times: Size = 1) {
-  for _ in 0..times {
-    @rewriter.push_all(events, edit @out)
-    @written += @out.size
-    @out.clear()
-  }
-}
-
-fn measure(
-  title: Str,
-  take rule: Rule<Tag, Int>,
-  buffer_limit: Size,
-  expected: Int,
-  send_all: fn(edit Run) fails treestream.Error<Tag>,
-) {
-  start = Clock.monotonic()
-  var run = Run { rewriter: Rewriter.new(rule, buffer_limit) }
-  send_all(edit run)
-  run.rewriter.finish()
-  if run.written != expected {
-    panic("{title}: wrote {run.written} events, and not {expected}")
-  }
-
-  Console.print("{title}: {Clock.monotonic() - start}")
-}
-
 fn main() {
-  measure("two pages of a million revisions", pages, 2, 3 * n + 6, (edit run) => {
-    run.send([:open(:wiki)])
-    for namespace in 0..2 {
-      run.send([:open(:page), :leaf(:text, 0), :leaf(:ns, namespace)])
-      run.send([:open(:rev), :leaf(:text, 0), :close], n)
-      run.send([:close])
-    }
+  measure(
+    "two pages of a million revisions",
+    Rewriter<Tag, Int>.new(pages, buffer_limit: 2),
+    Counts { written: 3 * n + 6 },
+    (edit run) => {
+      run.push_all([:open(:wiki)])
+      for namespace in 0..2 {
+        run.push_all([:open(:page), :leaf(:text, 0), :leaf(:ns, namespace)])
+        run.push_all([:open(:rev), :leaf(:text, 0), :close], n)
+        run.push_all([:close])
+      }
 
-    run.send([:close])
-  })
+      run.push_all([:close])
+    },
+  )
 
-  measure("a million headers, one inside another", pages, 3 * n, 3 * n, (edit run) => {
-    run.send([:open(:page), :leaf(:ns, 0)], n)
-    run.send([:close], n)
-  })
+  measure(
+    "a million headers, one inside another",
+    Rewriter<Tag, Int>.new(pages, buffer_limit: 3 * n),
+    Counts { written: 3 * n },
+    (edit run) => {
+      run.push_all([:open(:page), :leaf(:ns, 0)], n)
+      run.push_all([:close], n)
+    },
+  )
 
-  measure("the same, each with a boundary at its end", pages, 4 * n, 4 * n, (edit run) => {
-    run.send([:open(:page), :leaf(:ns, 0)], n)
-    run.send([:leaf(:rev, 0), :close], n)
-  })
+  measure(
+    "the same, each with a boundary at its end",
+    Rewriter<Tag, Int>.new(pages, buffer_limit: 4 * n),
+    Counts { written: 4 * n },
+    (edit run) => {
+      run.push_all([:open(:page), :leaf(:ns, 0)], n)
+      run.push_all([:leaf(:rev, 0), :close], n)
+    },
+  )
 
-  measure("a million headers that go on to their branches", pages, 4 * n, 4 * n, (edit run) => {
-    run.send([:open(:page), :leaf(:rev, 0), :leaf(:ns, 0)], n)
-    run.send([:close], n)
-  })
+  measure(
+    "a million headers that go on to their branches",
+    Rewriter<Tag, Int>.new(pages, buffer_limit: 4 * n),
+    Counts { written: 4 * n },
+    (edit run) => {
+      run.push_all([:open(:page), :leaf(:rev, 0), :leaf(:ns, 0)], n)
+      run.push_all([:close], n)
+    },
+  )
 
-  measure("a million inside rules, one inside another", at_depth(_, 0), 0, 3 * n, (edit run) => {
-    run.send([:open(:page)], n)
-    run.send([:leaf(:text, 0), :close], n)
-  })
+  measure(
+    "a million inside rules, one inside another",
+    Rewriter<Tag, Int>.new(at_depth(_, 0), buffer_limit: 0),
+    Counts { written: 3 * n },
+    (edit run) => {
+      run.push_all([:open(:page)], n)
+      run.push_all([:leaf(:text, 0), :close], n)
+    },
+  )
 
   ballast = List.filled(n, 0)
-  measure("large settings", with_ballast(_, ballast), 5 * n, 4 * n + 6, (edit run) => {
-    run.send([:open(:wiki), :leaf(:ns, 0)], 2)
-    run.send([:open(:page), :close], n)
-    run.send([:close])
-    run.send([:open(:page), :close], n)
-    run.send([:close])
-  })
+  measure(
+    "large settings",
+    Rewriter<Tag, Int>.new(with_ballast(_, ballast), buffer_limit: 5 * n),
+    Counts { written: 4 * n + 6 },
+    (edit run) => {
+      run.push_all([:open(:wiki), :leaf(:ns, 0)], 2)
+      run.push_all([:open(:page), :close], n)
+      run.push_all([:close])
+      run.push_all([:open(:page), :close], n)
+      run.push_all([:close])
+    },
+  )
 
-  measure("frozen settings for each node", sharing(_, Frozen.of(ballast)), 2, 4 * n, (edit run) => {
-    run.send([:open(:page), :open(:rev), :close, :close], n)
-  })
+  measure(
+    "frozen settings for each node",
+    Rewriter<Tag, Int>.new(sharing(_, Frozen.of(ballast)), buffer_limit: 2),
+    Counts { written: 4 * n },
+    (edit run) => { run.push_all([:open(:page), :open(:rev), :close, :close], n) },
+  )
 }
