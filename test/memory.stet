@@ -1,13 +1,14 @@
 // Measures that memory doesn't grow with the length of a document, whatever happens to its nodes.
 // It's apart from large.stet, whose deep and wide branches would hide a leak under their peak.
 import treestream {
-  Action, Branch, Decision, Event, FirstChildDecision, HeaderDecision, Node, Rewriter,
+  Action, Branch, Decision, Error, Event, FirstChildDecision, HeaderDecision, Node, Rewriter,
 }
 import unix { Process }
 import /demo/pages { Publisher }
 
 // Holding on to one number or name in each round would use several times the allowance.
 const rounds = 1_000_000
+const warm_up_rounds = 1000
 const allowed_growth = 1 << 20
 
 type TextEvent = Event<Text, Text>
@@ -85,49 +86,48 @@ fn peak_memory() -> Int {
   peak
 }
 
-// Repeats a round inside a container that stays open, and measures after the first thousand.
+// Runs every round, and panics if the peak grows once the first few have warmed things up.
+fn expect_flat_memory(title: Str, run_round: fn(Int) fails Error<Text>) {
+  for round in 0..warm_up_rounds { run_round(round) }
+  warm_peak = peak_memory()
+  for round in warm_up_rounds..rounds { run_round(round) }
+  growth = peak_memory() - warm_peak
+  if growth > allowed_growth { panic("{title}, memory grew by {growth} bytes") }
+}
+
+// Repeats a round inside a container that stays open.
 fn measure(root: Str, omit_empty: Bool, skips: Bool = false) {
   var rewriter = Rewriter<Text, Text>.new(rule, buffer_limit: 3, omit_empty, skip_too_large: skips)
-  var out = List<TextEvent>(), warm_peak = 0
-  round = if skips { one_round() + oversize_round() } else { one_round() }
+  var out = List<TextEvent>()
+  events = if skips { one_round() + oversize_round() } else { one_round() }
   rewriter.push_all([:open(root), :leaf("body", "value")], edit out)
-  for done in 0..rounds {
-    if done == 1000 { warm_peak = peak_memory() }
-    rewriter.push_all(round, edit out)
+  expect_flat_memory("inside {root}, with omit_empty {omit_empty} and skips {skips}", _ => {
+    rewriter.push_all(events, edit out)
     out.clear()
-  }
+  })
 
-  growth = peak_memory() - warm_peak
   rewriter.push(:close, edit out)
   rewriter.finish()
-  if growth > allowed_growth {
-    panic(
-      "inside {root}, with omit_empty {omit_empty} and skips {skips}, memory grew by {growth} bytes"
-    )
-  }
 }
 
 // Runs the page example on one article that has a revision for each round.
 fn measure_page_example() {
-  var publisher = Publisher.new(buffer_limit: 2), out = List<TextEvent>(), warm_peak = 0
+  var publisher = Publisher.new(buffer_limit: 2), out = List<TextEvent>()
   header: List<TextEvent> = [:open("page"), :leaf("ns", "0"), :leaf("hide", "by")]
   shown: List<TextEvent> = [:open("rev"), :leaf("t", "x"), :close]
   publisher.push_all(header, edit out)
-  for done in 0..rounds {
-    if done == 1000 { warm_peak = peak_memory() }
+  expect_flat_memory("in the page example", round => {
     publisher.push_all([:open("rev"), :leaf("by", "Ann"), :leaf("t", "x"), :close], edit out)
-    start = if done == 0 { header.size } else { 0 }
+    start = if round == 0 { header.size } else { 0 }
     if out[..start] != header[..start] or out[start..] != shown {
-      panic("revision {done} came out as {out}")
+      panic("revision {round} came out as {out}")
     }
 
     out.clear()
-  }
+  })
 
-  growth = peak_memory() - warm_peak
   publisher.push_all([:close], edit out)
   publisher.finish()
-  if growth > allowed_growth { panic("in the page example, memory grew by {growth} bytes") }
 }
 
 // A process can inherit a peak from the one that started it, and a leak could hide below that.
