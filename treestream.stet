@@ -146,14 +146,14 @@ pub fn Rewriter.push(edit self, take event: Event<Name, Value>, edit out: List<E
   if @failure is some(failure) { fail failure }
   if event is :close and @depth() == 0 { fail @stop(:stray_close) }
   spec arrived = @buffer.events + [event]
-  @walker.preview(event, edit out)
+  @walker.peek_for_first_child(event, edit out)
 
   // What's left to do is to read the buffered events and this one.
   prove if (old self).is_running() { identical(@walker.progress(out).given(arrived), goal) }
 
   if @walker.needs_buffer() {
     proof @walker.keeps_waiting(@buffer.events, [event])
-    if @buffer.depth() == 0 { @walker.review(@buffer, event, edit out) }
+    if @buffer.depth() == 0 { @walker.peek_for_end_of_wait(@buffer, event, edit out) }
     if @walker.needs_buffer() {
       proof @walker.still_waits(out, arrived)
       prove if (old self).is_running() {
@@ -165,10 +165,10 @@ pub fn Rewriter.push(edit self, take event: Event<Name, Value>, edit out: List<E
     }
 
     proof meaning.in_two_parts(@walker.progress(out), @buffer.events, [event])
-    @walker.replay(replace(edit @buffer, Buffer.new()), edit out)
+    @walker.replay_buffer(replace(edit @buffer, Buffer.new()), edit out)
   }
 
-  @walker.consume(event, edit out)
+  @walker.step_past(event, edit out)
 }
 
 // Pushes each event in turn. If one fails, `out` still has the output of those before it.
@@ -373,7 +373,7 @@ fn Rewriter.skip(edit self, take event: Event<Name, Value>, edit out: List<Event
 
   @walker.drop_waiting(@buffer.depth(), edit out)
   @buffer = Buffer.new()
-  @walker.consume(event, edit out)
+  @walker.step_past(event, edit out)
   @skip_count += 1
 }
 

@@ -1,5 +1,15 @@
 // Keeps track of where the input has got to, asks the rule about each node, and does what it says.
 //
+// `Rewriter.push` takes each event through these stages. The first two only peek at it.
+// 1. `peek_for_first_child` ends a wait for the first child.
+// 2. `peek_for_end_of_wait` ends a wait for a header or a branch, if this event completes that.
+//    If the wait goes on, the event is buffered, and gets no further for now.
+// 3. `replay_buffer` handles the events that were buffered for the wait that has just ended.
+// 4. `step_past` handles the event itself.
+//
+// Wherever a wait ends, a `decide_` function asks the rule, or stage 1 asks it directly, and then
+// an `apply_` function does what it said.
+//
 // The claims here have conditions in place of a `proved require`, which each importer's release
 // would have to prove again for its own types.
 part terms/walker, proofs/walker
@@ -43,8 +53,19 @@ pub fn Walker.depth(self) -> Int {
   @path.size + if @state is :dropping(inner) { inner } else { 0 }
 }
 
+// Whether a rule waits for a header or a branch, so that the next events have to be buffered.
+pub fn Walker.needs_buffer(self) -> Bool { @needs_header() or @needs_branch() }
+
+fn Walker.needs_header(self) -> Bool { @state is :awaiting_header(_, _) }
+
+fn Walker.needs_branch(self) -> Bool { @state is :awaiting_branch(_) }
+
 // Shows the input's next event to a rule that's waiting for a first child.
-pub fn Walker.preview(edit self, event: Event<Name, Value>, edit out: List<Event<Name, Value>>) {
+pub fn Walker.peek_for_first_child(
+  edit self,
+  event: Event<Name, Value>,
+  edit out: List<Event<Name, Value>>,
+) {
   spec was_sound = (old self).is_sound()
 
   claim if was_sound { @is_sound() and @depth() == (old self).depth() }
@@ -61,19 +82,15 @@ pub fn Walker.preview(edit self, event: Event<Name, Value>, edit out: List<Event
 
   :awaiting_first_child(decide) = @state else return
   answer = decide(@innermost(), @child(event, 0))
-  @obey(answer, proof_only([event]), edit out)
+  @apply_answer(answer, proof_only([event]), edit out)
 }
-
-// Whether a rule waits for a header or a branch, so that the next events have to be buffered.
-pub fn Walker.needs_buffer(self) -> Bool { @needs_header() or @needs_branch() }
-
-fn Walker.needs_header(self) -> Bool { @state is :awaiting_header(_, _) }
-
-fn Walker.needs_branch(self) -> Bool { @state is :awaiting_branch(_) }
 
 // Decides the innermost container if its next event ends the wait. That event isn't in the buffer,
 // and the children that are have all closed.
-pub inline fn Walker.review(
+//
+// It's inline for speed. It runs for each direct child of a buffered container, and mostly does
+// nothing, so the call would cost more than the work.
+pub inline fn Walker.peek_for_end_of_wait(
   edit self,
   buffer: Buffer<Name, Value>,
   next: Event<Name, Value>,
@@ -111,36 +128,9 @@ pub inline fn Walker.review(
   }
 }
 
-// Drops the innermost container, without asking the function that waits for it. `open_inside`
-// counts the containers that were opened in its buffer, and have yet to close.
-pub fn Walker.drop_waiting(edit self, open_inside: Size, edit out: List<Event<Name, Value>>) {
-  spec was_sound = (old self).is_sound() and (old self).needs_buffer()
-  spec waiting = (old self).progress(old out)
-
-  claim identical(@path, old @path)
-  claim if was_sound {
-    @is_sound() and @is_decided() and @depth() == (old self).depth() + open_inside
-  }
-
-  claim if was_sound and old @next_position == 0 and waiting.unread is [:open(name)] {
-    identical(@progress(out), Progress {
-      ..waiting.after_open(name, Verdict { action: :drop }),
-      dropped: 1 + open_inside,
-      unread: [],
-    })
-  }
-
-  claim every start: Int {
-    if was_sound and (old self).is_in_step(old out, start) { @is_in_step(out, start) }
-  }
-
-  @apply(:drop, none, edit out)
-  @state = :dropping(open_inside)
-}
-
 // Handles the children that were buffered until their container was decided. A header or a
 // branch among them is read where it lies, so no event is buffered twice.
-pub fn Walker.replay(
+pub fn Walker.replay_buffer(
   edit self,
   take buffer: Buffer<Name, Value>,
   edit out: List<Event<Name, Value>>,
@@ -175,8 +165,11 @@ pub fn Walker.replay(
       if was_sound and (old self).is_in_step(old out, start) { @is_in_step(out, start) }
     }
 
+    // The claims below are about this one event, and the invariant is about all that are left. The
+    // lemma links the two for one state of the walker, so it's used for each state in turn: before
+    // the peek, after it, and after any decision.
     proof meaning.one_at_a_time(@progress(out), buffered, at)
-    @preview(buffer.events[at], edit out)
+    @peek_for_first_child(buffer.events[at], edit out)
     proof meaning.one_at_a_time(@progress(out), buffered, at)
 
     // The event before this one opened the container that's waiting.
@@ -184,18 +177,88 @@ pub fn Walker.replay(
       proof if was_sound { branch.inner_branch(buffered, buffer.inner_sizes, at - 1) }
       proof @keeps_waiting([buffered[at]], buffered[at + 1..])
       prove identical([buffered[at]] + buffered[at + 1..], buffered[at..])
-      @decide_complete(buffer.contents_of(at - 1), proof_only(buffered[at..]), edit out)
+      @decide_in_replay(buffer.contents_of(at - 1), proof_only(buffered[at..]), edit out)
       proof meaning.one_at_a_time(@progress(out), buffered, at)
     }
 
-    @consume(buffer.take_event(at), edit out)
+    @step_past(buffer.take_event(at), edit out)
   }
 }
 
-// Decides the innermost container, whose contents are all inside a buffer.
+// Handles the event that was just peeked at, once no rule is waiting. A close needs an open
+// container.
+pub fn Walker.step_past(
+  edit self,
+  take event: Event<Name, Value>,
+  edit out: List<Event<Name, Value>>,
+) {
+  spec was_sound = (old self).is_sound() and (old self).is_decided()
+
+  claim if was_sound {
+    @is_sound() and @depth() == (old self).depth() + depth_change(old event)
+  }
+
+  claim if was_sound {
+    @waits_as_told([]) and (@is_decided() or old event is :open(_))
+  }
+
+  claim if was_sound {
+    identical(@progress(out), (old self).progress(old out).given([event]))
+  }
+
+  claim every start: Int {
+    if was_sound and (old self).is_in_step(old out, start) { @is_in_step(out, start) }
+  }
+
+  if @state is :dropping(inner) {
+    match event {
+      :open(_) => @state = :dropping(inner + 1)
+      :leaf(_, _) => {}
+      :close if inner > 0 => @state = :dropping(inner - 1)
+      :close => @leave(edit out)
+    }
+
+    return
+  }
+
+  match take event {
+    :open(name) => @enter(name, edit out)
+    :leaf(name, value) => @pass_leaf(name, value, edit out)
+    :close => @leave(edit out)
+  }
+}
+
+// Drops the innermost container, without asking the function that waits for it. `open_inside`
+// counts the containers that were opened in its buffer, and have yet to close.
+pub fn Walker.drop_waiting(edit self, open_inside: Size, edit out: List<Event<Name, Value>>) {
+  spec was_sound = (old self).is_sound() and (old self).needs_buffer()
+  spec waiting = (old self).progress(old out)
+
+  claim identical(@path, old @path)
+  claim if was_sound {
+    @is_sound() and @is_decided() and @depth() == (old self).depth() + open_inside
+  }
+
+  claim if was_sound and old @next_position == 0 and waiting.unread is [:open(name)] {
+    identical(@progress(out), Progress {
+      ..waiting.after_open(name, Verdict { action: :drop }),
+      dropped: 1 + open_inside,
+      unread: [],
+    })
+  }
+
+  claim every start: Int {
+    if was_sound and (old self).is_in_step(old out, start) { @is_in_step(out, start) }
+  }
+
+  @apply_action(:drop, none, edit out)
+  @state = :dropping(open_inside)
+}
+
+// Decides a container that `replay_buffer` has just opened, whose contents are all in the buffer.
 //
 // Here and below, `following` is all the input that has arrived since that container opened.
-fn Walker.decide_complete(
+fn Walker.decide_in_replay(
   edit self,
   contents: Children<Name, Value>,
   following: ProofOnly<List<Event<Name, Value>>>,
@@ -315,7 +378,7 @@ fn Walker.decide_header(
   proof if was_as_told { branch.sizes_are_unique(children) }
   prove if was_as_told { identical(@place().outside().inside(node.name), @place()) }
   prove if was_as_told { @was_told(answer, following) }
-  @obey(answer, following, edit out)
+  @apply_answer(answer, following, edit out)
 }
 
 fn Walker.decide_branch(
@@ -349,58 +412,15 @@ fn Walker.decide_branch(
   }
 
   proof meaning.open_is_read(@progress(out), following)
-  @apply(action, none, edit out)
-}
-
-// Handles the event that was just previewed, unless it has to be buffered. A close needs an open
-// container.
-pub fn Walker.consume(
-  edit self,
-  take event: Event<Name, Value>,
-  edit out: List<Event<Name, Value>>,
-) {
-  spec was_sound = (old self).is_sound() and (old self).is_decided()
-
-  claim if was_sound {
-    @is_sound() and @depth() == (old self).depth() + depth_change(old event)
-  }
-
-  claim if was_sound {
-    @waits_as_told([]) and (@is_decided() or old event is :open(_))
-  }
-
-  claim if was_sound {
-    identical(@progress(out), (old self).progress(old out).given([event]))
-  }
-
-  claim every start: Int {
-    if was_sound and (old self).is_in_step(old out, start) { @is_in_step(out, start) }
-  }
-
-  if @state is :dropping(inner) {
-    match event {
-      :open(_) => @state = :dropping(inner + 1)
-      :leaf(_, _) => {}
-      :close if inner > 0 => @state = :dropping(inner - 1)
-      :close => @leave(edit out)
-    }
-
-    return
-  }
-
-  match take event {
-    :open(name) => @enter(name, edit out)
-    :leaf(name, value) => @pass_leaf(name, value, edit out)
-    :close => @leave(edit out)
-  }
+  @apply_action(action, none, edit out)
 }
 
 fn Walker.enter(edit self, take name: Name, edit out: List<Event<Name, Value>>) {
   @path.push(Step { name, position: @next_position })
   @next_position = 0
   match take @rule(@innermost()) {
-    :now(action) => @apply(action, none, edit out)
-    :now_with_rule(action, inside) => @apply(action, inside, edit out)
+    :now(action) => @apply_action(action, none, edit out)
+    :now_with_rule(action, inside) => @apply_action(action, inside, edit out)
     :after_first_child(decide) => @state = :awaiting_first_child(decide)
     :after_header(is_boundary, decide) => @state = :awaiting_header(is_boundary, decide)
     :after_branch(decide) => @state = :awaiting_branch(decide)
@@ -423,7 +443,7 @@ fn Walker.child(self, event: Event<Name, Value>, position: Size) -> Node<Name, V
 }
 
 // Does what the innermost container's rule has said, after its first child or its header.
-fn Walker.obey(
+fn Walker.apply_answer(
   edit self,
   take answer: FirstChildDecision<Name, Value>,
   following: ProofOnly<List<Event<Name, Value>>>,
@@ -444,14 +464,14 @@ fn Walker.obey(
 
   proof meaning.open_is_read(@progress(out), following)
   match take answer {
-    :now(action) => @apply(action, none, edit out)
-    :now_with_rule(action, inside) => @apply(action, inside, edit out)
+    :now(action) => @apply_action(action, none, edit out)
+    :now_with_rule(action, inside) => @apply_action(action, inside, edit out)
     :after_branch(decide) => @state = :awaiting_branch(decide)
   }
 }
 
 // Carries out the action for the innermost open container, and puts its inside rule in charge.
-fn Walker.apply(
+fn Walker.apply_action(
   edit self,
   take action: Action<Name>,
   take inside: Rule<Name, Value>?,
