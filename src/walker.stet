@@ -7,8 +7,8 @@
 // 3. `replay_buffer` handles the events that were buffered for the wait that has just ended.
 // 4. `step_past` handles the event itself.
 //
-// Wherever a wait ends, a `decide_` function asks the rule, or stage 1 asks it directly, and then
-// an `apply_` function does what it said.
+// As a wait for a header or a branch ends, in stage 2 or 3, a `decide_` method asks the function
+// that waited. In any stage, an `apply_` method then does what a rule has said.
 //
 // The claims here have conditions in place of a `proved require`, which each importer's release
 // would have to prove again for its own types.
@@ -66,18 +66,11 @@ pub fn Walker.peek_for_first_child(
   event: Event<Name, Value>,
   edit out: List<Event<Name, Value>>,
 ) {
-  spec was_sound = (old self).is_sound()
-
-  claim if was_sound { @is_sound() and @depth() == (old self).depth() }
   claim @is_decided() or @needs_branch() or (old self).needs_header()
   claim if (old self).needs_buffer() { identical(self, old self) and identical(out, old out) }
-  claim if was_sound and (old self).waits_as_told([]) {
-    @waits_as_told([event])
-      and identical(@progress(out).given([event]), (old self).progress(old out).given([event]))
-  }
-
-  claim every start: Int {
-    if was_sound and (old self).is_in_step(old out, start) { @is_in_step(out, start) }
+  claim if (old self).is_sound() { @keeps_balance(out, old self, old out, deeper: 0) }
+  claim if (old self).is_sound() and (old self).waits_as_told([]) {
+    @waits_as_told([event]) and @keeps_meaning(out, old self, old out, [event])
   }
 
   :awaiting_first_child(decide) = @state else return
@@ -97,24 +90,20 @@ pub inline fn Walker.peek_for_end_of_wait(
   edit out: List<Event<Name, Value>>,
 ) {
   spec arrived = buffer.events + [next]
-  spec was_sound = (old self).is_sound()
+  spec is_between_children = (old self).is_sound()
     and is_balanced(buffer.events)
     and buffer.is_indexed()
     and buffer.child_count == child_count(buffer.events)
 
-  claim if was_sound
+  claim if (old self).needs_buffer() { @is_decided() or (@needs_buffer() and next is not :close) }
+  claim if is_between_children { @keeps_balance(out, old self, old out, deeper: 0) }
+  claim if is_between_children
       and (old self).waits_as_told(buffer.events)
       and (old self).header_goes_on(buffer.events)
       and (old self).needs_buffer() {
     @waits_as_told(arrived)
       and @header_goes_on(arrived)
-      and identical(@progress(out).given(arrived), (old self).progress(old out).given(arrived))
-  }
-
-  claim if (old self).needs_buffer() { @is_decided() or (@needs_buffer() and next is not :close) }
-  claim if was_sound { @is_sound() and @depth() == (old self).depth() }
-  claim every start: Int {
-    if was_sound and (old self).is_in_step(old out, start) { @is_in_step(out, start) }
+      and @keeps_meaning(out, old self, old out, arrived)
   }
 
   proof @keeps_waiting(buffer.events, [next])
@@ -136,45 +125,36 @@ pub fn Walker.replay_buffer(
   edit out: List<Event<Name, Value>>,
 ) {
   spec buffered = (old buffer).events
-  spec was_sound = (old self).is_sound()
+  spec can_replay = (old self).is_sound()
     and (old self).is_decided()
     and is_balanced(buffered)
     and (old buffer).is_indexed()
   spec goal = (old self).progress(old out).given(buffered)
 
-  claim if was_sound { identical(@progress(out), goal) }
-  claim if was_sound {
-    @is_sound() and @is_decided() and @depth() == (old self).depth()
-  }
-
-  claim every start: Int {
-    if was_sound and (old self).is_in_step(old out, start) { @is_in_step(out, start) }
-  }
+  claim if can_replay { @is_decided() and identical(@progress(out), goal) }
+  claim if can_replay { @keeps_balance(out, old self, old out, deeper: 0) }
 
   for at in 0..buffer.events.size {
-    invariant if was_sound {
-      @is_sound()
-        and @waits_as_told([])
-        and @depth() == (old self).depth() + net_opens(buffered[..at])
-    }
-
-    invariant if was_sound { @is_decided() or (at > 0 and buffered[at - 1] is :open(_)) }
     invariant buffer.events.size == buffered.size and identical(buffer.events[at..], buffered[at..])
-    invariant if was_sound { identical(@progress(out).given(buffered[at..]), goal) }
-    invariant every start: Int {
-      if was_sound and (old self).is_in_step(old out, start) { @is_in_step(out, start) }
+    invariant if can_replay { @is_decided() or (at > 0 and buffered[at - 1] is :open(_)) }
+    invariant if can_replay {
+      @keeps_balance(out, old self, old out, deeper: net_opens(buffered[..at]))
     }
 
-    // The claims below are about this one event, and the invariant is about all that are left. The
-    // lemma links the two for one state of the walker, so it's used for each state in turn: before
-    // the peek, after it, and after any decision.
+    invariant if can_replay {
+      @waits_as_told([]) and identical(@progress(out).given(buffered[at..]), goal)
+    }
+
+    // The peek and the step make claims about this one event, but the invariant is about all that
+    // are left. The lemma links the two for just one state of the walker, so it's used for each:
+    // before the peek, after it, and after any decision.
     proof meaning.one_at_a_time(@progress(out), buffered, at)
     @peek_for_first_child(buffer.events[at], edit out)
     proof meaning.one_at_a_time(@progress(out), buffered, at)
 
     // The event before this one opened the container that's waiting.
     if @needs_buffer() {
-      proof if was_sound { branch.inner_branch(buffered, buffer.inner_sizes, at - 1) }
+      proof if can_replay { branch.inner_branch(buffered, buffer.inner_sizes, at - 1) }
       proof @keeps_waiting([buffered[at]], buffered[at + 1..])
       prove identical([buffered[at]] + buffered[at + 1..], buffered[at..])
       @decide_in_replay(buffer.contents_of(at - 1), proof_only(buffered[at..]), edit out)
@@ -192,22 +172,18 @@ pub fn Walker.step_past(
   take event: Event<Name, Value>,
   edit out: List<Event<Name, Value>>,
 ) {
-  spec was_sound = (old self).is_sound() and (old self).is_decided()
+  spec can_step = (old self).is_sound() and (old self).is_decided()
 
-  claim if was_sound {
-    @is_sound() and @depth() == (old self).depth() + depth_change(old event)
-  }
-
-  claim if was_sound {
-    @waits_as_told([]) and (@is_decided() or old event is :open(_))
-  }
-
-  claim if was_sound {
+  claim if can_step {
     identical(@progress(out), (old self).progress(old out).given([event]))
   }
 
-  claim every start: Int {
-    if was_sound and (old self).is_in_step(old out, start) { @is_in_step(out, start) }
+  claim if can_step {
+    @waits_as_told([]) and (@is_decided() or old event is :open(_))
+  }
+
+  claim if can_step {
+    @keeps_balance(out, old self, old out, deeper: depth_change(old event))
   }
 
   if @state is :dropping(inner) {
@@ -231,24 +207,20 @@ pub fn Walker.step_past(
 // Drops the innermost container, without asking the function that waits for it. `open_inside`
 // counts the containers that were opened in its buffer, and have yet to close.
 pub fn Walker.drop_waiting(edit self, open_inside: Size, edit out: List<Event<Name, Value>>) {
-  spec was_sound = (old self).is_sound() and (old self).needs_buffer()
+  spec was_buffering = (old self).is_sound() and (old self).needs_buffer()
   spec waiting = (old self).progress(old out)
 
   claim identical(@path, old @path)
-  claim if was_sound {
-    @is_sound() and @is_decided() and @depth() == (old self).depth() + open_inside
+  claim if was_buffering {
+    @is_decided() and @keeps_balance(out, old self, old out, deeper: open_inside)
   }
 
-  claim if was_sound and old @next_position == 0 and waiting.unread is [:open(name)] {
+  claim if was_buffering and old @next_position == 0 and waiting.unread is [:open(name)] {
     identical(@progress(out), Progress {
       ..waiting.after_open(name, Verdict { action: :drop }),
       dropped: 1 + open_inside,
       unread: [],
     })
-  }
-
-  claim every start: Int {
-    if was_sound and (old self).is_in_step(old out, start) { @is_in_step(out, start) }
   }
 
   @apply_action(:drop, none, edit out)
@@ -264,24 +236,20 @@ fn Walker.decide_in_replay(
   following: ProofOnly<List<Event<Name, Value>>>,
   edit out: List<Event<Name, Value>>,
 ) {
-  spec was_sound =
+  spec can_decide =
     (old self).is_sound() and (old self).needs_buffer() and contents.is_start_of(following)
 
-  claim if was_sound and (old self).waits_as_told(following) {
-    identical(@progress(out).given(following), (old self).progress(old out).given(following))
+  claim if can_decide {
+    @is_decided() and @keeps_balance(out, old self, old out, deeper: 0)
   }
 
-  claim if was_sound {
-    @is_sound() and @is_decided() and @depth() == (old self).depth()
-  }
-
-  claim every start: Int {
-    if was_sound and (old self).is_in_step(old out, start) { @is_in_step(out, start) }
+  claim if can_decide and (old self).waits_as_told(following) {
+    @keeps_meaning(out, old self, old out, following)
   }
 
   if @needs_header() {
     (size, position) = @find_boundary(contents, following)
-    proof if was_sound {
+    proof if can_decide {
       branch.first_children(contents.events, contents.inner_sizes, size)
     }
 
@@ -350,9 +318,8 @@ fn Walker.decide_header(
   following: ProofOnly<List<Event<Name, Value>>>,
   edit out: List<Event<Name, Value>>,
 ) {
-  spec was_sound = (old self).is_sound()
   spec size = children.events.size
-  spec was_as_told = was_sound
+  spec was_as_told = (old self).is_sound()
     and (old self).waits_as_told(following)
     and (old self).header() is some(header)
     and header.size(following) == size
@@ -361,15 +328,10 @@ fn Walker.decide_header(
     and identical(next, following[size])
     and position == child_count(children.events)
 
-  claim if was_as_told {
-    @waits_as_told(following)
-      and identical(@progress(out).given(following), (old self).progress(old out).given(following))
-  }
-
   claim @is_decided() or @needs_branch()
-  claim if was_sound { @is_sound() and @depth() == (old self).depth() }
-  claim every start: Int {
-    if was_sound and (old self).is_in_step(old out, start) { @is_in_step(out, start) }
+  claim if (old self).is_sound() { @keeps_balance(out, old self, old out, deeper: 0) }
+  claim if was_as_told {
+    @waits_as_told(following) and @keeps_meaning(out, old self, old out, following)
   }
 
   :awaiting_header(_, decide) = @state else panic("a rule is waiting for this header")
@@ -387,27 +349,23 @@ fn Walker.decide_branch(
   following: ProofOnly<List<Event<Name, Value>>>,
   edit out: List<Event<Name, Value>>,
 ) {
-  spec was_sound = (old self).is_sound() and contents.is_start_of(following)
+  spec has_whole_branch = (old self).is_sound() and contents.is_start_of(following)
 
-  claim if was_sound and (old self).waits_as_told(following) {
-    identical(@progress(out).given(following), (old self).progress(old out).given(following))
+  claim if has_whole_branch {
+    @is_decided() and @keeps_balance(out, old self, old out, deeper: 0)
   }
 
-  claim if was_sound {
-    @is_sound() and @is_decided() and @depth() == (old self).depth()
-  }
-
-  claim every start: Int {
-    if was_sound and (old self).is_in_step(old out, start) { @is_in_step(out, start) }
+  claim if has_whole_branch and (old self).waits_as_told(following) {
+    @keeps_meaning(out, old self, old out, following)
   }
 
   :awaiting_branch(decide) = @state else panic("a rule is waiting for this branch")
   node = @innermost()
   action = decide(node, branch.container(node.name, contents))
-  proof if was_sound { branch.sizes_are_unique(contents) }
+  proof if has_whole_branch { branch.sizes_are_unique(contents) }
 
   // The function was shown just what the definition shows it, so it gave the same answer.
-  prove if was_sound and @waits_as_told(following) {
+  prove if has_whole_branch and @waits_as_told(following) {
     identical(@place().outside().verdict(node.name, following), Verdict<Name, Value> { action })
   }
 
@@ -449,17 +407,12 @@ fn Walker.apply_answer(
   following: ProofOnly<List<Event<Name, Value>>>,
   edit out: List<Event<Name, Value>>,
 ) {
-  spec was_sound = (old self).is_sound() and not (old self).is_decided()
-
-  claim if was_sound and (old self).was_told(old answer, following) {
-    @waits_as_told(following)
-      and identical(@progress(out).given(following), (old self).progress(old out).given(following))
-  }
+  spec was_waiting = (old self).is_sound() and not (old self).is_decided()
 
   claim @is_decided() or @needs_branch()
-  claim if was_sound { @is_sound() and @depth() == (old self).depth() }
-  claim every start: Int {
-    if was_sound and (old self).is_in_step(old out, start) { @is_in_step(out, start) }
+  claim if was_waiting { @keeps_balance(out, old self, old out, deeper: 0) }
+  claim if was_waiting and (old self).was_told(old answer, following) {
+    @waits_as_told(following) and @keeps_meaning(out, old self, old out, following)
   }
 
   proof meaning.open_is_read(@progress(out), following)

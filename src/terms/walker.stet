@@ -21,6 +21,32 @@ pub spec fn Walker.is_in_step(self, out: [Event<Name, Value>], start: Int) -> Bo
     and start + @emitter.net_opens(out) == @owed.sum(owed => owed.closes)
 }
 
+// Compares the walker with what it was `before`, when its output was `earlier`. It's sound, it's
+// `deeper` levels further in, and it's still in step if it was.
+pub spec fn Walker.keeps_balance(
+  self,
+  out: [Event<Name, Value>],
+  before: Walker<Name, Value>,
+  earlier: [Event<Name, Value>],
+  deeper: Int,
+) -> Bool {
+  @is_sound() and @depth() == before.depth() + deeper and every start: Int {
+    if before.is_in_step(earlier, start) { @is_in_step(out, start) }
+  }
+}
+
+// Since `before`, the walker has done only what the `unread` events call for, so reading them leads
+// just where it would have then.
+pub spec fn Walker.keeps_meaning(
+  self,
+  out: [Event<Name, Value>],
+  before: Walker<Name, Value>,
+  earlier: [Event<Name, Value>],
+  unread: [Event<Name, Value>],
+) -> Bool {
+  identical(@progress(out).given(unread), before.progress(earlier).given(unread))
+}
+
 pub spec fn Walker.names_held(self) -> Int { @path.size + @emitter.withheld.size }
 
 pub spec fn Walker.entries_held(self) -> Int { @names_held() + @owed.size + @outer_rules.size }
