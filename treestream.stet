@@ -161,7 +161,7 @@ pub fn Rewriter.push(edit self, take event: Event<Name, Value>, edit out: List<E
           and identical(goal.unread[1..], arrived)
       }
 
-      return @hold(event, edit out)
+      return @hold_skip_or_refuse(event, edit out)
     }
 
     proof meaning.in_two_parts(@walker.progress(out), @buffer.events, [event])
@@ -333,8 +333,12 @@ pub fn Rewriter.finish(self) fails Error<Name> {
 // Returns the number of containers that are open in the input.
 internal fn Rewriter.depth(self) -> Int { @walker.depth() + @buffer.depth() }
 
-fn Rewriter.hold(edit self, take event: Event<Name, Value>, edit out: List<Event<Name, Value>>)
-    fails Error<Name> {
+// Buffers an event for the rule that's waiting. If it doesn't fit, skips or refuses the container.
+fn Rewriter.hold_skip_or_refuse(
+  edit self,
+  take event: Event<Name, Value>,
+  edit out: List<Event<Name, Value>>,
+) fails Error<Name> {
   proved require @walker.needs_buffer() and (event is not :close or @buffer.depth() > 0)
 
   spec arrived = old @buffer.events + [old event]

@@ -1,7 +1,7 @@
 // Buffers the events of a branch, and lets a rule read them as a tree.
 //
 // The events stay in one flat list, with the size of each container beside them. So a container at
-// any depth can be viewed or skipped in constant time, and nothing here is recursive.
+// any depth can be viewed or passed over in constant time, and nothing here is recursive.
 part proofs/branch
 
 import ./balance { has_no_stray_close, is_balanced, matching_close, net_opens }

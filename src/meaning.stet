@@ -292,7 +292,7 @@ pub spec fn Place.latest_decision(
   size = Header { start: @inside(name), is_boundary }.size(following) else return decision
   if size > Size.max_items() { return none }
   header = branch.container(name, children_of(following[..size]))
-  boundary = @inside(name).skip(child_count(following[..size])).begun_by(following[size])
+  boundary = @inside(name).later_sibling(child_count(following[..size])).begun_by(following[size])
   after_header(decision, try @node(name, none), header, boundary)
 }
 
@@ -368,7 +368,7 @@ pub spec fn Place.within(self, name: Name, verdict: Verdict<Name, Value>) -> Pla
 pub spec fn Place.next(self) -> Place<Name, Value> { Place { ..self, position: @position + 1 } }
 
 // The place of the sibling that's `count` further on.
-pub spec fn Place.skip(self, count: Int) -> Place<Name, Value> {
+pub spec fn Place.later_sibling(self, count: Int) -> Place<Name, Value> {
   Place { ..self, position: @position + count }
 }
 
@@ -401,7 +401,7 @@ pub spec fn Header.size(self, following: [Event<Name, Value>]) -> Int? {
 
 // Whether this event, after `count` whole children, is the close or begins a child that passes.
 pub spec fn Header.is_ended_by(self, event: Event<Name, Value>, count: Int) -> Bool {
-  child = @start.skip(count).begun_by(event) else return event is :close
+  child = @start.later_sibling(count).begun_by(event) else return event is :close
   ask_if_boundary(@is_boundary, child) == true
 }
 

@@ -265,8 +265,8 @@ fn Walker.decide_in_replay(
   if @needs_branch() { @decide_branch(contents, following, edit out) }
 }
 
-// Returns the numbers of events and of children in the header. Each child is skipped in one step,
-// or else nested headers would take quadratic time.
+// Returns the numbers of events and of children in the header. Each child is passed over in one
+// step, or else nested headers would take quadratic time.
 fn Walker.find_boundary(
   self,
   contents: Children<Name, Value>,
