@@ -78,6 +78,17 @@ pub type Rewriter<Name: Owned + Copy, Value: Owned> {
   // Whatever `weigh` says, the buffer can't grow without end.
   claim @buffer.events.size <= @limit.most
 
+  // Every push remembers its failure, and changes nothing once there has been one. The rest of
+  // what they share is in `took_event` and `took_chunk`.
+  claim every pub method { fails == (@failure is not none) }
+  claim every pub method {
+    if fails error { identical(@failure, error) }
+  }
+  claim every pub method {
+    if old @failure is not none { identical(self, old self) }
+  }
+  claim every pub method { identical(@limit, old @limit) }
+
 // If a rule waits for a whole branch, the events between its open and its close may weigh up to
 // `buffer_limit`, and so may those of a header. Each weighs 1, or more if `weigh` says so, as it
 // might for a large value.
@@ -111,7 +122,7 @@ pub fn Rewriter.push(edit self, take event: Event<Name, Value>, edit out: List<E
     fails Error<Name> {
   spec goal = (old self).progress(old out).given([old event])
 
-  claim if (old self).is_running() { @has_reached(goal.after_skip(@limit), out) }
+  claim @took_event(out, old self, old out, old event)
 
   // A skip is counted, and leaves the path at its container.
   claim if (old self).is_running() {
@@ -121,28 +132,11 @@ pub fn Rewriter.push(edit self, take event: Event<Name, Value>, edit out: List<E
   claim if fails { @skip_count == old @skip_count }
   claim old @skip_count <= @skip_count <= old @skip_count + 1
 
-  claim if old @failure is not none { identical(self, old self) and identical(out, old out) }
-  claim identical(@limit, old @limit)
-  claim fails == (@failure is not none)
-  claim if fails error { identical(@failure, error) }
-  claim if old @failure is none {
-    if old event is :close and (old self).depth() == 0 {
-      fails :stray_close
-    } else {
-      succeeds or (fails :too_large(_) and not @limit.skips)
-    }
-  }
-
   // A branch or a header is refused only if it really doesn't fit.
   claim if old @failure is none and @failure is some(:too_large(refusal)) {
     @walker.needs_buffer()
       and identical(refusal.path, @walker.path)
       and @limit.weight_of(old @buffer.events + [old event]) > @limit.most
-  }
-
-  claim if succeeds { @depth() == (old self).depth() + depth_change(old event) }
-  claim every start: Int {
-    if (old self).is_in_step(old out, start) { @is_in_step(out, start) }
   }
 
   if @failure is some(failure) { fail failure }
@@ -182,26 +176,9 @@ pub fn Rewriter.push_all(
   spec before = (old self).progress(old out)
   spec was_running = (old self).is_running()
 
-  claim if was_running { @has_reached(before.given_within(@limit, chunk), out) }
+  claim @took_chunk(out, old self, old out, old chunk)
   claim if was_running {
     @skip_count == old @skip_count + before.reports_within(@limit, chunk).size
-  }
-
-  claim if old @failure is not none { identical(self, old self) and identical(out, old out) }
-  claim identical(@limit, old @limit)
-  claim fails == (@failure is not none)
-  claim if fails error { identical(@failure, error) }
-  claim if old @failure is none and has_no_stray_close(old chunk, (old self).depth()) {
-    succeeds or (fails :too_large(_) and not @limit.skips)
-  }
-
-  claim if succeeds {
-    has_no_stray_close(old chunk, (old self).depth())
-      and @depth() == (old self).depth() + net_opens(old chunk)
-  }
-
-  claim every start: Int {
-    if (old self).is_in_step(old out, start) { @is_in_step(out, start) }
   }
 
   if @failure is some(failure) { fail failure }
@@ -228,31 +205,12 @@ pub fn Rewriter.push_reporting(
   edit out: List<Event<Name, Value>>,
   edit skipped: List<Skip<Name>>,
 ) fails Error<Name> {
-  spec goal = (old self).progress(old out).given([old event])
+  spec due = (old self).progress(old out).given([old event]).reports_due(old @limit)
 
-  claim if (old self).is_running() {
-    @has_reached(goal.after_skip(@limit), out)
-      and identical(as_reports(skipped), as_reports(old skipped) + goal.reports_due(@limit))
-  }
-
-  claim if old @failure is not none { identical(self, old self) and identical(out, old out) }
+  claim @took_event(out, old self, old out, old event)
+  claim if (old self).is_running() { are_reported(due, skipped, old skipped) }
   claim if fails { identical(skipped, old skipped) }
   claim @skip_count - old @skip_count == skipped.size - (old skipped).size
-  claim identical(@limit, old @limit)
-  claim fails == (@failure is not none)
-  claim if fails error { identical(@failure, error) }
-  claim if old @failure is none {
-    if old event is :close and (old self).depth() == 0 {
-      fails :stray_close
-    } else {
-      succeeds or (fails :too_large(_) and not @limit.skips)
-    }
-  }
-
-  claim if succeeds { @depth() == (old self).depth() + depth_change(old event) }
-  claim every start: Int {
-    if (old self).is_in_step(old out, start) { @is_in_step(out, start) }
-  }
 
   earlier_skips = @skip_count
   @push(event, edit out)
@@ -273,34 +231,13 @@ pub fn Rewriter.push_all_reporting(
   spec before = (old self).progress(old out)
   spec was_running = (old self).is_running()
 
+  claim @took_chunk(out, old self, old out, old chunk)
   claim if was_running {
-    @has_reached(before.given_within(@limit, chunk), out)
-      and identical(
-        as_reports(skipped),
-        as_reports(old skipped) + before.reports_within(@limit, chunk),
-      )
+    are_reported(before.reports_within(@limit, chunk), skipped, old skipped)
   }
 
-  claim if old @failure is not none {
-    identical(self, old self) and identical(out, old out) and identical(skipped, old skipped)
-  }
-
+  claim if old @failure is not none { identical(skipped, old skipped) }
   claim @skip_count - old @skip_count == skipped.size - (old skipped).size
-  claim identical(@limit, old @limit)
-  claim fails == (@failure is not none)
-  claim if fails error { identical(@failure, error) }
-  claim if old @failure is none and has_no_stray_close(old chunk, (old self).depth()) {
-    succeeds or (fails :too_large(_) and not @limit.skips)
-  }
-
-  claim if succeeds {
-    has_no_stray_close(old chunk, (old self).depth())
-      and @depth() == (old self).depth() + net_opens(old chunk)
-  }
-
-  claim every start: Int {
-    if (old self).is_in_step(old out, start) { @is_in_step(out, start) }
-  }
 
   if @failure is some(failure) { fail failure }
   for at, event in take chunk {
@@ -308,10 +245,7 @@ pub fn Rewriter.push_all_reporting(
 
     invariant if was_running {
       @has_reached(before.given_within(@limit, done), out)
-        and identical(
-          as_reports(skipped),
-          as_reports(old skipped) + before.reports_within(@limit, done),
-        )
+        and are_reported(before.reports_within(@limit, done), skipped, old skipped)
     }
 
     invariant @depth() == (old self).depth() + net_opens(done)

@@ -1,6 +1,59 @@
 // The terms that the rewriter's claims use. None of this is compiled.
 part of treestream
 
+// What a push of one event does, with reports or without. `before` is the rewriter as it was, and
+// `earlier` is what `out` was.
+internal spec fn Rewriter.took_event(
+  self,
+  out: [Event<Name, Value>],
+  before: Rewriter<Name, Value>,
+  earlier: [Event<Name, Value>],
+  event: Event<Name, Value>,
+) -> Bool {
+  goal = before.progress(earlier).given([event]).after_skip(@limit)
+  is_stray = event is :close and before.depth() == 0
+  @keeps_in_step(out, before, earlier)
+    and (if before.is_running() { @has_reached(goal, out) })
+    and (if @failure is none { @depth() == before.depth() + depth_change(event) })
+    and (if before.failure is none and is_stray { @failure is some(:stray_close) })
+    and (if before.failure is none and not is_stray { @fails_only_for_size() })
+}
+
+// The same for a push of a chunk.
+internal spec fn Rewriter.took_chunk(
+  self,
+  out: [Event<Name, Value>],
+  before: Rewriter<Name, Value>,
+  earlier: [Event<Name, Value>],
+  chunk: [Event<Name, Value>],
+) -> Bool {
+  goal = before.progress(earlier).given_within(@limit, chunk)
+  has_stray = not has_no_stray_close(chunk, before.depth())
+  @keeps_in_step(out, before, earlier)
+    and (if before.is_running() { @has_reached(goal, out) })
+    and (if @failure is none {
+      not has_stray and @depth() == before.depth() + net_opens(chunk)
+    })
+    and (if before.failure is none and not has_stray { @fails_only_for_size() })
+}
+
+// The output is still in step if it was, and nothing is written once a push has failed.
+spec fn Rewriter.keeps_in_step(
+  self,
+  out: [Event<Name, Value>],
+  before: Rewriter<Name, Value>,
+  earlier: [Event<Name, Value>],
+) -> Bool {
+  (before.failure is none or identical(out, earlier)) and every start: Int {
+    if before.is_in_step(earlier, start) { @is_in_step(out, start) }
+  }
+}
+
+// If it has failed, that's for a branch or a header that's too large, and skipping is off.
+spec fn Rewriter.fails_only_for_size(self) -> Bool {
+  @failure is none or (@failure is some(:too_large(_)) and not @limit.skips)
+}
+
 // The output so far has no stray close, and the containers that it leaves open will all be closed
 // along with the input's. `start` counts those opened by output that was taken out of `out`.
 internal spec fn Rewriter.is_in_step(self, out: [Event<Name, Value>], start: Int) -> Bool {
@@ -30,6 +83,15 @@ internal spec fn Rewriter.holds_nothing_else(self) -> Bool {
 // The report for the latest push, if it took the count of skips past `earlier`.
 internal spec fn Rewriter.reports_since(self, earlier: Int) -> [Report<Name>] {
   if @skip_count > earlier { [Report { path: @walker.path, limit: @limit.most }] } else { [] }
+}
+
+// Just these reports were added to `earlier`, to give `skipped`.
+internal spec fn are_reported<Name: Owned>(
+  reports: [Report<Name>],
+  skipped: [Skip<Name>],
+  earlier: [Skip<Name>],
+) -> Bool {
+  identical(as_reports(skipped), as_reports(earlier) + reports)
 }
 
 internal spec fn as_reports<Name: Owned>(skipped: [Skip<Name>]) -> [Report<Name>] {
