@@ -8,51 +8,6 @@ import ./treestream { Decision, Error, Event, Node, Rewriter, Rule, Skip, as_rep
 
 pub type TextEvent = Event<Text, Text>
 
-// Uses the package as a caller does, and takes the output away after each chunk.
-pub fn rewrite_chunks(
-  take rule: Rule<Text, Text>,
-  buffer_limit: Size,
-  omit_empty: Bool,
-  take weigh: fn(TextEvent) -> Size,
-  skip_too_large: Bool,
-  keeps_log: Bool,
-  chunks: [List<TextEvent>],
-) -> List<TextEvent> {
-  spec input = chunks.flat_map(chunk => chunk)
-
-  claim if succeeds { is_balanced(result) }
-  claim if is_balanced(input) {
-    succeeds or (fails :too_large(_) and not skip_too_large)
-  } else {
-    fails
-  }
-
-  var rewriter = Rewriter.new(rule, buffer_limit, omit_empty, weigh, skip_too_large)
-  var output = List<TextEvent>()
-  for at, chunk in chunks {
-    invariant rewriter.failure is none and rewriter.limit.skips == skip_too_large
-    invariant has_no_stray_close(output, 0) and rewriter.is_in_step([], net_opens(output))
-    invariant has_no_stray_close(chunks[..at].flat_map(each => each), 0)
-    invariant rewriter.depth() == net_opens(chunks[..at].flat_map(each => each))
-
-    var out = List<TextEvent>(), reports = List<Skip<Text>>()
-    spec done = chunks[..at].flat_map(each => each)
-    proof balance.joined(done, chunk)
-    proof balance.joined(done + chunk, chunks[at + 1..].flat_map(each => each))
-    if keeps_log {
-      rewriter.push_all_reporting(chunk, edit out, edit reports)
-    } else {
-      rewriter.push_all(chunk, edit out)
-    }
-
-    proof balance.joined(output, out)
-    output.append(out)
-  }
-
-  rewriter.finish()
-  output
-}
-
 pub data Setup {
   rule: Rule<Text, Text>,
   limit: Limit<Text, Text>,
@@ -67,10 +22,18 @@ pub data Outcome {
   error: Error<Text>?,
 }
 
-// Like `rewrite_chunks`, but returns the output that came before an error too. It goes on pushing
-// after a failure, as a careless caller would.
+// Uses the package as a caller does, and takes the output away after each chunk. It goes on pushing
+// after a failure, as a careless caller would, since `finish` repeats the first one.
 pub fn outcome_of(setup: Setup, chunks: [List<TextEvent>]) -> Outcome {
-  claim result.is_right_for(setup, chunks.flat_map(chunk => chunk))
+  spec input = chunks.flat_map(chunk => chunk)
+
+  claim result.is_right_for(setup, input)
+
+  // Balanced input gives balanced output, unless something is too large. Any other input fails.
+  claim if result.error is none { is_balanced(input) and is_balanced(result.output) }
+  claim if is_balanced(input) and result.error is some(error) {
+    error is :too_large(_) and not setup.limit.skips
+  }
 
   Setup { rule, limit, omit_empty, keeps_log } = setup
   var rewriter = Rewriter.new(rule, limit.most, omit_empty, limit.weigh, limit.skips)
@@ -82,7 +45,12 @@ pub fn outcome_of(setup: Setup, chunks: [List<TextEvent>]) -> Outcome {
     invariant rewriter.has_reached(setup.meaning_of(done), output)
     invariant identical(as_reports(skipped), setup.reports_of(done))
     invariant rewriter.skip_count == setup.start().reports_within(limit, done).size
-    invariant if rewriter.failure is none { rewriter.depth() == net_opens(done) }
+    invariant has_no_stray_close(output, 0) and rewriter.is_in_step([], net_opens(output))
+    invariant match rewriter.failure {
+      none => has_no_stray_close(done, 0) and rewriter.depth() == net_opens(done)
+      some(:too_large(_)) if not limit.skips => true
+      some(_) => not has_no_stray_close(done, 0)
+    }
 
     var out = List<TextEvent>(), reports = List<Skip<Text>>()
     prove identical(chunks[..at + 1].flat_map(each => each), done + chunk)
@@ -97,6 +65,7 @@ pub fn outcome_of(setup: Setup, chunks: [List<TextEvent>]) -> Outcome {
     }
 
     prove identical(rewriter.progress(out).following(output), rewriter.progress(output + out))
+    proof balance.joined(output, out)
     output.append(out)
     skipped.append(reports)
   }

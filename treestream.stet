@@ -259,6 +259,8 @@ pub fn Rewriter.push_all_reporting(
 // Call this at the end of the input, to find out whether it was cut short. There's nothing left
 // to flush, since the last close released everything.
 pub fn Rewriter.finish(self) fails Error<Name> {
+  claim if @failure is not none { fails error and identical(@failure, error) }
+
   // Each call after a failure repeats it, so an error mustn't be costly to copy.
   claim never allocates
 
