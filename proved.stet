@@ -1,4 +1,8 @@
 // Laws about whole streams. This file is only here for its proofs, and users can't import it.
+//
+// `outcome_of` is a caller, with the laws on balance. Each `pub proof fn` after it is another law.
+part src/proofs/laws
+
 import ./src/balance { child_count, has_no_stray_close, is_balanced, matching_close, net_opens }
 import ./src/limit { Limit }
 import ./src/meaning { Header, Place, Progress, Report, Verdict }
@@ -272,76 +276,23 @@ fn keep_all() -> Rule<Text, Text> { keep }
 
 fn keep(_node: Node<Text, Text>) -> Decision<Text, Text> { :now(:keep) }
 
-proof fn keeping_changes_nothing(
-  siblings: [TextEvent],
-  place: Place<Text, Text>,
-  limit: Limit<Text, Text>,
-) {
-  require is_balanced(siblings) and identical(place.rule, keep_all())
-  decreases siblings.size
-
-  claim rewritten(siblings, place, limit, false) == siblings
-
-  if siblings.first() is some(first) {
-    following = siblings[1..]
-    balance.first_node(siblings)
-    if first is :leaf(_, _) { keeping_changes_nothing(following, place.next(), limit) }
-
-    if first is :open(name) and matching_close(following) is some(close) {
-      keeping_skips_nothing(place, name, following[..close + 1], limit)
-      prove identical(
-        place.verdict(name, following[..close + 1]) else Verdict {},
-        Verdict<Text, Text> {},
-      )
-      keeping_changes_nothing(following[..close], place.inside(name), limit)
-      keeping_changes_nothing(following[close + 1..], place.next(), limit)
-    }
-  }
-}
-
-proof fn keeping_skips_nothing(
-  place: Place<Text, Text>,
-  name: Text,
-  following: [TextEvent],
-  limit: Limit<Text, Text>,
-) {
-  require identical(place.rule, keep_all())
-
-  claim not is_skipped(place, name, following, limit)
-
-  if not following.is_empty() {
-    keeping_skips_nothing(place, name, following[..following.size - 1], limit)
-  }
-}
-
-// However long the stream has run, each open container costs at most its own name, its name in the
-// output and its wrapper's. Every push keeps a rewriter in step.
-pub proof fn only_ancestors_are_held(rewriter: Rewriter<Text, Text>, out: [TextEvent], start: Int) {
-  require rewriter.is_in_step(out, start)
-
-  claim rewriter.names_held() <= 3 * rewriter.depth()
-}
-
-// Nothing else is held: just four entries for each open container, one more if it gave an inside
-// rule, and two for each event that's unread, because a rule is still waiting for its header or
-// branch.
-pub proof fn nothing_else_is_held(rewriter: Rewriter<Text, Text>, out: [TextEvent], start: Int) {
+// However long the stream has run, a rewriter holds no more than its depth and the limit allow.
+// Every push keeps a rewriter in step.
+pub proof fn what_is_held_is_bounded(rewriter: Rewriter<Text, Text>, out: [TextEvent], start: Int) {
   require rewriter.is_in_step(out, start)
 
   spec progress = rewriter.progress(out)
   spec inside_rules = progress.owed.count(owed => owed.has_rule)
 
-  claim rewriter.holds_nothing_else()
-  claim rewriter.entries_held() <= 4 * rewriter.depth() + inside_rules + 2 * progress.unread.size
-}
-
-// No document can make a rewriter hold more than its depth and the limit allow.
-pub proof fn the_limit_bounds_what_is_held(
-  rewriter: Rewriter<Text, Text>,
-  out: [TextEvent],
-  start: Int,
-) {
-  require rewriter.is_in_step(out, start)
-
+  // This is the promise. The entries that it counts are all that can grow.
   claim rewriter.entries_held() <= 5 * rewriter.depth() + 2 * rewriter.limit.most
+  claim rewriter.holds_nothing_else()
+
+  // It holds less if it needs less. A container's fifth entry is only for an inside rule, and the
+  // limit is only used by events whose header or branch a rule is still waiting for.
+  claim rewriter.entries_held() <= 4 * rewriter.depth() + inside_rules + 2 * progress.unread.size
+
+  // Names may be large, and at most three of a container's entries are names: its own, its name in
+  // the output and its wrapper's.
+  claim rewriter.names_held() <= 3 * rewriter.depth()
 }
