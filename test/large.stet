@@ -1,18 +1,16 @@
 // Runs documents that are far longer, deeper or wider than the tests' through the built package.
 // It panics on a wrong count, and work that's quadratic in any of them would never finish.
 import treestream { Action, Branch, Decision, Event, FirstChildDecision, Node, Rewriter }
-import ./harness { Counts, Run, measure }
+import ./harness { Counts, Run, Tag, measure }
 
 const n = 1_000_000
-
-type Tag = feed | section | entry | id | junk | link | wrapper
 
 fn rule(node: Node<Tag, Int>) -> Decision<Tag, Int> {
   match node.name {
     :section => :after_first_child(drop_if_childless)
     :entry => :after_branch(wrap_unless_odd)
     :junk => :now(:drop)
-    :feed | :id | :link | :wrapper => :now(:keep)
+    else => :now(:keep)
   }
 }
 

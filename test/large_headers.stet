@@ -3,11 +3,9 @@
 import treestream {
   Action, Branch, Decision, Event, FirstChildDecision, HeaderDecision, Node, Rewriter,
 }
-import ./harness { Counts, measure }
+import ./harness { Counts, Tag, measure }
 
 const n = 1_000_000
-
-type Tag = wiki | page | ns | rev | text
 
 fn pages(node: Node<Tag, Int>) -> Decision<Tag, Int> {
   if node.name == :page { :after_header(is_revision, by_header) } else { :now(:keep) }
@@ -42,7 +40,7 @@ fn with_ballast(node: Node<Tag, Int>, ballast: [Int]) -> Decision<Tag, Int> {
   match node.name {
     :wiki => :after_header(is_in_ballast(_, ballast), by_header)
     :page => :now_with_rule(:keep, pages)
-    :ns | :rev | :text => :now(:keep)
+    else => :now(:keep)
   }
 }
 
@@ -53,7 +51,7 @@ fn sharing(node: Node<Tag, Int>, ballast: Frozen<List<Int>>) -> Decision<Tag, In
   match node.name {
     :page => :after_header(is_in_frozen(_, ballast), share_inside(_, _, _, ballast))
     :rev => :after_first_child(share_with_branch(_, _, ballast))
-    :wiki | :ns | :text => :now(:keep)
+    else => :now(:keep)
   }
 }
 

@@ -1,11 +1,9 @@
 // Runs huge documents through a rewriter that skips what's too large. It panics on a wrong count,
 // and work that's quadratic in any of them would never finish.
 import treestream { Action, Branch, Decision, Node, Rewriter }
-import ./harness { Counts, measure }
+import ./harness { Counts, Tag, measure }
 
 const n = 1_000_000
-
-type Tag = feed | item | field
 
 fn rule(node: Node<Tag, Int>) -> Decision<Tag, Int> {
   if node.name == :item { :after_branch(keep) } else { :now(:keep) }
