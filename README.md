@@ -1,7 +1,10 @@
 # treestream
-Renames, drops, unwraps and wraps the nodes of a tree that's too large to hold. You push `:open(name)`, `:leaf(name, value)` and `:close` events from your own parser, a rule of yours decides each node, and the rewritten events come out as soon as they're certain. Names and values can be of [your own types](#names-and-values).
+treestream is a Stet package for restructuring a nested document that's too large to hold in memory. It renames, drops, unwraps and wraps the document's nodes as they stream past.
 
-Add it to a project with `stet add PATH/TO/THIS/FOLDER local/treestream`.
+Your own parser turns the document into events: `:open(name)` begins a container, `:close` ends it, and `:leaf(name, value)` is a node with a value. You push those into a `Rewriter`, a rule of yours decides what happens to each node, and the rewritten events come out as soon as they're certain. Names and values can be of [your own types](#names-and-values).
+
+## A first example
+This program turns a cart into an order. It drops each item whose count is 0, and puts the contents of every other item in that item's place.
 
 ```stet
 import local/treestream { Action, Branch, Decision, Event, Node, Rewriter }
@@ -54,7 +57,46 @@ fn main() {
   ])
 }
 ```
-That's demo/cart.stet. demo/main.stet uses every action, and waits for a first child and for a branch. Build it with `stet build demo/main.stet -o tmp/demo`.
+
+Run it from this folder with `stet run demo/cart.stet`. To run it as a project of your own, enter these commands, put the code above in src/main.stet, and then enter `stet run`.
+
+```sh
+stet new shop tool empty
+cd shop
+stet add PATH/TO/THIS/FOLDER local/treestream
+```
+
+Either way, it prints this:
+
+```text
+open order
+count = 2
+close
+```
+
+For a longer example, `stet run demo/main.stet` uses every action, and waits for a first child and for a branch.
+
+## The rewriter
+You make a rewriter, push the input an event or a chunk at a time, and call `finish` at the end.
+
+| Call | What it does |
+|-|-|
+| `Rewriter.new(rule, buffer_limit)` | Starts a stream. A branch that a rule waits for may have `buffer_limit` events between its open and its close, and a [header](#headers) may have as many. |
+| …with `omit_empty: true` | Leaves out each container that has no leaf left anywhere inside it, even one that was empty in the input. |
+| …with `weigh: f` | Counts each buffered event as `f(event)`, but never as less than 1. Use it to limit bytes, if a single value can be large. |
+| …with `skip_too_large: true` | [Skips](#skipping-a-record-thats-too-large) a container that outgrows the limit, and goes on. |
+| `push(event, edit out)`, `push_all(chunk, edit out)` | Add the output that's now certain to `out`. Write that out and clear it, or it will grow. |
+| `push_reporting(event, edit out, edit skipped)`, `push_all_reporting(chunk, edit out, edit skipped)` | Do the same, and add a `Skip` to `skipped` for each container that's skipped. Clear that too. |
+| `finish()` | Checks that the input has closed all that it opened. It changes nothing. |
+| `skip_count` | Counts the containers skipped so far. You can read it at any time, even after a failure. |
+
+A close that has no open fails with `:stray_close`, and `finish` fails with `:unclosed(count)` if the input was cut short. A branch or a header that outgrows the limit fails with `:too_large(TooLarge { path, limit })`, which prints as `the branch at /cart[0]/item[7] outgrew the buffer_limit of 1000`, for a header too, if names [can be printed](#names-and-values).
+
+When a push fails, `out` has the output up to that point, which may leave containers open, and `skipped` has the reports up to it. So catch the error and write those before you pass it on, as the examples do. Every later call fails in the same way.
+
+**A path counts all siblings from 0,** whatever their names, and even if they're leaves or were dropped. So `item[7]` is the cart's eighth child, which may not be its eighth item. The names and positions are those of that rewriter's own input, so if it reads another rewriter's output, they may differ from the original document's. If you use a rewriter for a second document, it goes on counting, and a second cart is `/cart[1]`.
+
+Apart from your rule's own work, and a copy of the path for each report that you ask for, the time is linear in the input, even for waits inside waits. Depth has no limit, and costs no stack.
 
 ## Rules
 A rule is a named function that's given a `Node`, with its `name`, its `value` (none for a container), its `position` among its siblings (from 0), its `ancestors` and its `parent()`. These describe the input, whatever has been renamed or dropped. To give a rule settings, pass it as `tidy(_, settings)`. That copies them, so [freeze large ones](#large-settings).
@@ -62,7 +104,7 @@ A rule is a named function that's given a `Node`, with its `name`, its `value` (
 | It answers | And then |
 |-|-|
 | `:now(action)` | The action is carried out at once. |
-| `:now_with_rule(action, inside)` | The same, and the rule `inside` decides everything in the container. |
+| `:now_with_rule(action, inside)` | The action is carried out at once, and the [rule `inside`](#inside-rules) decides everything in the container. |
 | `:after_first_child(f)` | `f(node, child)` is called as soon as the first child begins, or with none if there isn't one. It answers `:now`, `:now_with_rule` or `:after_branch`. Nothing is buffered for this. |
 | `:after_header(test, f)` | The children are buffered until one passes `test(child)`, and `f(node, header, boundary)` is called as soon as that one begins. It answers `:now`, `:now_with_rule` or `:after_branch`. |
 | `:after_branch(g)` | The branch is buffered, and `g(node, branch)` returns an action when it closes. A `Branch` has `name`, `value`, `children()`, `child(name)` and `inner_events()`, as they are in the input. |
@@ -77,8 +119,27 @@ A rule is a named function that's given a `Node`, with its `name`, its `value` (
 
 Unless a container is dropped, the rule is then asked about each of its children. It isn't asked about a wrapper. To do two things to one node, push one rewriter's output into another.
 
+### Headers
+With `:after_header(test, f)`, you can decide a large record from its first few children, and buffer only those.
+- The test is shown the container's direct children in order, each as it begins, so it sees a name, and a value if the child is a leaf. The first to pass is the *boundary*, and the children before it are the *header*, which reads like a `Branch` with just those.
+- If the container closes first, the header has all of its children, and the boundary is none. A leaf is decided at once, with no children and no boundary.
+- The action applies to the whole node. Unless it's a drop, the header's nodes, the boundary and the rest are then decided as usual, and the rest streams.
+- The header has to fit in the buffer limit, and the boundary doesn't count. If you go on to `:after_branch`, all of the contents count together.
+
+### Inside rules
+With `:now_with_rule(action, inside)`, what you learned about a container can decide the nodes in it.
+- The inside rule replaces the current rule for every node in the container, at any depth, the header included. It may use any wait, and give an inside rule of its own.
+- It sees nodes as they are in the input, with all of their ancestors.
+- When the container closes, the earlier rule applies again, and the inside rule is released. With a drop, or for a leaf, it goes unused.
+- `:after_branch` can't give one. Use a header whose test never passes, or a second rewriter as the page example does. The second one's positions and paths are those of its own input.
+
 ## Deciding a record from its header
-This keeps a wiki's pages whose `ns` is 0, and leaves out of each one every field that a `hide` leaf in its header names. A page's header is all that comes before its first `rev`, and **a `hide` after the header doesn't count**. A page with `ns` in its header streams, so it may have any number of revisions. Any other page has to fit in the limit. demo/pages.stet runs it.
+The page example keeps a wiki's articles, which are the pages whose `ns` is 0. It leaves out of each one every field that a `hide` leaf in its header names.
+- A page's header is all that comes before its first `rev`, and **a `hide` after the header doesn't count**.
+- A page with `ns` in its header streams, so it may have any number of revisions. Any other page has to fit in the limit.
+- A `page` inside an article is part of that article, whatever its `ns`. Its own header can hide more, so that has to fit in the limit too.
+
+This is an excerpt of demo/pages.stet, without its import, its sample input and the loop that prints. Run all of it with `stet run demo/pages.stet`.
 
 ```stet
 // Inside a page, a node named "page" is just part of the contents.
@@ -159,58 +220,26 @@ pub fn Publisher.finish(self) {
 }
 ```
 
-**The header.**
-- The test is shown the container's direct children in order, each as it begins, so it sees a name, and a value if the child is a leaf. The first to pass is the *boundary*, and the children before it are the *header*, which reads like a `Branch` with just those.
-- If the container closes first, the header has all of its children, and the boundary is none. A leaf is decided at once, with no children and no boundary.
-- The action applies to the whole node. Unless it's a drop, the header's nodes, the boundary and the rest are then decided as usual, and the rest streams.
-- The header has to fit in the buffer limit, and the boundary doesn't count. If you go on to `:after_branch`, all of the contents count together.
-
-**The inside rule.**
-- It replaces the current rule for every node in the container, at any depth, the header included. It may use any wait, and give an inside rule of its own.
-- It sees nodes as they are in the input, with all of their ancestors.
-- When the container closes, the earlier rule applies again, and the inside rule is released. With a drop, or for a leaf, it goes unused.
-- `:after_branch` can't give one. Use a header whose test never passes, or a second rewriter as above. The second one's positions and paths are those of its own input.
-
-## Large settings
-**Settings are copied each time that a rule hands them to a wait or an inside rule.** If `wanted` is a plain `Set`, then `:after_branch(keep_if_wanted(_, _, wanted))` copies all of it for every item, and with 100,000 ids a million items take many minutes. A `Frozen` is shared, at a cost that doesn't depend on its size. This takes under a second, and is demo/wanted.stet.
-
-```stet
-fn items(node: Node<Text, Int>, wanted: Frozen<Set<Int>>) -> Decision<Text, Int> {
-  if node.name == "item" { :after_branch(keep_if_wanted(_, _, wanted)) } else { :now(:keep) }
-}
-
-fn keep_if_wanted(
-  _node: Node<Text, Int>,
-  item: Branch<Text, Int>,
-  wanted: Frozen<Set<Int>>,
-) -> Action<Text> {
-  if item.child("id")?.value is some(id) and wanted.has(id) { :keep } else { :drop }
-}
-
-fn main() {
-  // The set is frozen once, and each wait then shares it.
-  wanted = Frozen.of(Set.of(List.filled_by(100_000, at => 2 * at)))
-  var rewriter = Rewriter<Text, Int>.new(items(_, wanted), buffer_limit: 1000)
-  var out = List<Event<Text, Int>>(), kept = 0
-  for id in 0..1_000_000 {
-    rewriter.push_all([:open("item"), :leaf("id", id), :close], edit out)
-    kept += out.count(event => event is :open("item"))
-    out.clear()
-  }
-
-  rewriter.finish()
-  Console.print("kept {kept} items")
-}
-```
-
-- Declare the parameter as `Frozen<…>` in every function that gets the settings. If `keep_if_wanted` asked for a plain `Set<Int>`, this would still compile, and would copy the set for each item again.
-- Call `Frozen.of` once, outside the rule.
-- The other waits, a boundary test and an inside rule work the same way, as in the page example's `:now_with_rule(:keep, without(_, hidden))`.
-
 ## Skipping a record that's too large
-By default, a branch or a header that outgrows the buffer limit ends the stream with an error. With `skip_too_large`, you lose just that container. This logs each one, and demo/feed.stet runs it.
+By default, a branch or a header that outgrows the buffer limit ends the stream with an error. With `skip_too_large`, you lose just that container. This whole program copies a feed, and logs each item that it skips. Run it with `stet run demo/feed.stet`.
 
 ```stet
+import local/treestream { Action, Branch, Decision, Event, Node, Rewriter, Skip }
+
+fn items(node: Node<Text, Int>) -> Decision<Text, Int> {
+  if node.name == "item" { :after_branch(drop_if_free) } else { :now(:keep) }
+}
+
+fn drop_if_free(_node: Node<Text, Int>, item: Branch<Text, Int>) -> Action<Text> {
+  if item.child("price")?.value == 0 { :drop } else { :keep }
+}
+
+const sample: List<List<Event<Text, Int>>> = [
+  [:open("feed"), :open("item"), :leaf("price", 5), :close],
+  [:open("item"), :leaf("price", 6), :leaf("tag", 1), :leaf("tag", 2), :close],
+  [:open("item"), :leaf("price", 7), :close, :close],
+]
+
 fn copy_feed(chunks: [List<Event<Text, Int>>]) {
   var rewriter = Rewriter<Text, Int>.new(items, buffer_limit: 2, skip_too_large: true)
   for chunk in chunks {
@@ -230,7 +259,19 @@ fn write(out: [Event<Text, Int>], skipped: [Skip<Text>]) {
   for skip in skipped { Log.line("{skip}") }
   for event in out { Console.print(shown(event)) }
 }
+
+fn main() { copy_feed(sample) }
+
+fn shown(event: Event<Text, Int>) -> Text {
+  match event {
+    :open(name) => "{name}("
+    :leaf(name, value) => "{name}={value}"
+    :close => ")"
+  }
+}
 ```
+
+It prints the feed with its first and third items, and logs that it skipped `/feed[0]/item[1]`.
 
 - The container that the error would have named is left out with everything in it, just as if its rule had dropped it. The function that waited for it isn't called. Later siblings keep their positions, and `omit_empty` applies as after any drop.
 - A `Skip` has the `path` and the `limit` that the error would have had, and prints as `skipped the branch at /feed[0]/item[1], which outgrew the buffer_limit of 2` if names [can be printed](#names-and-values). It comes with the event that took the container past the limit.
@@ -238,23 +279,49 @@ fn write(out: [Event<Text, Int>], skipped: [Skip<Text>]) {
 - `rewriter.skip_count` counts the skipped containers, reported or not. **With no log, check it at the end.** If the root is skipped, there's no output and `finish` succeeds, so only the count shows the loss.
 - A stray close, and input that's cut short, are still errors.
 
-## The rewriter
-| Call | What it does |
-|-|-|
-| `Rewriter.new(rule, buffer_limit)` | Starts a stream. A branch that a rule waits for may have `buffer_limit` events between its open and its close, and a header may have as many. |
-| …with `omit_empty: true` | Leaves out each container that has no leaf left anywhere inside it. |
-| …with `weigh: f` | Counts each buffered event as `f(event)`, but never as less than 1. Use it to limit bytes, if a single value can be large. |
-| …with `skip_too_large: true` | Drops a container that outgrows the limit, and goes on. |
-| `push(event, edit out)`, `push_all(chunk, edit out)` | Add the output that's now certain to `out`. Write that out and clear it, or it will grow. |
-| `push_reporting(event, edit out, edit skipped)`, `push_all_reporting(chunk, edit out, edit skipped)` | The same, and add a `Skip` to `skipped` for each container that's skipped. Clear that too. |
-| `finish()` | Checks that the input has closed all that it opened. |
-| `skip_count` | The number of containers skipped so far. You can read it at any time, even after a failure. |
+## Large settings
+**Settings are copied each time that a rule hands them to a wait or an inside rule.** If `wanted` is a plain `Set`, then `:after_branch(keep_if_wanted(_, _, wanted))` copies all of it for every item, and with 100,000 ids a million items take many minutes. A `Frozen` is shared, at a cost that doesn't depend on its size.
 
-The errors are `:stray_close`, `:unclosed(count)` and `:too_large(TooLarge { path, limit })`, which prints as `the branch at /cart[0]/item[7] outgrew the buffer_limit of 1000`, for a header too, if names [can be printed](#names-and-values). When a push fails, `out` has the output up to that point, which may leave containers open, and `skipped` has the reports up to it. So catch the error and write those before you pass it on, as the examples do. Every later call fails in the same way.
+This whole program prints `kept 100000 items`, and takes under a second once it's built. Run it with `stet build demo/wanted.stet -o tmp/wanted && tmp/wanted`.
 
-Apart from your rule's own work, and a copy of the path for each report that you ask for, the time is linear in the input, even for waits inside waits. Depth has no limit, and costs no stack.
+```stet
+import local/treestream { Action, Branch, Decision, Event, Node, Rewriter }
+
+fn wanted_items(node: Node<Text, Int>, wanted: Frozen<Set<Int>>) -> Decision<Text, Int> {
+  if node.name == "item" { :after_branch(keep_if_wanted(_, _, wanted)) } else { :now(:keep) }
+}
+
+fn keep_if_wanted(
+  _node: Node<Text, Int>,
+  item: Branch<Text, Int>,
+  wanted: Frozen<Set<Int>>,
+) -> Action<Text> {
+  if item.child("id")?.value is some(id) and wanted.has(id) { :keep } else { :drop }
+}
+
+fn main() {
+  // The set is frozen once, and each wait then shares it.
+  wanted = Frozen.of(Set.of(List.filled_by(100_000, at => 2 * at)))
+  var rewriter = Rewriter<Text, Int>.new(wanted_items(_, wanted), buffer_limit: 1000)
+  var out = List<Event<Text, Int>>(), kept = 0
+  for id in 0..1_000_000 {
+    rewriter.push_all([:open("item"), :leaf("id", id), :close], edit out)
+    kept += out.count(event => event is :open("item"))
+    out.clear()
+  }
+
+  rewriter.finish()
+  Console.print("kept {kept} items")
+}
+```
+
+- Declare the parameter as `Frozen<…>` in every function that gets the settings. If `keep_if_wanted` asked for a plain `Set<Int>`, this would still compile, and would copy the set for each item again.
+- Call `Frozen.of` once, outside the rule.
+- The other waits, a boundary test and an inside rule work the same way, as in the page example's `:now_with_rule(:keep, without(_, hidden))`.
 
 ## Names and values
+A `Rewriter<Name, Value>` works with your own types, within these limits.
+
 | | Has to | So it can be | But not |
 |-|-|-|-|
 | A name | Own its data and be copyable (`Owned + Copy`). `child(name)` also needs `==` (`Equal`). | `Text`, `Int`, `List<u8>`, or a record or variant of those | A borrow such as `Str`, or a `unique type` |
@@ -262,7 +329,7 @@ Apart from your rule's own work, and a copy of the path for each report that you
 
 **Errors and skips have messages only if the name can be printed** (`Shown`). `Text` and `Int` can, but `List<u8>` can't, and nor can a `type` record unless it says `is Shown`. With such names `"{error}"` and `"{skip}"` don't compile, and any of the three errors that you don't catch ends the program with just `error: Error`.
 
-The path is still there, in `TooLarge` and as `skip.path`. It has a `Step` for each container, outermost first, with its `name` and `position`. demo/bytes.stet catches its errors and logs this:
+The path is still there, in `TooLarge` and as `skip.path`. It has a `Step` for each container, outermost first, with its `name` and `position`. This excerpt of demo/bytes.stet words its own messages for names that are bytes. Run all of it with `stet run demo/bytes.stet`, which logs that `/item[1]` is too large, and exits with 1.
 
 ```stet
 fn message(error: Error<List<u8>>) -> Text {
@@ -279,7 +346,7 @@ fn path_text(path: [Step<List<u8>>]) -> Text {
 ```
 
 ## What's proved
-These hold for every rule, `weigh`, limit and chunking, with or without `omit_empty` and `skip_too_large`. The laws about whole streams are in proved.stet.
+The compiler proves the statements below. They hold for every rule, `weigh`, limit and chunking, with or without `omit_empty` and `skip_too_large`. The laws about whole streams are in proved.stet.
 
 For any input:
 - **Balance.** If the pushes and `finish` succeed, the output is balanced. Unbalanced input always fails, and `:unclosed` has the right count. Balanced input can fail only with `:too_large`, and only without `skip_too_large`.
@@ -306,9 +373,11 @@ Where the proofs stop:
 - What's held isn't a bound in bytes. A rule is one entry whatever its settings, and the buffer limit doesn't cover open ancestors, so memory grows with depth. A list may keep the room that it needed at the document's deepest point.
 
 ## What's only tested
-- That the definitions say what SPEC.md and NOTES.md do, and that no event could have come out sooner. Generated rules, weights and documents are compared, push by push, with a model that holds the whole tree. That includes input that's cut short or has a stray close.
-- That memory doesn't grow with a document's length. test/memory.stet measures the process's peak over a million rounds of every action and wait, with inside rules that carry settings, and with skips that nobody logs.
-- `child(name)` and `inner_events()`, which the generated rules read too. `parent()`, the messages of errors and skips, that each event weighs 1 by default, and that the rule isn't asked about anything in a dropped container, nor a boundary test about a deeper or later node. That the function that waited for a skipped container isn't called.
-- That nothing panics, and that the time is linear, even if you go on pushing after a failure. Indexes into the buffer are checked at run time. test/large.stet runs 40 million events, and branches that are a million deep or wide. test/large_headers.stet runs pages of a million revisions, and headers and inside rules that are nested a million deep. test/large_skips.stet runs ten million items, and a million skips that are a million deep.
-- That a program with its own types can import the package and be released, without having to prove any of the above again (test/importer.sh). Which names, values and messages compile (test/types.sh).
-- The examples, which are all copied from demo/. Each that reads chunks is run on generated input, good and bad, and has to print, log and fail the same when that's cut in other ways. The page example is compared with a model on generated pages, and test/memory.stet gives it a million revisions. test/wanted.sh times the example with large settings.
+The statements below aren't proved. `stet test --thorough --scripts` tests them.
+- The definitions say what SPEC.md and NOTES.md do, and no event could have come out sooner. Generated rules, weights and documents are compared, push by push, with a model that holds the whole tree. That includes input that's cut short or has a stray close.
+- Memory doesn't grow with a document's length. test/memory.stet measures the process's peak over a million rounds of every action and wait, with inside rules that carry settings, and with skips that nobody logs.
+- `child(name)`, `inner_events()` and `parent()` give the right answers, errors and skips have the right messages, and each event weighs 1 by default.
+- The rule isn't asked about anything in a dropped container, nor a boundary test about a deeper or later node. The function that waited for a skipped container isn't called.
+- Nothing panics, and the time is linear, even if you go on pushing after a failure. Indexes into the buffer are checked at run time. test/large.stet runs 40 million events, and branches that are a million deep or wide. test/large_headers.stet runs pages of a million revisions, and headers and inside rules that are nested a million deep. test/large_skips.stet runs ten million items, and a million skips that are a million deep.
+- A program with its own types can import the package and be released, without having to prove any of the above again (test/importer.sh). Names, values and messages compile just as this page says (test/types.sh).
+- The examples work as described, and are all copied from demo/. Each that reads chunks is run on generated input, good and bad, and has to print, log and fail the same when that's cut in other ways. The page example is compared with a model on generated pages, and test/memory.stet gives it a million revisions. test/wanted.sh times the example with large settings.

@@ -1,7 +1,7 @@
 // Picks 100,000 wanted items out of a million.
 import treestream { Action, Branch, Decision, Event, Node, Rewriter }
 
-fn items(node: Node<Text, Int>, wanted: Frozen<Set<Int>>) -> Decision<Text, Int> {
+fn wanted_items(node: Node<Text, Int>, wanted: Frozen<Set<Int>>) -> Decision<Text, Int> {
   if node.name == "item" { :after_branch(keep_if_wanted(_, _, wanted)) } else { :now(:keep) }
 }
 
@@ -16,7 +16,7 @@ fn keep_if_wanted(
 fn main() {
   // The set is frozen once, and each wait then shares it.
   wanted = Frozen.of(Set.of(List.filled_by(100_000, at => 2 * at)))
-  var rewriter = Rewriter<Text, Int>.new(items(_, wanted), buffer_limit: 1000)
+  var rewriter = Rewriter<Text, Int>.new(wanted_items(_, wanted), buffer_limit: 1000)
   var out = List<Event<Text, Int>>(), kept = 0
   for id in 0..1_000_000 {
     rewriter.push_all([:open("item"), :leaf("id", id), :close], edit out)
