@@ -81,8 +81,8 @@ pub fn Walker.peek_for_first_child(
 // Decides the innermost container if its next event ends the wait. That event isn't in the buffer,
 // and the children that are have all closed.
 //
-// It's inline for speed. It runs for each direct child of a buffered container, and mostly does
-// nothing, so the call would cost more than the work.
+// It's inline for speed, to save a call for each direct child of a buffered container. That gains a
+// few percent in some programs and loses as much in others, so measure before you change it.
 pub inline fn Walker.peek_for_end_of_wait(
   edit self,
   buffer: Buffer<Name, Value>,
